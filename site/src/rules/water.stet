@@ -1,0 +1,144 @@
+// Accounts for the rain, in whole milliliters, from the awning to wherever it lands.
+import ./vector { Vector }
+import ./venue { awning_height, deck_radius, tick_seconds }
+
+const gravity = 9.8
+
+// How long water takes to fall from the awning to the deck.
+pub const fall_ticks = 58
+
+pub type Place = speaker | couple | guests | dog | deck | harbor
+
+// Someone who can be hit, who is taken to be an upright cylinder.
+pub data Body { place: Place, position: Vector, radius: F64, height: F64 }
+
+pub data Drop { milliliters: Size, position: Vector, velocity: Vector, age: Size = 0 }
+pub data Splash { drop: Drop, place: Place }
+
+pub fn Drop.height(self) -> F64 {
+  progress = F64(@age) / F64(fall_ticks)
+  awning_height * (1.0 - progress * progress)
+}
+
+// Water falls straight down, so seen from a tilted deck it curves toward the low side.
+fn Drop.fallen(self, slope: Vector) -> Drop {
+  velocity = @velocity + slope * (gravity * tick_seconds)
+  Drop { ..self, position: @position + velocity * tick_seconds, velocity, age: @age + 1 }
+}
+
+fn Drop.touches(self, body: Body) -> Bool {
+  @height() <= body.height and @position.distance_to(body.position) <= body.radius
+}
+
+// Where the drop has landed, or none if it's still in the air.
+fn Drop.landing(self, bodies: [Body]) -> Place? {
+  claim if @age >= fall_ticks { result is not none }
+  claim if result == :speaker {
+    bodies.any(body => body.place == :speaker and @touches(body))
+  }
+
+  claim if bodies.any(body => @touches(body)) {
+    bodies.any(body => result == body.place and @touches(body))
+  }
+
+  if bodies.first_where(body => @touches(body)) is some(body) { return body.place }
+  if @age < fall_ticks { return none }
+  if @position.length() <= deck_radius { :deck } else { :harbor }
+}
+
+pub data Tally {
+  speaker: Size = 0,
+  couple: Size = 0,
+  guests: Size = 0,
+  dog: Size = 0,
+  deck: Size = 0,
+  harbor: Size = 0,
+}
+
+pub fn Tally.on(self, place: Place) -> Size {
+  match place {
+    :speaker => @speaker
+    :couple => @couple
+    :guests => @guests
+    :dog => @dog
+    :deck => @deck
+    :harbor => @harbor
+  }
+}
+
+pub fn Tally.total(self) -> Int { @speaker + @couple + @guests + @dog + @deck + @harbor }
+
+fn Tally.add(edit self, place: Place, milliliters: Size) {
+  match place {
+    :speaker => @speaker += milliliters
+    :couple => @couple += milliliters
+    :guests => @guests += milliliters
+    :dog => @dog += milliliters
+    :deck => @deck += milliliters
+    :harbor => @harbor += milliliters
+  }
+}
+
+pub type Water {
+  pub readonly rained: Size = 0,
+  pub readonly pooled: Size = 0,
+  pub readonly falling: List<Drop> = [],
+  pub readonly landed: Tally = Tally {},
+}
+  // All the rain is in the awning, in the air, or where it landed.
+  claim @rained == @pooled + volume(@falling) + @landed.total()
+  // Nothing hangs in the air for longer than a fall takes.
+  claim every drop in @falling { drop.age < fall_ticks }
+
+pub fn Water.new() -> Water { Water {} }
+
+pub fn Water.rain(edit self, milliliters: Size) {
+  claim @pooled == old @pooled + milliliters and @landed == old @landed
+
+  @rained += milliliters
+  @pooled += milliliters
+}
+
+// Sends a drop over the edge, of no more water than the awning has.
+pub fn Water.spill(edit self, wanted: Size, position: Vector, velocity: Vector) {
+  claim @pooled == max(old @pooled - wanted, 0)
+  claim @rained == old @rained and @landed == old @landed
+
+  milliliters = min(wanted, @pooled)
+  if milliliters == 0 { return }
+  @pooled -= milliliters
+  @falling.push(Drop { milliliters, position, velocity })
+}
+
+// Lets every drop fall for one tick, and returns those that landed.
+pub fn Water.fall(edit self, slope: Vector, bodies: [Body]) -> List<Splash> {
+  claim @rained == old @rained and @pooled == old @pooled
+  claim @landed.speaker == old @landed.speaker + arriving(old @falling, :speaker, slope, bodies)
+  claim @landed.couple == old @landed.couple + arriving(old @falling, :couple, slope, bodies)
+
+  var splashes = List<Splash>(), airborne = List<Drop>(), landed = @landed
+  for i, before in @falling {
+    invariant volume(airborne) + landed.total() == volume(@falling[..i]) + @landed.total()
+    invariant landed.speaker == @landed.speaker + arriving(@falling[..i], :speaker, slope, bodies)
+    invariant landed.couple == @landed.couple + arriving(@falling[..i], :couple, slope, bodies)
+
+    drop = before.fallen(slope)
+    if drop.landing(bodies) is some(place) {
+      landed.add(place, drop.milliliters)
+      splashes.push(Splash { drop, place })
+    } else {
+      airborne.push(drop)
+    }
+  }
+
+  @falling = airborne
+  @landed = landed
+  splashes
+}
+
+spec fn volume(drops: [Drop]) -> Int { drops.sum(drop => drop.milliliters) }
+
+// How much of this water lands on `place` in the next tick.
+spec fn arriving(drops: [Drop], place: Place, slope: Vector, bodies: [Body]) -> Int {
+  drops.sum(drop => if drop.fallen(slope).landing(bodies) == place { drop.milliliters } else { 0 })
+}
