@@ -1,0 +1,26 @@
+// What's left in the awning after ten seconds on a slope.
+fn left_after(milliliters: Size, slope: Vector) -> Size {
+  var pool = Pool {}, left = milliliters
+  for _ in 0..600 { left -= pool.slosh(slope, left) }
+  left
+}
+
+test "a level awning keeps all its water" { expect left_after(500_000, Vector {}) == 500_000 }
+
+test "a slope that a small pool rides out is too much for a big one" {
+  expect left_after(80_000, Vector { x: 0.04 }) == 80_000
+  expect left_after(450_000, Vector { x: 0.04 }) < dregs
+}
+
+test "a hard tilt sends the whole lot over the low side" {
+  var pool = Pool {}
+  for _ in 0..180 { _ = pool.slosh(Vector { x: -0.06, y: 0.08 }, 200_000) }
+  expect pool.center.unit().distance_to(Vector { x: -0.6, y: 0.8 }) < 1e-6
+  expect left_after(200_000, Vector { x: -0.06, y: 0.08 }) < dregs
+}
+
+test "a pool that brushes the hem loses only a dribble" {
+  var pool = Pool { center: Vector { x: 1.9 }, velocity: Vector { x: 0.8 } }, lost = 0
+  for _ in 0..300 { lost += pool.slosh(Vector {}, 200_000) }
+  expect 0 < lost < 5000
+}
