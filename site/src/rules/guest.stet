@@ -1,0 +1,83 @@
+// A guest, who never goes anywhere without glancing there first. Other files can only suggest a
+// place, so no trick of herding can get round that.
+import ./vector { Vector }
+import ./venue { floor_radius, tick_seconds }
+
+// Half a second is long enough to see a glance and do something about it.
+pub const glance_ticks = 30
+
+// Speeds are in meters a second.
+pub table Kind | grams: Size | walk: F64 | run: F64 {
+  aunt         | 75_000      | 1.2       | 2.9
+  child        | 25_000      | 2.3       | 3.4
+  uncle        | 135_000     | 1.0       | 2.7
+  waiter       | 70_000      | 1.1       | 3.0
+  teenager     | 65_000      | 0.9       | 2.6
+  granny       | 170_000     | 0.6       | 3.0
+  vicar        | 90_000      | 0.8       | 2.8
+}
+
+pub data Errand { goal: Vector, is_hurried: Bool = false }
+pub data Glance { errand: Errand, ticks: Size = 0 }
+
+pub type Guest {
+  pub readonly kind: Kind,
+  pub readonly position: Vector,
+  pub readonly errand: Errand? = none,
+
+  // A guest can glance at the next place while still walking to the last.
+  pub readonly glance: Glance? = none,
+}
+
+pub fn Guest.new(kind: Kind, position: Vector) -> Guest {
+  claim result.errand is none and result.glance is none
+
+  Guest { kind, position }
+}
+
+pub fn Guest.is_idle(self) -> Bool { @errand is none and @glance is none }
+
+// The last thing that the guest has decided to do.
+pub fn Guest.intention(self) -> Errand? {
+  if @glance is some(glance) { glance.errand } else { @errand }
+}
+
+pub fn Guest.destination(self) -> Vector { @intention()?.goal else @position }
+pub fn Guest.is_startled(self) -> Bool { @intention()?.is_hurried else false }
+
+// Starts a glance at `goal`, or at the nearest part of the dance floor.
+pub fn Guest.consider(edit self, goal: Vector, is_hurried: Bool = false) {
+  claim identical(self, Guest { ..old self, glance: @glance })
+  claim @glance is some(glance) and glance.ticks == 0
+
+  @glance = Glance { errand: Errand { goal: goal.at_most(floor_radius), is_hurried } }
+}
+
+pub fn Guest.tick(edit self) {
+  // A guest only moves on an errand, and only gets one from a glance that has had its full time.
+  claim if old @errand is none { identical(@position, old @position) }
+  claim @errand is none
+    or identical(@errand, old @errand)
+    or (old @glance is some(seen)
+      and seen.ticks >= glance_ticks
+      and identical(@errand, some(seen.errand)))
+  claim if @glance is some(now) {
+    old @glance is some(was) and now.ticks == was.ticks + 1 and identical(now.errand, was.errand)
+  }
+
+  @walk()
+  glance = @glance else return
+  if glance.ticks < glance_ticks {
+    @glance = Glance { ..glance, ticks: glance.ticks + 1 }
+  } else {
+    @errand = glance.errand
+    @glance = none
+  }
+}
+
+fn Guest.walk(edit self) {
+  errand = @errand else return
+  speed = if errand.is_hurried { @kind.run } else { @kind.walk }
+  @position = @position.step_toward(errand.goal, speed * tick_seconds)
+  if @position == errand.goal { @errand = none }
+}
