@@ -1,0 +1,25 @@
+fn Dog.run_for_a_while(edit self) {
+  for _ in 0..120 { @tick() }
+}
+
+test "the dog stops at the edge of the deck" {
+  var dog = Dog(Vector {})
+  dog.lead_to(Vector { x: 50.0 })
+  dog.run_for_a_while()
+  expect dog.position == Vector { x: reach } and dog.aim() == Vector { x: -1.0 }
+}
+
+test "a dog in the very middle still barks somewhere" {
+  expect Dog(Vector {}).aim().length() == 1.0
+}
+
+test "a dog that's told to sit gets there first, and stays until it's really led away" {
+  var dog = Dog { position: Vector {}, goal: Vector { x: 2.0 }, is_told_to_sit: true }
+  expect not dog.is_sitting()
+  dog.run_for_a_while()
+  dog.lead_to(Vector { x: 2.3 })
+  expect dog.is_sitting()
+  dog.lead_to(Vector {})
+  dog.run_for_a_while()
+  expect not dog.is_sitting()
+}
