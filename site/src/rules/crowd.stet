@@ -1,0 +1,140 @@
+// What makes each guest want to move: the dog, the speech, and whims of their own.
+import random
+import ./guest { Guest, Kind }
+import ./vector { Vector, bearing }
+import ./venue { floor_radius, tick_seconds }
+
+// How near the dog can come before most guests give way.
+pub const personal_space: F64 = 1.35
+
+const elbow_room = 0.6
+const flock_radius = 0.6
+const seconds_between_whims = 7.0
+
+pub type Crowd { pub readonly guests: List<Guest>, rng: random.Rng }
+
+// The aunts start in a knot at `middle`, with everyone else in a ring round them.
+pub fn Crowd.new(cast: [Kind], middle: Vector, seed: Int) -> Crowd {
+  var rng = random.new(seed), guests = List<Guest>()
+  others = cast.filter(kind => kind != :aunt)
+  turn = 360.0 * rng.float()
+  for i, kind in others {
+    guests.push(Guest(kind, middle + round_ring(i, others.size, turn) * 1.8))
+  }
+
+  aunt_count = cast.size - others.size
+  for i in 0..aunt_count {
+    guests.push(Guest(:aunt, middle + place_in_flock(i, aunt_count)))
+  }
+
+  // A huddle fills from its middle, so this order keeps its weight in line with the bark.
+  guests.sort_by(it => -it.kind.grams)
+  Crowd { guests, rng }
+}
+
+fn round_ring(i: Int, count: Int, turn: F64) -> Vector {
+  bearing(turn + 360.0 * F64(i) / F64(count))
+}
+
+fn place_in_flock(i: Int, count: Int) -> Vector { round_ring(i, count, 25.0) * flock_radius }
+
+pub fn Crowd.tick(edit self, dog: Vector, slope: Vector) {
+  @steer_aunts(dog)
+  for i in 0..@guests.size {
+    if not is_listening(@guests[i]) { continue }
+    whim = @whim()
+    if wish(@guests[i], dog, slope, whim) is some(goal) { @send(i, goal) }
+  }
+
+  for edit each in @guests { each.tick() }
+}
+
+// A glance is never cut short by another, unless the dog barks or the speaker says something.
+fn is_listening(guest: Guest) -> Bool { guest.glance is none and not guest.is_startled() }
+
+// Now and then, this is a short stroll in any direction.
+fn Crowd.whim(edit self) -> Vector? {
+  if not @rng.chance(tick_seconds / seconds_between_whims) { return none }
+  bearing(360.0 * @rng.float()) * (0.7 + 0.6 * @rng.float())
+}
+
+// Where a guest would like to go next, if anywhere.
+fn wish(guest: Guest, dog: Vector, slope: Vector, whim: Vector?) -> Vector? {
+  here = guest.position
+  away = (here - dog).unit()
+  distance = here.distance_to(dog)
+  match guest.kind {
+    :aunt => none  // Aunts only decide things together.
+    :child if distance > 1.4 => dog + away * 0.8
+    :granny if distance > 1.8 => here - away * 0.6
+    :teenager if distance < 0.7 => here + away * 0.8
+    :child | :granny | :teenager => none
+    :uncle if distance < personal_space => here + away * 1.9
+    :waiter | :vicar if distance < personal_space => here + away * 1.2
+    :uncle | :waiter | :vicar if not guest.is_idle() => none
+    :uncle => here + try whim
+    :waiter => (here + here.quarter_turn() * 0.8).unit() * 2.9
+    :vicar => whim.map(stroll => here + slope.unit() * (stroll.length() + 0.5))
+  }
+}
+
+// If the dog is near any aunt, they all move off together.
+fn Crowd.steer_aunts(edit self, dog: Vector) {
+  aunts = @guests.filter(it => it.kind == :aunt)
+  if aunts.is_empty() or not aunts.all(is_listening) { return }
+
+  var middle = Vector {}
+  for aunt in aunts { middle += aunt.position / F64(aunts.size) }
+
+  if aunts.any(aunt => aunt.position.distance_to(dog) < personal_space) {
+    @send_aunts(middle + (middle - dog).unit() * 0.85)
+  } else if aunts.all(aunt => aunt.is_idle()) and @whim() is some(stroll) {
+    @send_aunts(middle + stroll)
+  }
+}
+
+fn Crowd.send_aunts(edit self, goal: Vector) {
+  middle = goal.at_most(floor_radius - flock_radius)
+  count = @guests.count(it => it.kind == :aunt)
+  var sent = 0
+  for edit each in @guests {
+    if each.kind != :aunt { continue }
+    each.consider(middle + place_in_flock(sent, count))
+    sent += 1
+  }
+}
+
+// Nobody is ever pushed, since that would be a move with no glance. Instead they choose a spot
+// that's clear of where the others are going.
+fn Crowd.send(edit self, index: Int, goal: Vector) {
+  var spot = goal.at_most(floor_radius)
+  for i, other in @guests {
+    taken = other.destination()
+    if i != index and spot.distance_to(taken) < elbow_room {
+      spot = taken + (spot - taken).unit() * elbow_room
+    }
+  }
+
+  if spot.at_most(floor_radius).distance_to(@guests[index].destination()) > 0.25 {
+    @guests[index].consider(spot)
+  }
+}
+
+// Something in the speech moves everyone who's paying attention.
+pub fn Crowd.sway(edit self, step: Vector) {
+  for edit each in @guests {
+    if each.is_startled() or each.kind is :child | :teenager { continue }
+    each.consider(each.destination() + step)
+  }
+}
+
+// After a bark, everyone runs to one side of the floor.
+pub fn Crowd.stampede(edit self, side: Vector) {
+  for i, edit each in @guests { each.consider(place_in_huddle(i, side), is_hurried: true) }
+}
+
+// The huddle has rows of five, and each is filled from its middle outward.
+fn place_in_huddle(i: Int, side: Vector) -> Vector {
+  across = [0.0, 0.62, -0.62, -1.24, 1.24][i % 5]
+  side * (floor_radius - 0.7 * F64(i / 5)) + side.quarter_turn() * across
+}

@@ -1,0 +1,77 @@
+fn Crowd.wait(edit self, ticks: Int, dog: Vector) {
+  for _ in 0..ticks { @tick(dog, Vector {}) }
+}
+
+// What a guest a meter to the right of the middle makes of a dog at `dog_x`.
+fn wish_of(kind: Kind, dog_x: F64, whim: Vector? = none) -> Vector? {
+  wish(Guest(kind, Vector { x: 1.0 }), Vector { x: dog_x }, Vector { y: 0.1 }, whim)
+}
+
+test "the aunts move off as a flock when the dog is near just one of them" {
+  var crowd = Crowd([:aunt, :aunt, :aunt, :aunt], Vector {}, 1)
+  before = copy crowd.guests
+  dog = Vector { x: -1.7 }
+  expect before.count(it => it.position.distance_to(dog) < personal_space) == 1
+  crowd.wait(80, dog)
+  for i, aunt in crowd.guests {
+    expect aunt.position.distance_to(before[i].position + Vector { x: 0.85 }) < 0.01
+  }
+}
+
+test "children and Granny come toward the dog" {
+  expect wish_of(:child, -2.8) is some(goal) and goal.distance_to(Vector { x: -2.0 }) < 1e-9
+  expect wish_of(:granny, -2.8) == Vector { x: 0.4 }
+}
+
+test "the uncle backs straight away, and the teenager has to be trodden on" {
+  expect wish_of(:uncle, 0.0) == Vector { x: 2.9 }
+  expect wish_of(:uncle, -1.0) is none
+  expect wish_of(:teenager, 0.0) is none
+  expect wish_of(:teenager, 0.5) == Vector { x: 1.8 }
+}
+
+test "the waiter does his rounds, and the vicar rolls downhill" {
+  expect wish_of(:waiter, -4.0) is some(goal) and goal.y < -1.0
+  expect wish_of(:vicar, -4.0, whim: Vector { x: 1.0 }) == Vector { x: 1.0, y: 1.5 }
+}
+
+test "a bark sends everyone to one side, whatever the speaker says meanwhile" (
+  seed: u8,
+  degrees: u16,
+) {
+  var crowd = Crowd(Kind.all, Vector {}, seed)
+  side = bearing(F64(degrees))
+  crowd.stampede(side)
+  crowd.sway(side * -3.0)
+  expect crowd.guests.all(it => it.is_startled() and it.destination().dot(side) > 2.5)
+}
+
+test "whatever the dog does, each step is toward a place that was glanced at for half a second" (
+  seed: u8,
+  moves: [(i8, i8, Bool); 4],
+) {
+  var crowd = Crowd(Kind.all, Vector {}, seed)
+
+  // This watches as a player would, and keeps its own count of each glance.
+  var watched = List.filled(crowd.guests.size, 0)
+  var announced = crowd.guests.map(it => it.position)
+  for (x, y, barks) in moves {
+    dog = Vector { x: F64(x), y: F64(y) } / 32.0
+    if barks { crowd.stampede(bearing(F64(x) * 3.0)) }
+    for _ in 0..50 {
+      before = copy crowd.guests
+      crowd.tick(dog, Vector { x: 0.05 })
+      for i, now in crowd.guests {
+        was = before[i]
+        gained = was.position.distance_to(announced[i]) - now.position.distance_to(announced[i])
+        expect (gained - was.position.distance_to(now.position)).abs() < 1e-9
+
+        if now.glance is some(glance) {
+          watched[i] = if was.glance?.errand == glance.errand { watched[i] + 1 } else { 1 }
+        } else if was.glance is some(glance) and watched[i] >= 30 {
+          announced[i] = glance.errand.goal
+        }
+      }
+    }
+  }
+}
