@@ -19,8 +19,4 @@ pub const drip_line: F64 = 4.45
 pub const bride: Vector = bearing(-4.5) * drip_line
 pub const groom: Vector = bearing(4.5) * drip_line
 
-pub const band: List<Vector> = [
-  bearing(166.0) * drip_line,
-  bearing(180.0) * drip_line,
-  bearing(194.0) * drip_line,
-]
+pub const band: List<Vector> = [bearing(172.0) * drip_line, bearing(188.0) * drip_line]

@@ -1,0 +1,41 @@
+// The five speeches, in the order that they're given.
+import ./guest { Kind }
+import ./vector { Vector, bearing }
+import ./venue
+
+// `degrees` is how far round the deck from the couple the speaker stands. `liters` is how much it
+// takes to stop them, and `rain` is the milliliters that the awning catches in a tick.
+pub table Speech | speaker: Str              | degrees: Int | liters: Size | rain: Size {
+  best_man       | "The Best Man"            | -78          | 60           | 95
+  father         | "The Father of the Bride" | 52           | 90           | 100
+  maid           | "The Maid of Honor"       | -36          | 120          | 105
+  boss           | "The Groom’s Boss"        | 27           | 150          | 110
+  encore         | "The Best Man, Again"     | -21          | 180          | 115
+}
+
+// Each speaker stands nearer the couple than all those before.
+claim every earlier: Speech {
+  every later: Speech {
+    if Int(earlier) < Int(later) { later.degrees.abs() < earlier.degrees.abs() }
+  }
+}
+
+pub fn Speech.position(self) -> Vector { bearing(F64(@degrees)) * venue.drip_line }
+pub fn Speech.number(self) -> Int { Int(self) + 1 }
+pub fn Speech.next(self) -> Speech? { Speech.all.get(Int(self) + 1) }
+
+pub fn Speech.newcomers(self) -> List<Kind> {
+  match self {
+    :best_man => [:aunt, :aunt, :aunt, :aunt, :child, :child, :uncle]
+    :father => [:waiter]
+    :maid => [:teenager, :child]
+    :boss => [:granny]
+    :encore => [:vicar]
+  }
+}
+
+// Nobody can leave a pontoon, so each speech has all the guests who've arrived so far.
+pub fn Speech.cast(self) -> List<Kind> { Speech.all[..@number()].flat_map(it => it.newcomers()) }
+
+expect Speech.father.cast() == [:aunt, :aunt, :aunt, :aunt, :child, :child, :uncle, :waiter]
+expect Speech.encore.next() is none
