@@ -11,7 +11,10 @@ const elbow_room = 0.6
 const flock_radius = 0.6
 const seconds_between_whims = 7.0
 
-pub type Crowd { pub readonly guests: List<Guest>, rng: random.Rng }
+// After a bark, guests stay huddled for long enough to empty the awning, unless they're herded.
+const shock_ticks = 420
+
+pub type Crowd { pub readonly guests: List<Guest>, shock_left: Size = 0, rng: random.Rng }
 
 // The aunts start in a knot at `middle`, with everyone else in a ring round them.
 pub fn Crowd.new(cast: [Kind], middle: Vector, seed: Int) -> Crowd {
@@ -39,9 +42,10 @@ fn round_ring(i: Int, count: Int, turn: F64) -> Vector {
 fn place_in_flock(i: Int, count: Int) -> Vector { round_ring(i, count, 25.0) * flock_radius }
 
 pub fn Crowd.tick(edit self, dog: Vector, slope: Vector) {
+  @shock_left = max(@shock_left - 1, 0)
   @steer_aunts(dog)
   for i in 0..@guests.size {
-    if not is_listening(@guests[i]) { continue }
+    if not @can_decide(@guests[i], dog) { continue }
     whim = @whim()
     if wish(@guests[i], dog, slope, whim) is some(goal) { @send(i, goal) }
   }
@@ -52,9 +56,13 @@ pub fn Crowd.tick(edit self, dog: Vector, slope: Vector) {
 // A glance is never cut short by another, unless the dog barks or the speaker says something.
 fn is_listening(guest: Guest) -> Bool { guest.glance is none and not guest.is_startled() }
 
+fn Crowd.can_decide(self, guest: Guest, dog: Vector) -> Bool {
+  is_listening(guest) and (@shock_left == 0 or guest.position.distance_to(dog) < personal_space)
+}
+
 // Now and then, this is a short stroll in any direction.
 fn Crowd.whim(edit self) -> Vector? {
-  if not @rng.chance(tick_seconds / seconds_between_whims) { return none }
+  if @shock_left > 0 or not @rng.chance(tick_seconds / seconds_between_whims) { return none }
   bearing(360.0 * @rng.float()) * (0.7 + 0.6 * @rng.float())
 }
 
@@ -122,14 +130,16 @@ fn Crowd.send(edit self, index: Int, goal: Vector) {
 
 // Something in the speech moves everyone who's paying attention.
 pub fn Crowd.sway(edit self, step: Vector) {
+  if @shock_left > 0 { return }
   for edit each in @guests {
-    if each.is_startled() or each.kind is :child | :teenager { continue }
+    if each.kind is :child | :teenager { continue }
     each.consider(each.destination() + step)
   }
 }
 
 // After a bark, everyone runs to one side of the floor.
 pub fn Crowd.stampede(edit self, side: Vector) {
+  @shock_left = shock_ticks
   for i, edit each in @guests { each.consider(place_in_huddle(i, side), is_hurried: true) }
 }
 

@@ -13,7 +13,7 @@ pub table Kind | grams: Size | walk: F64 | run: F64 {
   uncle        | 135_000     | 1.0       | 2.7
   waiter       | 70_000      | 1.1       | 3.0
   teenager     | 65_000      | 0.9       | 2.6
-  granny       | 170_000     | 0.6       | 3.0
+  granny       | 120_000     | 0.6       | 3.0
   vicar        | 90_000      | 0.8       | 2.8
 }
 

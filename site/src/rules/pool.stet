@@ -4,13 +4,14 @@ import ./vector { Vector }
 import ./venue { awning_radius, tick_seconds }
 
 // How hard a slope pulls the pool downhill, and how hard the sag pulls it back to the middle.
-const downhill_pull = 50.0
+const downhill_pull = 51.0
 const sag_pull = 1.6
 const drag = 1.0
 
 // Water on the hem drags it down into a spout, which then draws the rest of the pool after it.
 const seconds_to_give_way = 1.3
 const seconds_to_recover = 0.8
+const leaking_droop = 0.4
 const spout_pull = 3.5
 const spout_drag = 5.0
 
@@ -27,7 +28,7 @@ pub fn radius(milliliters: Size) -> F64 {
   min(0.125 * (F64(milliliters) / 1000.0).sqrt(), awning_radius)
 }
 
-// The dry canvas between the pool and the hem. It's negative while water is going over.
+// The dry canvas between the pool and the hem. It's negative while water is on the hem.
 pub fn Pool.margin(self, milliliters: Size) -> F64 {
   awning_radius - radius(milliliters) - @center.length()
 }
@@ -43,6 +44,7 @@ pub fn Pool.slosh(edit self, slope: Vector, milliliters: Size) -> Size {
   }
 
   @droop = min(@droop + tick_seconds / seconds_to_give_way, 1.0)
+  if @droop < leaking_droop { return 0 }
   per_second = 4000.0 + @spout() * (70_000.0 + 0.55 * F64(milliliters))
   (per_second * tick_seconds).to_int_clamped(0, milliliters)
 }

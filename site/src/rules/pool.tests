@@ -19,8 +19,14 @@ test "a hard tilt sends the whole lot over the low side" {
   expect left_after(200_000, Vector { x: -0.06, y: 0.08 }) < dregs
 }
 
-test "a pool that brushes the hem loses only a dribble" {
-  var pool = Pool { center: Vector { x: 1.9 }, velocity: Vector { x: 0.8 } }, lost = 0
+// How much a level awning loses, once its pool has hit the hem at this speed.
+fn lost_at(speed: F64) -> Int {
+  var pool = Pool { center: Vector { x: 1.9 }, velocity: Vector { x: speed } }, lost = 0
   for _ in 0..300 { lost += pool.slosh(Vector {}, 200_000) }
-  expect 0 < lost < 5000
+  lost
+}
+
+test "a pool that brushes the hem loses nothing, and one that lingers loses a dribble" {
+  expect lost_at(0.8) == 0
+  expect 0 < lost_at(1.1) < 5000
 }

@@ -6,11 +6,11 @@ import ./venue
 // `degrees` is how far round the deck from the couple the speaker stands. `liters` is how much it
 // takes to stop them, and `rain` is the milliliters that the awning catches in a tick.
 pub table Speech | speaker: Str              | degrees: Int | liters: Size | rain: Size {
-  best_man       | "The Best Man"            | -78          | 60           | 95
-  father         | "The Father of the Bride" | 52           | 90           | 100
-  maid           | "The Maid of Honor"       | -36          | 120          | 105
-  boss           | "The Groom’s Boss"        | 27           | 150          | 110
-  encore         | "The Best Man, Again"     | -21          | 180          | 115
+  best_man       | "The Best Man"            | -70          | 120          | 95
+  father         | "The Father of the Bride" | 52           | 140          | 100
+  maid           | "The Maid of Honor"       | -38          | 160          | 105
+  boss           | "The Groom’s Boss"        | 29           | 180          | 110
+  encore         | "The Best Man, Again"     | -22          | 200          | 115
 }
 
 // Each speaker stands nearer the couple than all those before.

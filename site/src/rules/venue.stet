@@ -16,6 +16,8 @@ pub const awning_height: F64 = 4.5
 // awning's edge comes down.
 pub const drip_line: F64 = 4.45
 
+pub const speaker_radius: F64 = 0.6
+
 pub const bride: Vector = bearing(-4.5) * drip_line
 pub const groom: Vector = bearing(4.5) * drip_line
 

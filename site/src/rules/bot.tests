@@ -1,0 +1,55 @@
+// A dog that plays by itself, with only the controls that a person has.
+import ./round { Round }
+import ./vector { Vector }
+
+pub fn wait(edit game: Round, seconds: Int) {
+  for _ in 0..seconds * 60 { game.tick() }
+}
+
+// Goes round the aunts, and not through them.
+fn sneak_to(edit game: Round, place: Vector) {
+  flock = flock_of(game)
+  here = game.dog.position
+  next = here.step_toward(place, 0.4)
+  if next.distance_to(flock) >= 2.1 or here.distance_to(place) < 0.9 {
+    game.lead_dog(place)
+    return
+  }
+
+  outward = (here - flock).unit()
+  round_them = outward.quarter_turn() * F64(1).copysign(outward.quarter_turn().dot(place - here))
+  game.lead_dog(flock + (outward + round_them * 0.3).unit() * 2.3)
+}
+
+fn flock_of(game: Round) -> Vector {
+  var middle = Vector {}
+  for guest in game.crowd.guests {
+    if guest.kind == :aunt { middle += guest.position / 4.0 }
+  }
+
+  middle
+}
+
+// Nudges the aunts uphill whenever the deck leans, and otherwise keeps clear of them.
+pub fn herd(edit game: Round, seconds: Int) {
+  for tick in 0..seconds * 60 {
+    if tick % 4 == 0 {
+      slope = game.slope()
+      are_settled = game.crowd.guests.all(it => it.kind != :aunt or it.is_idle())
+      gap = if slope.length() > 0.009 and are_settled { 1.6 } else { 2.3 }
+      sneak_to(edit game, flock_of(game) + slope.unit() * gap)
+    }
+
+    game.tick()
+  }
+}
+
+// Runs to the far side from `target`, barks, and waits for the water to come down.
+pub fn tip_toward(edit game: Round, target: Vector) {
+  game.lead_dog(target * -0.6)
+  while game.dog.is_running() and game.phase == :speaking { game.tick() }
+  _ = game.bark()
+  for _ in 0..600 {
+    if game.phase == :speaking { game.tick() }
+  }
+}

@@ -1,0 +1,186 @@
+// One speech, from its first word to the photograph.
+import random
+import ./balance { Load, load }
+import ./crowd { Crowd }
+import ./dog { Dog }
+import ./pool { Pool }
+import ./script { Line }
+import ./speeches { Speech }
+import ./vector { Vector, bearing }
+import ./venue { ticks_per_second }
+import ./verdict { Outcome, Pose, Verdict }
+import ./water { Body, Water }
+
+const line_ticks = 7 * ticks_per_second
+pub const speech_ticks: Int = script.line_count * line_ticks
+
+// A line has its effect only once there's been time to read it.
+const cue_ticks = 3 * ticks_per_second
+
+const bark_rest_ticks = ticks_per_second
+const pose_ticks = 5 * ticks_per_second
+pub const mark_radius: F64 = 0.9
+
+const opening_milliliters = 40_000
+const drops_per_tick = 4
+
+pub type Phase = speaking | posing(since: Int) | photographed
+
+// There's no field for the tilt. It's worked out from these whenever it's needed, so it can't get
+// out of step with them.
+pub type Round {
+  pub readonly speech: Speech,
+  pub readonly crowd: Crowd,
+  pub readonly dog: Dog,
+  pub readonly water: Water,
+  pub readonly pool: Pool = Pool {},
+  pub readonly phase: Phase = :speaking,
+  pub readonly ticks: Size = 0,
+  barked_at: Int? = none,
+  rng: random.Rng,
+}
+
+pub fn Round.new(speech: Speech, seed: Int) -> Round {
+  var rain = Water()
+  rain.rain(opening_milliliters)
+
+  // The guests begin a little away from the speaker, which is roughly level.
+  crowd = Crowd(speech.cast(), speech.position() * -0.13, seed)
+  Round {
+    speech,
+    crowd,
+    dog: Dog(speech.position() * -0.95),
+    water: rain,
+    rng: random.stream(seed, 1),
+  }
+}
+
+// Everything that weighs on the pontoon. A milliliter of water is a gram.
+fn Round.loads(self) -> List<Load> {
+  @crowd.guests.map(guest => load(guest.kind.grams, guest.position))
+    + venue.band.map(musician => load(71_000, musician))
+    + [
+      load(70_000, venue.bride),
+      load(70_000, venue.groom),
+      load(80_000, @speech.position()),
+      load(dog.grams, @dog.position),
+      load(@water.pooled, @pool.center),
+    ]
+}
+
+pub fn Round.slope(self) -> Vector { balance.slope(@loads()) }
+
+// Everyone who can be hit. Speakers wave their arms about, which makes them a wide target.
+fn Round.bodies(self) -> List<Body> {
+  bystanders = @crowd.guests.map(guest => guest.position) + venue.band
+  [
+    Body { place: :couple, position: venue.bride, radius: 0.36, height: 1.6 },
+    Body { place: :couple, position: venue.groom, radius: 0.36, height: 1.6 },
+    Body {
+      place: :speaker,
+      position: @speech.position(),
+      radius: venue.speaker_radius,
+      height: 1.6,
+    },
+    Body { place: :dog, position: @dog.position, radius: 0.35, height: 0.6 },
+  ] + bystanders.map(position => Body { place: :guests, position, radius: 0.28, height: 1.4 })
+}
+
+pub fn Round.outcome(self) -> Outcome { verdict.outcome(@speech, @water.landed) }
+
+// The rain lasts for just as long as the talking does.
+pub fn Round.is_talking(self) -> Bool { @outcome() == :unstopped and @ticks < speech_ticks }
+
+pub fn Round.line(self) -> Line {
+  script.line(@speech, min(@ticks / line_ticks, script.line_count - 1))
+}
+
+pub fn Round.seconds_left(self) -> Int {
+  end = match @phase {
+    :speaking => speech_ticks
+    :posing(since) => since + pose_ticks
+    :photographed => 0
+  }
+
+  max(end - @ticks, 0).ceil_div(ticks_per_second)
+}
+
+// Where the photographer wants the dog, which is beside the couple and well away from the evidence.
+pub fn Round.mark(self) -> Vector {
+  bearing(if @speech.degrees < 0 { 19.0 } else { -19.0 }) * 4.6
+}
+
+pub fn Round.pose(self) -> Pose {
+  if @dog.position.distance_to(@mark()) > mark_radius { return :absent }
+  if @dog.is_sitting() { :innocent } else { :shifty }
+}
+
+pub fn Round.verdict(self) -> Verdict {
+  claim result.score() == @water.landed.speaker
+
+  Verdict { speech: @speech, landed: @water.landed, pose: @pose() }
+}
+
+pub fn Round.ticks_since_bark(self) -> Int? { @barked_at.map(then => @ticks - then) }
+
+pub fn Round.lead_dog(edit self, place: Vector) {
+  if @phase != :photographed { @dog.lead_to(place) }
+}
+
+// Returns false if this is no time for barking, or the dog is still out of breath.
+pub fn Round.bark(edit self) -> Bool {
+  if @phase != :speaking { return false }
+  if @ticks_since_bark() is some(rest) and rest < bark_rest_ticks { return false }
+  @barked_at = @ticks
+  @crowd.stampede(@dog.aim())
+  true
+}
+
+pub fn Round.sit(edit self) {
+  if @phase is :posing(_) { @dog.is_told_to_sit = true }
+}
+
+pub fn Round.tick(edit self) {
+  if @phase == :photographed { return }
+  @ticks += 1
+  slope = @slope()
+  if @is_talking() { @speak() }
+  @dog.tick()
+  @crowd.tick(@dog.position, slope)
+  @spill(@pool.slosh(slope, @water.pooled))
+  if not @water.falling.is_empty() { _ = @water.fall(slope, @bodies()) }
+  @phase = @next_phase()
+}
+
+fn Round.speak(edit self) {
+  @water.rain(@speech.rain)
+  if @ticks % line_ticks == cue_ticks and @line().cue is some(cue) {
+    @crowd.sway(cue.heading(@speech.position()) * 0.85)
+  }
+}
+
+// Water leaves by the part of the hem that the pool is on.
+fn Round.spill(edit self, milliliters: Size) {
+  if milliliters == 0 { return }
+  outward = @pool.center.unit()
+  count = milliliters.ceil_div(250).clamp(1, drops_per_tick)
+  for _ in 0..count {
+    across = outward.quarter_turn() * (@rng.float() - @rng.float())
+    velocity = outward * (0.25 + 0.3 * @rng.float()) + across * 0.2
+    @water.spill(
+      milliliters.ceil_div(count),
+      outward * venue.awning_radius + across * 0.35,
+      velocity,
+    )
+  }
+}
+
+// Nothing is settled while there's water in the air.
+fn Round.next_phase(self) -> Phase {
+  if not @water.falling.is_empty() { return @phase }
+  match @phase {
+    :speaking if not @is_talking() => :posing(@ticks)
+    :posing(since) if @ticks >= since + pose_ticks => :photographed
+    else => @phase
+  }
+}

@@ -1,0 +1,104 @@
+import ./bot
+
+// The best man has been soaked, and the photographer has just called for everyone.
+fn just_silenced() -> Round {
+  var game = Round(:best_man, 1)
+  bot.herd(edit game, 20)
+  bot.tip_toward(edit game, game.speech.position())
+  game
+}
+
+test "at every tick, the tilt is what the people and the water add up to" (speech: Speech) {
+  var game = Round(speech, 7)
+  for tick in 0..1500 {
+    game.lead_dog(bearing(F64(tick)) * 2.5)
+    if tick == 1000 { expect game.bark() }
+    game.tick()
+
+    var kilogram_meters = (venue.bride + venue.groom) * 70.0 + speech.position() * 80.0
+    kilogram_meters += (venue.band[0] + venue.band[1]) * 71.0 + game.dog.position * 8.0
+    kilogram_meters += game.pool.center * (F64(game.water.pooled) / 1000.0)
+    for guest in game.crowd.guests {
+      kilogram_meters += guest.position * (F64(guest.kind.grams) / 1000.0)
+    }
+
+    expect game.slope().distance_to(kilogram_meters / 22_000.0) < 1e-4
+  }
+}
+
+test "every speech can be won by herding and then barking" (speech: Speech) {
+  var wins = 0
+  for seed in 0..6 {
+    var game = Round(speech, seed)
+    bot.herd(edit game, 26)
+    bot.tip_toward(edit game, speech.position())
+    if game.outcome() == :silenced { wins += 1 }
+  }
+
+  expect wins >= 4
+}
+
+test "herding holds the pool for longer than doing nothing" {
+  var accidents = 0
+  for seed in 0..12 {
+    var herded = Round(:boss, seed), ignored = Round(:boss, seed)
+    bot.herd(edit herded, 30)
+    bot.wait(edit ignored, 30)
+    expect herded.water.pooled == 40_000 + 30 * 60 * 110
+    if ignored.water.pooled < 100_000 { accidents += 1 }
+  }
+
+  expect accidents > 6
+}
+
+test "tipping it on the couple ends the speech, and scores nothing" {
+  var game = Round(:best_man, 1)
+  bot.herd(edit game, 20)
+  bot.tip_toward(edit game, bearing(12.0) * 4.0)
+  expect game.outcome() == :couple_wet and game.phase is :posing(_)
+  expect game.verdict().score() == 0
+}
+
+test "a miss scores nothing, and the speech goes on" {
+  var game = Round(:best_man, 1)
+  bot.herd(edit game, 20)
+  bot.tip_toward(edit game, bearing(-150.0) * 4.0)
+  expect game.water.landed.total() > 150_000 and game.verdict().score() == 0
+  expect game.phase == :speaking
+}
+
+test "the dog has to get its breath back between barks" {
+  var game = Round(:best_man, 1)
+  expect game.bark()
+  expect not game.bark()
+  bot.wait(edit game, 1)
+  expect game.bark()
+}
+
+test "the photograph flatters only a dog that's sitting on its mark" {
+  for (goes, sits, pose) in [
+    (true, true, Pose.innocent),
+    (true, false, Pose.shifty),
+    (false, true, Pose.absent),
+  ] {
+    var game = just_silenced()
+    expect not game.bark()
+    if goes { game.lead_dog(game.mark()) }
+    if sits { game.sit() }
+    bot.wait(edit game, 5)
+    expect game.phase == :photographed and game.verdict().pose == pose
+  }
+}
+
+test "the rash makes the grown-ups edge away from the speaker" {
+  var game = Round(:best_man, 1)
+  for _ in 0..24 * 60 - 1 { game.tick() }
+  before = copy game.crowd.guests
+  game.tick()
+  expect game.line().cue == :recoil
+  for i, guest in game.crowd.guests {
+    if guest.kind == :aunt {
+      expect guest.destination().x > before[i].destination().x + 0.3
+    }
+  }
+}
