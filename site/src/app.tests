@@ -1,4 +1,4 @@
-import test_tabs { css, open_tab, wait }
+import test_tabs { TestColor, css, open_tab, wait }
 
 with test_tabs
 
@@ -16,4 +16,11 @@ test "the pool catches the same two colors" {
   left = tab.color_at(css("#stage"), 595.0, 138.0)
   right = tab.color_at(css("#stage"), 685.0, 138.0)
   expect left.r > left.g + 50 and right.g > right.r + 50
+}
+
+test "the best man stands on the left in blue, and the bride at the front in white" {
+  tab = open_tab("/")
+  wait(100ms)
+  expect tab.color_at(css("#stage"), 298.0, 512.0) == TestColor { r: 61, g: 134, b: 245, a: 255 }
+  expect tab.color_at(css("#stage"), 611.0, 640.0) == TestColor { r: 255, g: 250, b: 244, a: 255 }
 }
