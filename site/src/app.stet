@@ -1,5 +1,19 @@
-import ./stage { Stage }
+import ./controls
+import ./game
+import ./views/cards
+import ./views/stage { Stage }
 
 view Page() {
-  <main class="dark"><Stage/></main>
+  <main
+    class="dark"
+    on.keydown={controls.press_key(event)}
+    on.keyup={controls.release_key(event.code)}
+  >
+    <Stage/>
+    match game.screen {
+      :briefing => <cards.Welcome/>
+      :paused => <cards.Paused/>
+      :playing => {}
+    }
+  </main>
 }

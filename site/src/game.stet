@@ -1,4 +1,58 @@
-// The state of the game.
+// The state of the game, and the loop that runs it.
 import ./rules/round { Round }
+import ./rules/speeches { Speech }
+import ./rules/vector { Vector }
+import ./rules/venue { tick_seconds }
 
-pub var round = Round(:best_man, 1)
+// After a stall, the game slows down and doesn't leap ahead.
+const longest_frame_seconds = 0.25
+
+pub type Screen = briefing | playing | paused
+
+pub var screen = Screen.briefing
+pub var round = new_round(:best_man)
+
+fn new_round(speech: Speech) -> Round { Round(speech, Random.below(1_000_000)) }
+
+pub fn play() { @screen = :playing }
+
+pub fn pause() {
+  if @screen == :playing { @screen = :paused }
+}
+
+pub fn retry() {
+  @round = new_round(@round.speech)
+  play()
+}
+
+pub fn lead_dog(place: Vector) { @round.lead_dog(place) }
+
+// The one button barks during the speech, and sits for the photograph.
+pub fn bark_or_sit() {
+  if @screen != :playing { return }
+  _ = @round.bark()
+  @round.sit()
+}
+
+// The rules take equal ticks, so the game plays the same on every screen.
+task run_round {
+  run while @screen == :playing
+
+  var last_frame = await Window.next_frame(), owed = 0.0
+  loop {
+    now = await Window.next_frame()
+    owed += min((now - last_frame) / 1000.0, longest_frame_seconds)
+    last_frame = now
+    while owed >= tick_seconds {
+      @round.tick()
+      owed -= tick_seconds
+    }
+  }
+}
+
+task pause_when_away {
+  loop {
+    await Window.wait_for(["blur", "visibilitychange"])
+    pause()
+  }
+}

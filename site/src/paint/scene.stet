@@ -8,6 +8,7 @@ import ./brush { Brush }
 import ./camera { Camera }
 import ./collie
 import ./guests
+import ./markings
 import ./pontoon
 import ./top_table
 import ./waterfront
@@ -18,9 +19,11 @@ pub fn paint(brush: Brush, framing: Camera, town: HTMLCanvasElement, round: Roun
   waterfront.paint(brush, camera, town, seconds)
   if round.is_talking() { waterfront.rain(brush, camera, seconds) }
   pontoon.paint(brush, camera, seconds)
+  camera.flat(brush, 0.0, () => markings.on_deck(brush, round, seconds))
   awning.rigging(brush, camera, round.pool)
   everyone(brush, camera, round, seconds)
   awning.paint(brush, camera, round.pool, round.water.pooled, seconds)
+  markings.over_dog(brush, camera, round)
 }
 
 type Actor = guest(Int) | musician(Int) | speaker | bride | groom | dog

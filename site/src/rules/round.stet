@@ -121,6 +121,11 @@ pub fn Round.verdict(self) -> Verdict {
   Verdict { speech: @speech, landed: @water.landed, pose: @pose() }
 }
 
+// Whether a bark from here would send everyone toward the speaker.
+pub fn Round.is_lined_up(self) -> Bool {
+  (@dog.aim() * venue.drip_line).distance_to(@speech.position()) < venue.speaker_radius * 0.7
+}
+
 pub fn Round.ticks_since_bark(self) -> Int? { @barked_at.map(then => @ticks - then) }
 
 pub fn Round.lead_dog(edit self, place: Vector) {

@@ -1,17 +1,20 @@
 // The canvas that fills the window.
 import browser
-import ./game
-import ./paint/brush { Brush }
-import ./paint/camera
-import ./paint/scene
-import ./paint/waterfront
-import ./rules/vector { Vector }
+import ../controls
+import ../game
+import ../paint/brush { Brush }
+import ../paint/camera
+import ../paint/scene
+import ../paint/waterfront
+import ../rules/vector { Vector }
 
 pub view Stage() {
   <canvas
     id="stage"
     role="img"
     aria-label="A wedding on a pontoon, under an awning full of rain"
+    on.pointermove={controls.move_pointer(event)}
+    on.pointerdown={controls.press_pointer(event)}
     on.mount={await animate(element)}
   ></canvas>
 }

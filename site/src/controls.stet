@@ -1,0 +1,90 @@
+// Turns keys and pointers into orders for the dog.
+import widgets/shortcuts { Command, Listener }
+import ./game
+import ./paint/camera { Camera }
+import ./rules/vector { Vector }
+
+type Order = bark_or_sit | pause
+
+const commands: List<Command<Order>> = [
+  Command { id: Order.bark_or_sit, label: "Bark, or sit", keys: "space" },
+  Command { id: Order.pause, label: "Pause", keys: "p" },
+  Command { id: Order.pause, label: "Pause", keys: "escape" },
+]
+
+var listener = Listener()
+var held_keys = Set<Text>()
+
+// These are the keys' places and not their letters, so they suit any layout.
+fn direction_of(code: Str) -> Vector? {
+  match code {
+    "ArrowLeft" | "KeyA" => Vector { x: -1.0 }
+    "ArrowRight" | "KeyD" => Vector { x: 1.0 }
+    "ArrowUp" | "KeyW" => Vector { y: -1.0 }
+    "ArrowDown" | "KeyS" => Vector { y: 1.0 }
+    else => none
+  }
+}
+
+pub fn press_key(event: KeyEvent) {
+  if game.screen != :playing or event.ctrl or event.meta or event.alt { return }
+  if direction_of(event.code) is not none {
+    event.prevent_default()
+    if not event.repeat { @held_keys.add(event.code) }
+  } else if @listener.press(event, commands) is some(order) and not event.repeat {
+    obey(order)
+  }
+}
+
+fn obey(order: Order) {
+  match order {
+    :pause => game.pause()
+    :bark_or_sit => {
+      // An arrow that's still held would pull the dog straight up again.
+      if game.round.phase != :speaking { release_all() }
+      game.bark_or_sit()
+    }
+  }
+}
+
+pub fn release_key(code: Str) {
+  if not @held_keys.has(code) { return }
+  @held_keys.swap_remove(code)
+  follow_keys()
+}
+
+fn release_all() {
+  for code in copy @held_keys { release_key(code) }
+}
+
+// With no keys held, this stops the dog where it is.
+fn follow_keys() {
+  var heading = Vector {}
+  for code in @held_keys { heading += direction_of(code) else Vector {} }
+  game.lead_dog(game.round.dog.position + heading.unit() * 1.2)
+}
+
+task steer {
+  run while not @held_keys.is_empty()
+
+  // A key that's let go in a dialog or another window is never reported.
+  while game.screen == :playing {
+    follow_keys()
+    _ = await Window.next_frame()
+  }
+
+  release_all()
+}
+
+pub fn move_pointer(event: PointerEvent) {
+  framing = camera.fitting(Vector { x: event.width, y: event.height })
+  tilted = Camera { ..framing, slope: game.round.slope() }
+  game.lead_dog(tilted.place_at(Vector { x: event.x, y: event.y }))
+}
+
+// A finger has to come down just to lead the dog, so it barks by the button instead.
+pub fn press_pointer(event: PointerEvent) {
+  move_pointer(event)
+  is_only_leading = (event.touch or event.pen) and game.round.phase == :speaking
+  if event.button == 0 and not is_only_leading { game.bark_or_sit() }
+}
