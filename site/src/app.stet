@@ -1,6 +1,7 @@
 import ./controls
 import ./game
 import ./views/cards
+import ./views/hud { Hud }
 import ./views/stage { Stage }
 
 view Page() {
@@ -10,6 +11,7 @@ view Page() {
     on.keyup={controls.release_key(event.code)}
   >
     <Stage/>
+    if game.screen is :playing | :paused { <Hud/> }
     match game.screen {
       :briefing => <cards.Welcome/>
       :paused => <cards.Paused/>

@@ -1,4 +1,5 @@
-import test_tabs { BrowserTab, TestColor, css, open_tab, wait }
+import test_tabs { TestColor, css, open_tab, wait }
+import ./helpers { start }
 
 with test_tabs
 
@@ -23,13 +24,6 @@ test "the best man stands on the left in blue, and the bride at the front in whi
   wait(100ms)
   expect tab.color_at(css("#stage"), 298.0, 512.0) == TestColor { r: 61, g: 134, b: 245, a: 255 }
   expect tab.color_at(css("#stage"), 611.0, 640.0) == TestColor { r: 255, g: 250, b: 244, a: 255 }
-}
-
-fn start() -> BrowserTab {
-  tab = open_tab("/")
-  tab.set_frame_rate(5)
-  tab.click("Slip the leash")
-  tab
 }
 
 test "the game pauses for P, for Escape and when the tab is hidden" {

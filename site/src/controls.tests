@@ -1,0 +1,46 @@
+import test_tabs { css, wait }
+import ./helpers { gauge, point_to, start }
+
+with test_tabs
+
+test "the dog runs to the pointer" {
+  tab = start()
+  point_to(tab, -3.0, -2.0)
+  wait(2s)
+  expect gauge(tab, "dog", "cx").is_near(-3.0, 0.05) and gauge(tab, "dog", "cy").is_near(-2.0, 0.15)
+}
+
+test "the dog runs while a key is held, and stops when it's let go" {
+  tab = start()
+  from = gauge(tab, "dog", "cx")
+  tab.key_down("left")
+  wait(1s)
+  tab.key_up("left")
+  stopped_at = gauge(tab, "dog", "cx")
+  wait(1s)
+  expect stopped_at < from - 2.0 and gauge(tab, "dog", "cx") == stopped_at
+}
+
+test "a key that's let go during a pause doesn't stay held" {
+  tab = start()
+  tab.key_down("a")
+  wait(500ms)
+  tab.press("p")
+  wait(500ms)
+  tab.key_up("a")
+  stopped_at = gauge(tab, "dog", "cx")
+  tab.click("Carry on")
+  wait(1s)
+  expect gauge(tab, "dog", "cx") == stopped_at
+}
+
+test "a finger leads the dog without barking, and the button barks" {
+  tab = start()
+  tab.finger_down(css("#stage"), 1020.0, 502.0)
+  tab.finger_up()
+  wait(3s)
+  expect gauge(tab, "dog", "cx") > 4.5 and gauge(tab, "weight", "cx") > -1.5
+  tab.tap("Bark!")
+  wait(3s)
+  expect gauge(tab, "weight", "cx") < -3.5
+}

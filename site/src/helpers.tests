@@ -1,0 +1,33 @@
+// Steps that the page's tests share. The window is 1280 by 800.
+import test_tabs { BrowserTab, css, open_tab }
+
+pub fn start() -> BrowserTab {
+  tab = open_tab("/")
+  tab.set_frame_rate(4)
+  tab.click("Slip the leash")
+  tab
+}
+
+// Points at a place on a level deck, in meters. A meter is 81.6 pixels across, and 35.1 deep.
+pub fn point_to(tab: BrowserTab, x: F64, y: F64) {
+  tab.point_at(css("#stage"), 640.0 + 81.6 * x, 502.0 + 35.1 * y)
+}
+
+pub fn click_here(tab: BrowserTab) {
+  tab.pointer_down()
+  tab.pointer_up()
+}
+
+pub fn text_of(tab: BrowserTab, selector: Str) -> Text { tab.texts(css(selector)).join(" | ") }
+
+// The number that an element's text begins with.
+pub fn number_in(tab: BrowserTab, selector: Str) -> Int {
+  text = text_of(tab, selector)
+  text.cut(' ').0.to_int() else panic("there's no number")
+}
+
+// Reads a measurement off the gauge, in meters.
+pub fn gauge(tab: BrowserTab, part: Str, attribute: Str) -> F64 {
+  text = tab.attribute(css("figure .{part}"), attribute) else panic("there's no such attribute")
+  text.to_float() else panic("it isn't a number")
+}

@@ -1,0 +1,70 @@
+// The figures, the speech and the buttons round the edge of the window.
+import icons { Icon }
+import ../game
+import ../rules/verdict { liters }
+import ./gauge { Gauge }
+
+pub view Hud() {
+  live speech = game.round.speech
+  live is_speaking = game.round.phase == :speaking
+  live pooled = liters(game.round.water.pooled)
+  live scored = liters(game.round.water.landed.speaker)
+
+  <header>
+    <div class="plate">
+      <small id="progress">
+        "Speech {@speech.number()} of 5"
+        if @is_speaking { " · {game.round.seconds_left()} s left" }
+      </small>
+      <h2>{@speech.speaker}</h2>
+    </div>
+    <dl class="plate">
+      <div class.enough={@pooled + @scored >= @speech.liters}>
+        <dt>"In the awning"</dt>
+        <dd id="pooled">"{@pooled} L"</dd>
+      </div>
+      <div class.enough={@scored >= @speech.liters}>
+        <dt>"On the speaker"</dt>
+        <dd id="scored">"{@scored} " <small>"of {@speech.liters} L"</small></dd>
+      </div>
+    </dl>
+  </header>
+  <footer>
+    <Gauge/>
+    <Caption/>
+    <div class="buttons">
+      <button class="icon" aria-label="Pause" on.click={game.pause()}>
+        <Icon name={icons.pause}/>
+      </button>
+      <button class="bark" class.sit={not @is_speaking} on.click={game.bark_or_sit()}>
+        if @is_speaking { "Bark!" } else { "Sit!" }
+      </button>
+    </div>
+  </footer>
+}
+
+view Caption() {
+  live line = game.round.line()
+
+  <p id="caption" class.urgent={game.round.phase != :speaking} role="status">
+    if game.round.phase != :speaking {
+      <q>"Photograph in {game.round.seconds_left()}…"</q>
+      <small>
+        if game.round.pose() == :innocent {
+          "Good dog. Stay."
+        } else {
+          "Run to the gold circle, and sit!"
+        }
+      </small>
+    } else {
+      match game.round.outcome() {
+        :silenced => <q>"And another thi—blblblblbl"</q>
+        :couple_wet => <q>"NOT THE DRESS!"</q>
+        :unstopped => {
+          <q>{@line.words}</q>
+          if @line.cue is some(cue) { <small>{cue.direction}</small> }
+        }
+      }
+    }
+  </p>
+}

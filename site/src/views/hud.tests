@@ -1,0 +1,28 @@
+import test_tabs { wait }
+import ../helpers { gauge, number_in, start, text_of }
+
+with test_tabs
+
+test "the figures follow the rain and the clock" {
+  tab = start()
+  expect text_of(tab, "#progress, dd") == "Speech 1 of 5 · 70 s left | 40 L | 0 of 120 L"
+  expect text_of(tab, "#caption") == "…which brings us to the second day of the stag weekend."
+
+  // It rains 5.7 liters a second, and the first frame may come a quarter of a second late.
+  wait(10500ms)
+  pooled = number_in(tab, "#pooled")
+  expect 97 <= pooled <= 99 and text_of(tab, "#progress") == "Speech 1 of 5 · 60 s left"
+  expect gauge(tab, "pool", "r").is_near(1.24, 0.01)
+  expect text_of(tab, "#caption").contains("marinade")
+}
+
+test "nothing happens during a pause, and a restart empties the awning" {
+  tab = start()
+  wait(2s)
+  tab.click("Pause")
+  before = text_of(tab, "#progress, dd")
+  wait(3s)
+  expect text_of(tab, "#progress, dd") == before and number_in(tab, "#pooled") > 45
+  tab.click("Restart this speech")
+  expect number_in(tab, "#pooled") == 40
+}
