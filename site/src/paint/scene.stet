@@ -7,6 +7,7 @@ import ./awning
 import ./brush { Brush }
 import ./camera { Camera }
 import ./collie
+import ./deluge
 import ./guests
 import ./markings
 import ./pontoon
@@ -19,10 +20,14 @@ pub fn paint(brush: Brush, framing: Camera, town: HTMLCanvasElement, round: Roun
   waterfront.paint(brush, camera, town, seconds)
   if round.is_talking() { waterfront.rain(brush, camera, seconds) }
   pontoon.paint(brush, camera, seconds)
+  camera.flat(brush, 0.0, () => deluge.stains(brush, round.traces.stains))
   camera.flat(brush, 0.0, () => markings.on_deck(brush, round, seconds))
   awning.rigging(brush, camera, round.pool)
+  deluge.falling(brush, camera, round.water.falling.filter(drop => drop.position.y < 0.0))
   everyone(brush, camera, round, seconds)
   awning.paint(brush, camera, round.pool, round.water.pooled, seconds)
+  deluge.falling(brush, camera, round.water.falling.filter(drop => drop.position.y >= 0.0))
+  deluge.sprays(brush, camera, round.traces.sprays)
   markings.over_dog(brush, camera, round)
 }
 

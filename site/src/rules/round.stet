@@ -6,6 +6,7 @@ import ./dog { Dog }
 import ./pool { Pool }
 import ./script { Line }
 import ./speeches { Speech }
+import ./traces { Traces }
 import ./vector { Vector, bearing }
 import ./venue { ticks_per_second }
 import ./verdict { Outcome, Pose, Verdict }
@@ -34,6 +35,7 @@ pub type Round {
   pub readonly dog: Dog,
   pub readonly water: Water,
   pub readonly pool: Pool = Pool {},
+  pub readonly traces: Traces = Traces {},
   pub readonly phase: Phase = :speaking,
   pub readonly ticks: Size = 0,
   barked_at: Int? = none,
@@ -153,7 +155,7 @@ pub fn Round.tick(edit self) {
   @dog.tick()
   @crowd.tick(@dog.position, slope)
   @spill(@pool.slosh(slope, @water.pooled))
-  if not @water.falling.is_empty() { _ = @water.fall(slope, @bodies()) }
+  @traces.tick(@water.fall(slope, @bodies()))
   @phase = @next_phase()
 }
 
