@@ -143,3 +143,54 @@ dialog.banner::backdrop {
   .panel button { flex-basis: 100%; }
   .panel b { display: inline; margin-right: 0.4em; font-size: 1.1rem; }
 }
+
+/* The photograph */
+
+dialog.photograph {
+  display: flex;
+  flex-direction: row;
+  align-items: safe center;
+  gap: 2rem;
+  width: min(68rem, 96vw);
+  max-width: none;
+  max-height: 96dvh;
+  padding: clamp(1rem, 4vmin, 2rem);
+}
+
+dialog.photograph .polaroid { flex: 2.2 1 0; min-width: 0; }
+dialog.photograph .stack { --gap: 0.6rem; flex: 1 1 0; margin: 0; }
+dialog.photograph h2 { outline: none; }
+
+.polaroid {
+  display: block;
+  width: 100%;
+  height: auto;
+  box-shadow: 0 0.6rem 2rem #000a;
+  rotate: -1.5deg;
+}
+
+#tally,
+#tally div { display: flex; justify-content: space-between; gap: 0; margin: 0; }
+#tally { flex-direction: column; }
+#tally div { padding: 0.15rem 0; border-bottom: var(--edge); }
+#tally div:first-child { color: var(--green); font-size: 1.3rem; font-weight: 800; }
+#tally div.dry { color: #998cb8; }
+#tally :is(dt, dd) { margin: 0; color: inherit; font: inherit; }
+
+@media (max-width: 600px) {
+  dialog.photograph { flex-direction: column; align-items: stretch; gap: 1.2rem; }
+  dialog.photograph :is(.polaroid, .stack) { flex: none; }
+}
+
+@media (prefers-reduced-motion: no-preference) {
+  dialog.photograph::backdrop { animation: flash 0.7s ease-out; }
+  dialog.photograph .polaroid { animation: develop 1.5s ease-out; }
+}
+
+@keyframes flash {
+  from { background: #fff; }
+}
+
+@keyframes develop {
+  from { filter: brightness(3) saturate(0); rotate: 3deg; }
+}

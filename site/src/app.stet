@@ -2,6 +2,7 @@ import ./controls
 import ./game
 import ./views/cards
 import ./views/hud { Hud }
+import ./views/photograph { Photograph }
 import ./views/stage { Stage }
 
 view Page() {
@@ -15,6 +16,7 @@ view Page() {
     match game.screen {
       :briefing => <cards.Welcome/>
       :paused => <cards.Paused/>
+      :photograph => <Photograph/>
       :playing => {}
     }
   </main>

@@ -7,7 +7,7 @@ import ./rules/venue { tick_seconds }
 // After a stall, the game slows down and doesn't leap ahead.
 const longest_frame_seconds = 0.25
 
-pub type Screen = briefing | playing | paused
+pub type Screen = briefing | playing | paused | photograph
 
 pub var screen = Screen.briefing
 pub var round = new_round(:best_man)
@@ -39,7 +39,7 @@ task run_round {
   run while @screen == :playing
 
   var last_frame = await Window.next_frame(), owed = 0.0
-  loop {
+  while @round.phase != :photographed {
     now = await Window.next_frame()
     owed += min((now - last_frame) / 1000.0, longest_frame_seconds)
     last_frame = now
@@ -48,6 +48,8 @@ task run_round {
       owed -= tick_seconds
     }
   }
+
+  @screen = :photograph
 }
 
 task pause_when_away {

@@ -1,5 +1,5 @@
 // Steps that the page's tests share. The window is 1280 by 800.
-import test_tabs { BrowserTab, css, open_tab }
+import test_tabs { BrowserTab, becomes_true, css, open_tab, wait }
 
 pub fn start() -> BrowserTab {
   tab = open_tab("/")
@@ -30,4 +30,18 @@ pub fn number_in(tab: BrowserTab, selector: Str) -> Int {
 pub fn gauge(tab: BrowserTab, part: Str, attribute: Str) -> F64 {
   text = tab.attribute(css("figure .{part}"), attribute) else panic("there's no such attribute")
   text.to_float() else panic("it isn't a number")
+}
+
+// Lets the awning fill, barks from straight across the floor from this many degrees, and waits for
+// the photographer.
+pub fn tip_toward(tab: BrowserTab, degrees: F64, after: Duration) {
+  wait(after)
+  point_to(tab, -3.0 * degrees.to_radians().sin(), -3.0 * degrees.to_radians().cos())
+  wait(1s)
+  click_here(tab)
+  expect becomes_true(12s, () => tab.is_visible("Sit!"))
+}
+
+pub fn wait_for_photograph(tab: BrowserTab) {
+  expect becomes_true(8s, () => tab.count(css(".polaroid")) == 1)
 }

@@ -41,16 +41,16 @@ pub fn sprays(brush: Brush, camera: Camera, all: [Spray]) {
     force = F64(drop.milliliters).sqrt() / 28.0
     for i in 0..2 {
       fling = bearing(360.0 * scatter(seed, i)) * (force * (0.4 + scatter(seed, i + 2)))
-      rise = force * 3.0 * scatter(seed, i + 4) * life * (1.0 - life)
+      rise = force * 5.0 * scatter(seed, i + 4) * life * (1.0 - life)
       at = camera.at(
-        drop.position + fling * (0.7 * life),
+        drop.position + fling * (1.7 * life),
         height: shown_height(drop) * (1.0 - life * life) + rise,
       )
       brush.disc(
         faded(tint(drop), 1.0 - 0.7 * life),
         at.x,
         at.y,
-        camera.scale * (0.015 + 0.04 * force),
+        camera.scale * (0.012 + 0.05 * force * scatter(seed, i + 6)),
       )
     }
   }

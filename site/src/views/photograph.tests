@@ -1,0 +1,43 @@
+import test_tabs { css, wait }
+import ../helpers {
+  click_here, number_in, point_to, start, text_of, tip_toward, wait_for_photograph,
+}
+
+with test_tabs
+
+test "soak the best man, sit on the mark, and keep the picture" {
+  set_time_limit(120s)
+  tab = start()
+  tip_toward(tab, -70.0, 15s)
+  scored = number_in(tab, "#scored")
+
+  // That's the 40 liters that it began with, and 5.7 a second for 20 to 23 seconds.
+  expect 150 <= scored <= 171
+  point_to(tab, 1.5, 4.3)
+  click_here(tab)
+  wait(2s)
+  expect tab.is_visible("Good dog. Stay.")
+  wait_for_photograph(tab)
+  tab.press("space")
+  expect tab.name_of(css(".polaroid")) == "Nobody suspects a thing."
+  expect text_of(tab, "#explanation")
+    == "You needed 120 L and delivered {scored} L. The couple are bone dry."
+  expect tab.texts(css("#tally div"))[..2] == ["The speaker {scored} L", "The couple 0 L"]
+
+  tab.click("Save the photograph")
+  expect test_tabs.becomes_true(5s, () => tab.downloads().size == 1)
+}
+
+test "soaking the couple scores nothing, and the speech has to be tried again" {
+  set_time_limit(120s)
+  tab = start()
+  tip_toward(tab, 12.0, 10s)
+  wait_for_photograph(tab)
+  expect tab.is_visible("You got the couple.")
+  expect tab.name_of(css(".polaroid")) == "The dog declined to pose. Suspicious."
+  expect text_of(tab, "#tally div:first-child") == "The speaker 0 L"
+  expect number_in(tab, "#tally div:nth-child(2) dd") > 50
+  wait(2s)
+  tab.press("enter")
+  expect text_of(tab, "#progress, dd") == "Speech 1 of 5 · 70 s left | 40 L | 0 of 120 L"
+}

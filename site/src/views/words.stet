@@ -1,0 +1,43 @@
+// What the page has to say about a speech, before and after.
+import ../rules/speeches { Speech }
+import ../rules/verdict { Outcome, Pose, Verdict, liters }
+import ../rules/water { Place }
+
+pub table headline(outcome: Outcome) -> Str {
+  :silenced   => "Speech over."
+  :unstopped  => "They got to the toast."
+  :couple_wet => "You got the couple."
+}
+
+pub table caption(outcome: Outcome, pose: Pose) -> Str {
+  :silenced   | :innocent => "Nobody suspects a thing."
+  :couple_wet | :innocent => "Must have been some other dog."
+  :unstopped  | :innocent => "A good dog, unfortunately."
+  _           | :shifty   => "Why won’t that dog sit? What does it know?"
+  _           | :absent   => "The dog declined to pose. Suspicious."
+}
+
+pub table place_name(place: Place) -> Str {
+  :speaker => "The speaker"
+  :couple  => "The couple"
+  :guests  => "Bystanders"
+  :dog     => "You"
+  :deck    => "The deck"
+  :harbor  => "The harbor"
+}
+
+// A splash on the bride loses the speech, so it mustn't be shown as 0 L.
+pub fn amount(milliliters: Size) -> Text {
+  if 0 < milliliters < 1000 { "{milliliters} mL" } else { "{liters(milliliters)} L" }
+}
+
+expect [0, 66, 1999].map(it => amount(it)) == ["0 L", "66 mL", "1 L"]
+
+pub fn explanation(result: Verdict) -> Text {
+  (scored, needed) = (amount(result.score()), result.speech.liters)
+  match result.outcome() {
+    :silenced => "You needed {needed} L and delivered {scored}. The couple are bone dry."
+    :unstopped => "It takes {needed} L to stop this one, and you delivered {scored}."
+    :couple_wet => "They took {amount(result.landed.couple)}, and they must stay dry. Let the pool settle before you bark, and aim a little wide of them."
+  }
+}
