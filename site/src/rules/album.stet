@@ -1,0 +1,49 @@
+// The speeches that have been stopped so far, and the score that they add up to.
+import ./round { Round }
+import ./speeches { Speech }
+import ./verdict { liters }
+
+pub type Album { pub readonly pages: List<Round> = [] }
+  // No speech is skipped or counted twice.
+  claim every i in 0..@pages.size { Int(@pages[i].speech) == i }
+  // Nothing counts unless the speaker was stopped and the couple stayed completely dry.
+  claim every page in @pages {
+    page.water.landed.couple == 0 and page.water.landed.speaker >= page.speech.liters * 1000
+  }
+
+pub fn Album.new() -> Album { Album {} }
+
+pub fn Album.next_speech(self) -> Speech? { Speech.all.get(@pages.size) }
+
+// The liters that count for this speech, or none if it hasn't been stopped.
+pub fn Album.score_for(self, speech: Speech) -> Int? {
+  liters((try @pages.get(Int(speech))).water.landed.speaker)
+}
+
+pub fn Album.score(self) -> Int {
+  claim result == @pages.sum(page => page.water.landed.speaker / 1000)
+
+  @pages.sum(page => liters(page.verdict().score()))
+}
+
+// Keeps the best attempt at each speech.
+pub fn Album.offer(edit self, attempt: Round) {
+  // A win at the next speech is always kept, and trying again never loses anything.
+  claim if attempt.outcome() == :silenced and Int(attempt.speech) == old @pages.size {
+    @pages.size == old @pages.size + 1
+  }
+
+  claim @pages.size >= old @pages.size
+  claim every i in 0..old @pages.size {
+    @pages[i].water.landed.speaker >= (old @pages)[i].water.landed.speaker
+  }
+
+  if attempt.outcome() != :silenced { return }
+  index = Int(attempt.speech)
+  if index == @pages.size {
+    @pages.push(attempt)
+  } else if index < @pages.size
+      and attempt.water.landed.speaker > @pages[index].water.landed.speaker {
+    @pages[index] = attempt
+  }
+}
