@@ -124,6 +124,10 @@ dialog.banner::backdrop {
   line-height: 1.3;
 }
 
+.panel p:nth-child(3) {
+  flex-grow: 0;
+}
+
 .panel b {
   display: block;
   color: var(--gold);
@@ -134,8 +138,12 @@ dialog.banner::backdrop {
   align-self: center;
 }
 
-.panel small {
+.panel footer {
+  display: flex;
+  flex-wrap: wrap;
   flex-basis: 100%;
+  justify-content: space-between;
+  margin: 0;
 }
 
 @media (max-width: 600px) {
@@ -193,4 +201,28 @@ dialog.photograph h2 { outline: none; }
 
 @keyframes develop {
   from { filter: brightness(3) saturate(0); rotate: 3deg; }
+}
+
+/* The album */
+
+dialog.album {
+  display: grid;
+  grid-template-columns: repeat(auto-fit, minmax(min(17rem, 100%), 1fr));
+  grid-auto-rows: max-content;
+  align-items: center;
+  gap: 1.5rem;
+  width: min(72rem, 96vw);
+  max-width: none;
+  max-height: 96dvh;
+  padding: 1.5rem;
+}
+
+.album :is(figure, .stack) { --gap: 0.6rem; margin: 0; text-align: center; }
+.album figure:nth-child(odd) .polaroid { rotate: 1.8deg; }
+.album figcaption { margin-top: 0.7rem; color: var(--cream); font-size: 1rem; }
+
+#total {
+  color: var(--green);
+  font: italic 700 4.2rem/1 var(--font-heading);
+  text-shadow: 0 0 0.5em #12c984;
 }

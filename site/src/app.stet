@@ -14,9 +14,11 @@ view Page() {
     <Stage/>
     if game.screen is :playing | :paused { <Hud/> }
     match game.screen {
-      :briefing => <cards.Welcome/>
+      :briefing if game.round.speech == :best_man => <cards.Welcome/>
+      :briefing => <cards.Briefing speech={game.round.speech}/>
       :paused => <cards.Paused/>
       :photograph => <Photograph/>
+      :finale => <cards.Finale/>
       :playing => {}
     }
   </main>

@@ -1,4 +1,7 @@
 // The state of the game, and the loop that runs it.
+import json { Json }
+import storage
+import ./rules/album { Album }
 import ./rules/round { Round }
 import ./rules/speeches { Speech }
 import ./rules/vector { Vector }
@@ -7,10 +10,17 @@ import ./rules/venue { tick_seconds }
 // After a stall, the game slows down and doesn't leap ahead.
 const longest_frame_seconds = 0.25
 
-pub type Screen = briefing | playing | paused | photograph
+pub type Screen = briefing | playing | paused | photograph | finale
+
+data Record { liters: Size = 0 }
+Record is Json
 
 pub var screen = Screen.briefing
 pub var round = new_round(:best_man)
+pub var album = Album()
+
+live record = storage.slot("record", Record {})
+pub live best_score = @record.value.liters
 
 fn new_round(speech: Speech) -> Round { Round(speech, Random.below(1_000_000)) }
 
@@ -23,6 +33,27 @@ pub fn pause() {
 pub fn retry() {
   @round = new_round(@round.speech)
   play()
+}
+
+pub fn move_on() {
+  if @album.next_speech() is some(speech) {
+    @round = new_round(speech)
+    @screen = :briefing
+  } else {
+    @screen = :finale
+  }
+}
+
+pub fn start_over() {
+  @album = Album()
+  move_on()
+}
+
+fn take_photograph() {
+  @album.offer(@round)
+  @screen = :photograph
+  score = @album.score()
+  if score > @best_score { @record.change(it => it.liters = max(it.liters, score)) }
 }
 
 pub fn lead_dog(place: Vector) { @round.lead_dog(place) }
@@ -49,7 +80,7 @@ task run_round {
     }
   }
 
-  @screen = :photograph
+  take_photograph()
 }
 
 task pause_when_away {

@@ -8,9 +8,11 @@ pub fn start() -> BrowserTab {
   tab
 }
 
-// Points at a place on a level deck, in meters. A meter is 81.6 pixels across, and 35.1 deep.
+// Points at a place on the deck, in meters. A meter is 81.6 pixels across, and 35.1 deep, and the
+// gauge says how far the tilt has lowered that place.
 pub fn point_to(tab: BrowserTab, x: F64, y: F64) {
-  tab.point_at(css("#stage"), 640.0 + 81.6 * x, 502.0 + 35.1 * y)
+  dip = (gauge(tab, "weight", "cx") * x + gauge(tab, "weight", "cy") * y / 2.0) / 60.0
+  tab.point_at(css("#stage"), 640.0 + 81.6 * x, 502.0 + 35.1 * y + 81.6 * dip)
 }
 
 pub fn click_here(tab: BrowserTab) {
@@ -32,14 +34,14 @@ pub fn gauge(tab: BrowserTab, part: Str, attribute: Str) -> F64 {
   text.to_float() else panic("it isn't a number")
 }
 
-// Lets the awning fill, barks from straight across the floor from this many degrees, and waits for
-// the photographer.
-pub fn tip_toward(tab: BrowserTab, degrees: F64, after: Duration) {
+// Lets the awning fill, barks from straight across the floor from this many degrees, and returns
+// whether that brought the photographer.
+pub fn tip_toward(tab: BrowserTab, degrees: F64, after: Duration) -> Bool {
   wait(after)
   point_to(tab, -3.0 * degrees.to_radians().sin(), -3.0 * degrees.to_radians().cos())
-  wait(1s)
+  wait(1250ms)
   click_here(tab)
-  expect becomes_true(12s, () => tab.is_visible("Sit!"))
+  becomes_true(10s, () => tab.is_visible("Sit!"))
 }
 
 pub fn wait_for_photograph(tab: BrowserTab) {

@@ -1,21 +1,24 @@
-// The cards that come before a speech, and interrupt it.
+// The cards that come before a speech, interrupt it, and end the evening.
 import widgets/dialog
 import ../game
+import ../rules/speeches { Speech }
+import ./photograph { Polaroid }
+import ./words
 
 pub view Welcome() {
   <dialog.AlertDialog class="banner" aria-label="Welcome" on.close={}>
     <h1>"Sheepdog " <span>"at the Wedding"</span></h1>
     <div class="panel">
       <p>
-        <b>"1. Herd"</b>"Nudge the guests to keep the deck level while the awning fills with rain."
+        <b>"1. Herd"</b>"Keep the deck level while the awning fills. {words.newcomer(:best_man).1}"
       </p>
       <p>
         <b>"2. Bark"</b>
-        "Stand opposite the best man, and send it all his way. The couple must stay dry."
+        "With {Speech.best_man.liters} L or as much as you dare, stand opposite the best man and bark. The couple must stay dry."
       </p>
       <p><b>"3. Sit"</b>"Look innocent for the photograph."</p>
       <button class="primary" autofocus on.click={game.play()}>"Slip the leash"</button>
-      <Controls/>
+      <footer><Controls/><Record/></footer>
     </div>
   </dialog.AlertDialog>
 }
@@ -36,4 +39,46 @@ view Controls() {
     "Run with the pointer, the arrows or WASD. Click or press Space to bark and to sit. P pauses."
   </small>
   <small class="for-touch">"Drag to run. The big button barks and sits."</small>
+}
+
+pub view Briefing(speech: Speech) {
+  live newcomer = words.newcomer(speech)
+
+  <dialog.AlertDialog class="banner" aria-label="The next speech" on.close={}>
+    <h1>{speech.speaker}</h1>
+    <div class="panel">
+      <p>
+        <b>"Speech {speech.number()} of 5"</b>
+        "It will take {speech.liters} L to stop this one, who stands nearer the couple."
+      </p>
+      <p><b>"New: {@newcomer.0}"</b>{@newcomer.1}</p>
+      <button class="primary" autofocus on.click={game.play()}>"Pray silence"</button>
+    </div>
+  </dialog.AlertDialog>
+}
+
+pub view Finale() {
+  <dialog.AlertDialog class="album" aria-label="The wedding album" on.close={}>
+    <div class="stack">
+      <h2>"The wedding album"</h2>
+      <p id="total">"{game.album.score().with_commas()} L"</p>
+      <p>"Five speeches stopped, one dry couple, and one very good dog."</p>
+      <Record/>
+      <button class="primary" autofocus on.click={game.start_over()}>
+        "Crash another wedding"
+      </button>
+    </div>
+    for page in game.album.pages key page.speech {
+      <figure>
+        <Polaroid round={page}/>
+        <figcaption>"{page.speech.speaker}: {words.amount(page.verdict().score())}"</figcaption>
+      </figure>
+    }
+  </dialog.AlertDialog>
+}
+
+view Record() {
+  if game.best_score > 0 {
+    <small id="record">"Your wettest wedding: {game.best_score.with_commas()} L"</small>
+  }
 }

@@ -31,7 +31,19 @@ pub view Photograph() {
           </div>
         }
       </dl>
-      <button class="primary" autofocus={@is_developed} on.click={game.retry()}>"Try again"</button>
+      if game.album.score_for(@verdict.speech) is some(kept) {
+        <small id="kept">
+          "Your best at this speech is {kept} L, of {game.album.score().with_commas()} L tonight."
+        </small>
+        <button class="primary" autofocus={@is_developed} on.click={game.move_on()}>
+          if game.album.next_speech() is none { "Open the album" } else { "Next speech" }
+        </button>
+        <button on.click={game.retry()}>"Try for more"</button>
+      } else {
+        <button class="primary" autofocus={@is_developed} on.click={game.retry()}>
+          "Try again"
+        </button>
+      }
       <button class="ghost" on.click={await save_picture()}>"Save the photograph"</button>
     </div>
   </dialog.AlertDialog>

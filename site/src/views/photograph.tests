@@ -8,7 +8,7 @@ with test_tabs
 test "soak the best man, sit on the mark, and keep the picture" {
   set_time_limit(120s)
   tab = start()
-  tip_toward(tab, -70.0, 15s)
+  expect tip_toward(tab, -70.0, 15s)
   scored = number_in(tab, "#scored")
 
   // That's the 40 liters that it began with, and 5.7 a second for 20 to 23 seconds.
@@ -31,7 +31,7 @@ test "soak the best man, sit on the mark, and keep the picture" {
 test "soaking the couple scores nothing, and the speech has to be tried again" {
   set_time_limit(120s)
   tab = start()
-  tip_toward(tab, 12.0, 10s)
+  expect tip_toward(tab, 12.0, 10s)
   wait_for_photograph(tab)
   expect tab.is_visible("You got the couple.")
   expect tab.name_of(css(".polaroid")) == "The dog declined to pose. Suspicious."

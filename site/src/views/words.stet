@@ -41,3 +41,12 @@ pub fn explanation(result: Verdict) -> Text {
     :couple_wet => "They took {amount(result.landed.couple)}, and they must stay dry. Let the pool settle before you bark, and aim a little wide of them."
   }
 }
+
+// Who has joined the dance floor for this speech, and how to herd them.
+pub table newcomer(speech: Speech) -> (Str, Str) {
+  :best_man => ("The family", "Aunts move as a flock, children chase you, and the uncle backs away.")
+  :father   => ("The waiter", "He circles the edge of the floor, and takes the tilt round with him.")
+  :maid     => ("The teenager", "Won’t look up until you’re underfoot. Excellent ballast.")
+  :boss     => ("Granny", "She loves dogs, and her scooter is heavy. Lead her uphill.")
+  :encore   => ("The vicar", "He has found the champagne, and only goes downhill.")
+}

@@ -1,0 +1,50 @@
+import test_tabs { BrowserTab, css }
+import ./helpers { number_in, point_to, start, text_of, tip_toward, wait_for_photograph }
+
+with test_tabs
+
+// This player does no herding, so it may need a few tries. Returns the liters that it scored.
+fn win(tab: BrowserTab, degrees: F64, after: Duration) -> Int {
+  for _ in 0..10 {
+    point_to(tab, 0.0, 3.0)
+    if tip_toward(tab, degrees, after) {
+      wait_for_photograph(tab)
+      if tab.is_visible("Speech over.") { return number_in(tab, "#tally div:first-child dd") }
+      expect not tab.is_visible("Next speech")
+      tab.click("Try again")
+    } else {
+      tab.click("Pause")
+      tab.click("Restart this speech")
+    }
+  }
+
+  panic("the speech couldn't be stopped")
+}
+
+test "a whole wedding ends in an album, whose total is kept as the record" {
+  set_time_limit(5m)
+  tab = start()
+  var scores: List<Int> = [win(tab, -70.0, 12s)]
+  for (speaker, degrees, after) in [
+    ("The Father of the Bride", 52.0, 15s),
+    ("The Maid of Honor", -38.0, 17s),
+    ("The Groom’s Boss", 30.0, 19s),
+    ("The Best Man, Again", -23.0, 21s),
+  ] {
+    tab.click("Next speech")
+    expect text_of(tab, "h1") == speaker
+    tab.click("Pray silence")
+    scores.push(win(tab, degrees, after))
+  }
+
+  tab.click("Open the album")
+  total = "{scores.sum().with_commas()} L"
+  expect text_of(tab, "#total") == total and tab.count(css(".polaroid")) == 5
+  expect tab.texts(css("figcaption"))[3] == "The Groom’s Boss: {scores[3]} L"
+
+  tab.click("Crash another wedding")
+  tab.click("Slip the leash")
+  expect text_of(tab, "#progress, dd") == "Speech 1 of 5 · 70 s left | 40 L | 0 of 120 L"
+  tab.reload()
+  expect text_of(tab, "#record") == "Your wettest wedding: {total}"
+}
