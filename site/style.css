@@ -62,8 +62,13 @@ dialog button {
   min-height: 2.9rem;
   padding-inline: 1.3rem;
   border-radius: 2rem;
+  background: #ffffff1f;
   font-size: 1rem;
   font-weight: 700;
+}
+
+dialog .stack button {
+  width: 100%;
 }
 
 dialog button.primary {
@@ -165,7 +170,7 @@ dialog.photograph {
   padding: clamp(1rem, 4vmin, 2rem);
 }
 
-dialog.photograph .polaroid { flex: 2.2 1 0; min-width: 0; }
+dialog.photograph .polaroid { flex: 2.2 1 0; min-width: 0; max-width: 100dvh; }
 dialog.photograph .stack { --gap: 0.6rem; flex: 1 1 0; margin: 0; }
 dialog.photograph h2 { outline: none; }
 
@@ -188,6 +193,14 @@ dialog.photograph h2 { outline: none; }
 @media (max-width: 600px) {
   dialog.photograph { flex-direction: column; align-items: stretch; gap: 1.2rem; }
   dialog.photograph :is(.polaroid, .stack) { flex: none; }
+}
+
+/* A small screen leaves out the places that stayed dry, to keep the buttons in view. */
+@media (max-width: 600px), (max-height: 500px) {
+  #tally div.dry:nth-child(n + 3) { display: none; }
+  dialog.photograph .stack { --gap: 0.35rem; }
+  dialog.photograph h2 { font-size: 1.5rem; }
+  dialog.photograph button { min-height: 2.4rem; }
 }
 
 @media (prefers-reduced-motion: no-preference) {

@@ -3,17 +3,15 @@ import browser
 import ../rules/vector { Vector }
 import ./brush { Brush }
 
-// The deck is seen from in front and above, which flattens it. The awning is nearer to eye level,
-// so it's flatter still.
-fn squash(height: F64) -> F64 { 0.43 - 0.026 * height }
-
 // `origin` is the pixel at the middle of the deck, and `scale` is the pixels in a meter. `stretch`
-// makes everything taller, to use the room on an upright phone.
+// makes everything taller, to use the room on an upright phone. `elevation` is below 1 for a view
+// from nearer the water.
 pub data Camera {
   size: Vector,
   origin: Vector,
   scale: F64,
   stretch: F64 = 1.0,
+  elevation: F64 = 1.0,
   slope: Vector = Vector {},
 }
 
@@ -28,12 +26,16 @@ pub fn fitting(size: Vector) -> Camera {
 // The pixels in an upright meter.
 pub fn Camera.upright(self) -> F64 { @scale * @stretch }
 
+// The deck is seen from in front and above, which flattens it. The awning is nearer to eye level,
+// so it's flatter still.
+fn Camera.squash(self, height: F64) -> F64 { (0.43 - 0.026 * height) * @elevation }
+
 pub fn Camera.at(self, place: Vector, height: F64 = 0.0) -> Vector {
   // Pitch is shown at half its size, or a backward tilt would turn the awning edge on.
   lean = Vector { x: @slope.x, y: @slope.y * 0.5 }
   ground = place + lean * height
   rise = height - lean.dot(place)
-  @origin + Vector { x: ground.x * @scale, y: (ground.y * squash(height) - rise) * @upright() }
+  @origin + Vector { x: ground.x * @scale, y: (ground.y * @squash(height) - rise) * @upright() }
 }
 
 // The place on the deck that's shown at `pixel`.

@@ -32,6 +32,7 @@ pub fn paint(brush: Brush, round: Round, index: Int) {
 
 fn gaze_of(guest: Guest, round: Round) -> Vector {
   if guest.kind == :uncle { return (round.dog.position - guest.position).unit() }
+  if round.phase == :photographed { return Vector {} }
   ahead = (guest.destination() - guest.position).unit()
   if guest.glance is not none { return ahead * 1.25 }
   if guest.errand is not none { return ahead * 0.6 }

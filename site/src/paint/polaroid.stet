@@ -16,9 +16,10 @@ const picture_size = Vector { x: width - 2.0 * border, y: 640.0 }
 // Takes in the speaker, the dog's mark, and the couple between them.
 fn framing(round: Round) -> Camera {
   (speaker, mark) = (round.speech.position(), round.mark())
-  scale = picture_size.x / ((speaker.x - mark.x).abs() + 2.0)
+  scale = picture_size.x / ((speaker.x - mark.x).abs() + 2.3)
   x = picture_size.x / 2.0 - (speaker.x + mark.x) / 2.0 * scale
-  Camera { size: picture_size, origin: Vector { x, y: picture_size.y - 2.55 * scale }, scale }
+  origin = Vector { x, y: picture_size.y - 1.2 * scale }
+  Camera { size: picture_size, origin, scale, elevation: 0.35 }
 }
 
 pub fn paint(brush: Brush, round: Round, caption: Str) {

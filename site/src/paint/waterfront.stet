@@ -14,6 +14,8 @@ const signs: List<Sign> = [
   Sign { words: "Lucky Eel", color: green, x: 625.0, y: -145.0, size: 43.0, turn: 0.06 },
   Sign { words: "24h DIVORCE", color: pink, x: 640.0, y: -55.0, size: 25.0 },
   Sign { words: "TOWELS", color: green, x: 372.0, y: -38.0, size: 19.0 },
+  Sign { words: "Tunnel of Love", color: pink, x: -115.0, y: -140.0, size: 22.0, turn: -0.05 },
+  Sign { words: "DRY CLEANING", color: green, x: 120.0, y: -135.0, size: 18.0 },
   Sign { words: "KARAOKE", color: pink, x: -990.0, y: -95.0, size: 32.0 },
   Sign { words: "ARCADE", color: green, x: 985.0, y: -105.0, size: 32.0 },
 ]
@@ -24,7 +26,7 @@ const rooftop_signs: List<Sign> = [
   Sign { words: "Lucky Eel", color: green, x: 215.0, y: -365.0, size: 46.0, turn: 0.06 },
 ]
 
-fn shoreline(camera: Camera) -> F64 { max(camera.origin.y - 2.7 * camera.upright(), 1.0).ceil() }
+fn shoreline(camera: Camera) -> F64 { max(camera.origin.y - 2.7 * camera.elevation * camera.upright(), 1.0).ceil() }
 
 // The town never changes and its glow is slow to paint, so it's kept as a picture.
 pub fn town(camera: Camera, pixel_ratio: F64) -> HTMLCanvasElement {

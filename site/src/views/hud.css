@@ -51,7 +51,7 @@ button {
   touch-action: manipulation;
 }
 
-button.icon { width: 2.6rem; height: 2.6rem; }
+button.icon { width: 2.6rem; height: 2.6rem; border: var(--edge); background: var(--glass); }
 
 .bark {
   width: 5.6rem;

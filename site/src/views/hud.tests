@@ -26,3 +26,11 @@ test "nothing happens during a pause, and a restart empties the awning" {
   tab.click("Restart this speech")
   expect number_in(tab, "#pooled") == 40
 }
+
+test "the figures and the buttons fit a small phone" {
+  tab = start()
+  tab.resize(340, 620)
+  for box in tab.bounding_boxes(test_tabs.css(".plate, #caption, figure, button")) {
+    expect box.x >= 0.0 and box.x + box.width <= 340.0 and box.y + box.height <= 620.0
+  }
+}

@@ -33,7 +33,7 @@ pub view Photograph() {
       </dl>
       if game.album.score_for(@verdict.speech) is some(kept) {
         <small id="kept">
-          "Your best at this speech is {kept} L, of {game.album.score().with_commas()} L tonight."
+          "Best try: {kept} L · Tonight: {game.album.score().with_commas()} L"
         </small>
         <button class="primary" autofocus={@is_developed} on.click={game.move_on()}>
           if game.album.next_speech() is none { "Open the album" } else { "Next speech" }
@@ -44,7 +44,7 @@ pub view Photograph() {
           "Try again"
         </button>
       }
-      <button class="ghost" on.click={await save_picture()}>"Save the photograph"</button>
+      <button on.click={await save_picture()}>"Save the photograph"</button>
     </div>
   </dialog.AlertDialog>
 }

@@ -24,6 +24,8 @@ test "soak the best man, sit on the mark, and keep the picture" {
     == "You needed 120 L and delivered {scored} L. The couple are bone dry."
   expect tab.texts(css("#tally div"))[..2] == ["The speaker {scored} L", "The couple 0 L"]
 
+  expect text_of(tab, "#kept") == "Best try: {scored} L · Tonight: {scored} L"
+
   tab.click("Save the photograph")
   expect test_tabs.becomes_true(5s, () => tab.downloads().size == 1)
 }
