@@ -39,3 +39,10 @@ test "the game pauses for P, for Escape and when the tab is hidden" {
   tab.show()
   expect tab.is_visible("Stay.")
 }
+
+test "Escape can't dismiss the welcome and leave nothing to press" {
+  tab = open_tab("/")
+  for _ in 0..3 { tab.press("escape") }
+  tab.click("Slip the leash")
+  expect tab.is_visible("Bark!")
+}

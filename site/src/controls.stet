@@ -76,15 +76,17 @@ task steer {
   release_all()
 }
 
-pub fn move_pointer(event: PointerEvent) {
+fn place_under(event: PointerEvent) -> Vector {
   framing = camera.fitting(Vector { x: event.width, y: event.height })
   tilted = Camera { ..framing, slope: game.round.slope() }
-  game.lead_dog(tilted.place_at(Vector { x: event.x, y: event.y }))
+  tilted.place_at(Vector { x: event.x, y: event.y })
 }
+
+pub fn move_pointer(event: PointerEvent) { game.lead_dog(place_under(event)) }
 
 // A finger has to come down just to lead the dog, so it barks by the button instead.
 pub fn press_pointer(event: PointerEvent) {
-  move_pointer(event)
+  game.lead_dog(place_under(event), is_firm: true)
   is_only_leading = (event.touch or event.pen) and game.round.phase == :speaking
   if event.button == 0 and not is_only_leading { game.bark_or_sit() }
 }

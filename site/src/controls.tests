@@ -44,3 +44,30 @@ test "a finger leads the dog without barking, and the button barks" {
   wait(3s)
   expect gauge(tab, "weight", "cx") < -3.5
 }
+
+test "one thumb can bark while the other is still leading the dog" {
+  tab = start()
+  tab.finger_down(css("#stage"), 1020.0, 502.0)
+  wait(1s)
+  tab.finger_down("Bark!", 45.0, 45.0, finger: 2)
+  tab.finger_up(finger: 2)
+  wait(3s)
+  expect gauge(tab, "weight", "cx") < -3.5
+}
+
+test "the bark button works from the keyboard" {
+  tab = start()
+  tab.press_in("Bark!", "enter")
+  wait(3s)
+  expect gauge(tab, "weight", "cx") < -3.0
+}
+
+test "the key that pauses also carries on" {
+  tab = start()
+  for key in ["p", "escape"] {
+    tab.press(key)
+    expect tab.is_visible("Stay.")
+    tab.press(key)
+    expect not tab.is_visible("Stay.")
+  }
+}

@@ -56,7 +56,7 @@ fn take_photograph() {
   if score > @best_score { @record.change(it => it.liters = max(it.liters, score)) }
 }
 
-pub fn lead_dog(place: Vector) { @round.lead_dog(place) }
+pub fn lead_dog(place: Vector, is_firm: Bool = false) { @round.lead_dog(place, is_firm: is_firm) }
 
 // The one button barks during the speech, and sits for the photograph.
 pub fn bark_or_sit() {

@@ -56,13 +56,15 @@ pub fn Crowd.tick(edit self, dog: Vector, slope: Vector) {
 // A glance is never cut short by another, unless the dog barks or the speaker says something.
 fn is_listening(guest: Guest) -> Bool { guest.glance is none and not guest.is_startled() }
 
+pub fn Crowd.is_in_shock(self) -> Bool { @shock_left > 0 }
+
 fn Crowd.can_decide(self, guest: Guest, dog: Vector) -> Bool {
-  is_listening(guest) and (@shock_left == 0 or guest.position.distance_to(dog) < personal_space)
+  is_listening(guest) and (not @is_in_shock() or guest.position.distance_to(dog) < personal_space)
 }
 
 // Now and then, this is a short stroll in any direction.
 fn Crowd.whim(edit self) -> Vector? {
-  if @shock_left > 0 or not @rng.chance(tick_seconds / seconds_between_whims) { return none }
+  if @is_in_shock() or not @rng.chance(tick_seconds / seconds_between_whims) { return none }
   bearing(360.0 * @rng.float()) * (0.7 + 0.6 * @rng.float())
 }
 
@@ -130,7 +132,7 @@ fn Crowd.send(edit self, index: Int, goal: Vector) {
 
 // Something in the speech moves everyone who's paying attention.
 pub fn Crowd.sway(edit self, step: Vector) {
-  if @shock_left > 0 { return }
+  if @is_in_shock() { return }
   for edit each in @guests {
     if each.kind is :child | :teenager { continue }
     each.consider(each.destination() + step)

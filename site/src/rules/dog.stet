@@ -7,7 +7,8 @@ pub const grams = 8000
 const speed = 6.5
 const reach = deck_radius - 0.35
 
-// A hand on a mouse is never quite still, so a dog that's been told to sit ignores a small tug.
+// A hand on a mouse is never quite still, so a dog that's been told to sit ignores a small tug
+// unless it's a firm one.
 const stubbornness = 1.0
 
 pub data Dog {
@@ -22,8 +23,8 @@ pub fn Dog.new(position: Vector) -> Dog { Dog { position, goal: position } }
 pub fn Dog.is_running(self) -> Bool { @position != @goal }
 pub fn Dog.is_sitting(self) -> Bool { @is_told_to_sit and not @is_running() }
 
-pub fn Dog.lead_to(edit self, place: Vector) {
-  if @is_told_to_sit and place.distance_to(@goal) < stubbornness { return }
+pub fn Dog.lead_to(edit self, place: Vector, is_firm: Bool = false) {
+  if @is_told_to_sit and not is_firm and place.distance_to(@goal) < stubbornness { return }
   @goal = place.at_most(reach)
   @is_told_to_sit = false
 }

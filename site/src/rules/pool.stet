@@ -29,8 +29,12 @@ pub fn radius(milliliters: Size) -> F64 {
 }
 
 // The dry canvas between the pool and the hem. It's negative while water is on the hem.
-pub fn Pool.margin(self, milliliters: Size) -> F64 {
+fn Pool.margin(self, milliliters: Size) -> F64 {
   awning_radius - radius(milliliters) - @center.length()
+}
+
+pub fn Pool.is_brimming(self, milliliters: Size) -> Bool {
+  milliliters >= dregs and @margin(milliliters) < 0.5
 }
 
 // Moves the pool on by one tick, and returns how many milliliters go over the hem.

@@ -130,8 +130,8 @@ pub fn Round.is_lined_up(self) -> Bool {
 
 pub fn Round.ticks_since_bark(self) -> Int? { @barked_at.map(then => @ticks - then) }
 
-pub fn Round.lead_dog(edit self, place: Vector) {
-  if @phase != :photographed { @dog.lead_to(place) }
+pub fn Round.lead_dog(edit self, place: Vector, is_firm: Bool = false) {
+  if @phase != :photographed { @dog.lead_to(place, is_firm: is_firm) }
 }
 
 // Returns false if this is no time for barking, or the dog is still out of breath.

@@ -8,7 +8,7 @@ pub view Gauge() {
   live pooled = game.round.water.pooled
   live speaker = game.round.speech.position()
   live downhill = (game.round.slope() * 60.0).at_most(awning_radius)
-  live is_brimming = game.round.pool.margin(@pooled) < 0.5
+  live is_brimming = game.round.pool.is_brimming(@pooled)
 
   <figure class.brimming={@is_brimming}>
     <svg viewBox="-5.2 -5.2 10.4 10.4" role="img" aria-label="The awning, seen from above">

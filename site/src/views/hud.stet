@@ -36,7 +36,13 @@ pub view Hud() {
       <button class="icon" aria-label="Pause" on.click={game.pause()}>
         <Icon name={icons.pause}/>
       </button>
-      <button class="bark" class.sit={not @is_speaking} on.click={game.bark_or_sit()}>
+      // A second finger never makes a click, so only the keyboard's clicks are used.
+      <button
+        class="bark"
+        class.sit={not @is_speaking}
+        on.pointerdown={if event.button == 0 { game.bark_or_sit() }}
+        on.click={if event.click_count == 0 { game.bark_or_sit() }}
+      >
         if @is_speaking { "Bark!" } else { "Sit!" }
       </button>
     </div>
@@ -62,7 +68,7 @@ view Caption() {
         :couple_wet => <q>"NOT THE DRESS!"</q>
         :unstopped => {
           <q>{@line.words}</q>
-          if @line.cue is some(cue) { <small>{cue.direction}</small> }
+          if @line.cue is some(cue) and not game.round.crowd.is_in_shock() { <small>{cue.direction}</small> }
         }
       }
     }

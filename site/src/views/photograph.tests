@@ -13,9 +13,15 @@ test "soak the best man, sit on the mark, and keep the picture" {
 
   // That's the 40 liters that it began with, and 5.7 a second for 20 to 23 seconds.
   expect 150 <= scored <= 171
-  point_to(tab, 1.5, 4.3)
+  point_to(tab, 2.7, 4.0)
   click_here(tab)
   wait(2s)
+  expect tab.is_visible("Run to the gold circle, and sit!")
+
+  // That was just outside the circle, and a second click has to be able to put it right.
+  point_to(tab, 2.0, 4.2)
+  click_here(tab)
+  wait(1s)
   expect tab.is_visible("Good dog. Stay.")
   wait_for_photograph(tab)
   tab.press("space")
