@@ -6,6 +6,7 @@ import ./rules/round { Round }
 import ./rules/speeches { Speech }
 import ./rules/vector { Vector }
 import ./rules/venue { tick_seconds }
+import ./sound
 
 // After a stall, the game slows down and doesn't leap ahead.
 const longest_frame_seconds = 0.25
@@ -50,6 +51,7 @@ pub fn start_over() {
 }
 
 fn take_photograph() {
+  sound.shutter()
   @album.offer(@round)
   @screen = :photograph
   score = @album.score()
@@ -61,7 +63,7 @@ pub fn lead_dog(place: Vector, is_firm: Bool = false) { @round.lead_dog(place, i
 // The one button barks during the speech, and sits for the photograph.
 pub fn bark_or_sit() {
   if @screen != :playing { return }
-  _ = @round.bark()
+  if @round.bark() { sound.bark() }
   @round.sit()
 }
 
@@ -81,6 +83,28 @@ task run_round {
   }
 
   take_photograph()
+}
+
+table pitch(speech: Speech) -> F64 {
+  :best_man or :encore => 150.0
+  :father              => 100.0
+  :maid                => 260.0
+  :boss                => 125.0
+}
+
+task make_noises {
+  run while @screen == :playing
+
+  loop {
+    await sleep(180ms)
+    if @round.is_talking() and Random.below(4) > 0 { sound.mumble(pitch(@round.speech)) }
+    sprays = @round.traces.sprays.size
+    if sprays > 0 {
+      sound.splash(min(F64(sprays) / 100.0, 1.0))
+    } else if @round.pool.is_brimming(@round.water.pooled) {
+      sound.creak()
+    }
+  }
 }
 
 task pause_when_away {

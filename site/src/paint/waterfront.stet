@@ -26,7 +26,9 @@ const rooftop_signs: List<Sign> = [
   Sign { words: "Lucky Eel", color: green, x: 215.0, y: -365.0, size: 46.0, turn: 0.06 },
 ]
 
-fn shoreline(camera: Camera) -> F64 { max(camera.origin.y - 2.7 * camera.elevation * camera.upright(), 1.0).ceil() }
+fn shoreline(camera: Camera) -> F64 {
+  max(camera.origin.y - 2.7 * camera.elevation * camera.upright(), 1.0).ceil()
+}
 
 // The town never changes and its glow is slow to paint, so it's kept as a picture.
 pub fn town(camera: Camera, pixel_ratio: F64) -> HTMLCanvasElement {

@@ -24,7 +24,12 @@ pub view Welcome() {
 }
 
 pub view Paused() {
-  <dialog.Dialog class="paused" aria-label="Paused" on.close={game.play()} on.keydown={if event.key is "p" | "P" and not event.repeat { game.play() }}>
+  <dialog.Dialog
+    class="paused"
+    aria-label="Paused"
+    on.close={game.play()}
+    on.keydown={if event.key is "p" | "P" and not event.repeat { game.play() }}
+  >
     <h2>"Stay."</h2>
     <Controls/>
     <div class="row">

@@ -2,6 +2,7 @@
 import icons { Icon }
 import ../game
 import ../rules/verdict { liters }
+import ../sound
 import ./gauge { Gauge }
 
 pub view Hud() {
@@ -33,6 +34,9 @@ pub view Hud() {
     <Gauge/>
     <Caption/>
     <div class="buttons">
+      <button class="icon" aria-label="Sound" aria-pressed={sound.is_on} on.click={sound.toggle()}>
+        <Icon name={if sound.is_on { icons.volume_2 } else { icons.volume_x }}/>
+      </button>
       <button class="icon" aria-label="Pause" on.click={game.pause()}>
         <Icon name={icons.pause}/>
       </button>
@@ -68,7 +72,9 @@ view Caption() {
         :couple_wet => <q>"NOT THE DRESS!"</q>
         :unstopped => {
           <q>{@line.words}</q>
-          if @line.cue is some(cue) and not game.round.crowd.is_in_shock() { <small>{cue.direction}</small> }
+          if @line.cue is some(cue) and not game.round.crowd.is_in_shock() {
+            <small>{cue.direction}</small>
+          }
         }
       }
     }

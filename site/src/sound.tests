@@ -1,0 +1,18 @@
+import test_tabs { wait }
+import ./helpers { gauge, start }
+
+with test_tabs
+
+test "sound stays off after a bark and a reload" {
+  tab = start()
+  expect tab.attribute("Sound", "aria-pressed") == "true"
+  tab.click("Sound")
+
+  // The button still has the focus, but Space belongs to the dog.
+  tab.press("space")
+  wait(3s)
+  expect gauge(tab, "weight", "cx") < -3.0
+  tab.reload()
+  tab.click("Slip the leash")
+  expect tab.attribute("Sound", "aria-pressed") == "false"
+}
