@@ -94,6 +94,19 @@ pub fn Brush.layer(self, paint: fn()) {
   @pen.restore()
 }
 
+// Paints a picture off the screen, with `zoom` pixels to each unit of its `size`.
+pub fn new_picture(size: Vector, zoom: F64, paint: fn(Brush)) -> HTMLCanvasElement {
+  picture = document.create_element("canvas")
+  picture.width = (size.x * zoom).ceil()
+  picture.height = (size.y * zoom).ceil()
+  if picture.get_context("2d") is some(pen) {
+    pen.scale(zoom, zoom)
+    paint(Brush { pen })
+  }
+
+  picture
+}
+
 pub fn faded(color: Str, opacity: F64) -> Text {
   "{color}{(opacity * 255.0).to_int_clamped(0, 255).hex(2)}"
 }

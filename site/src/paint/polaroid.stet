@@ -5,7 +5,6 @@ import ../rules/vector { Vector }
 import ./brush { Brush, cream, ink }
 import ./camera { Camera }
 import ./scene
-import ./waterfront
 
 pub const width: F64 = 960.0
 pub const height: F64 = 800.0
@@ -36,7 +35,7 @@ pub fn paint(brush: Brush, round: Round, caption: Str) {
     brush.box(ink, 0.0, 0.0, picture_size.x, picture_size.y)
     brush.pen.clip()
     camera = framing(round)
-    scene.paint(brush, camera, waterfront.town(camera, 1.0), round, 0.0)
+    scene.paint(brush, camera, scene.Scenery(camera, 1.0), round, 0.0)
     brush.glow(cream, Vector { x: picture_size.x / 2.0, y: 460.0 }, 560.0, 0.14)
   })
 }

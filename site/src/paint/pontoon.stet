@@ -3,10 +3,12 @@ import browser
 import math { pi }
 import ../rules/vector { Vector, bearing }
 import ../rules/venue { deck_radius, floor_radius }
-import ./brush { Brush, faded, gold, green, pink, scatter }
+import ./brush { Brush, faded, gold, green, new_picture, pink, scatter }
 import ./camera { Camera }
 
-pub fn paint(brush: Brush, camera: Camera, seconds: F64) {
+const diameter = 2.0 * deck_radius
+
+pub fn paint(brush: Brush, camera: Camera, picture: HTMLCanvasElement, seconds: F64) {
   // The harbor stays level, which is what makes the deck's tilt easy to see.
   Camera { ..camera, slope: Vector {} }.flat(brush, -0.4, () => wake(brush, seconds))
 
@@ -19,6 +21,15 @@ pub fn paint(brush: Brush, camera: Camera, seconds: F64) {
   }
 
   camera.flat(brush, 0.0, () => {
+    brush.pen.draw_image(picture, -deck_radius, -deck_radius, diameter, diameter)
+  })
+}
+
+// The deck from above. Its lights are slow to paint, so it's kept as a picture, which is then
+// tilted.
+pub fn surface(pixels_per_meter: F64) -> HTMLCanvasElement {
+  new_picture(Vector { x: diameter, y: diameter }, pixels_per_meter, brush => {
+    brush.pen.translate(deck_radius, deck_radius)
     planks(brush)
     brush.layer(() => dance_floor(brush))
     brush.ring(faded(gold, 0.7), 0.05, Vector {}, floor_radius + 0.3)

@@ -14,12 +14,21 @@ import ./pontoon
 import ./top_table
 import ./waterfront
 
-// `town` is the picture that `waterfront.town` made for this framing.
-pub fn paint(brush: Brush, framing: Camera, town: HTMLCanvasElement, round: Round, seconds: F64) {
+// The parts that only need painting again when the framing changes.
+pub type Scenery { town: HTMLCanvasElement, deck: HTMLCanvasElement }
+
+pub fn Scenery.new(framing: Camera, pixel_ratio: F64) -> Scenery {
+  Scenery {
+    town: waterfront.town(framing, pixel_ratio),
+    deck: pontoon.surface(framing.scale * pixel_ratio),
+  }
+}
+
+pub fn paint(brush: Brush, framing: Camera, scenery: Scenery, round: Round, seconds: F64) {
   camera = Camera { ..framing, slope: round.slope() }
-  waterfront.paint(brush, camera, town, seconds)
+  waterfront.paint(brush, camera, scenery.town, seconds)
   if round.is_talking() { waterfront.rain(brush, camera, seconds) }
-  pontoon.paint(brush, camera, seconds)
+  pontoon.paint(brush, camera, scenery.deck, seconds)
   camera.flat(brush, 0.0, () => deluge.stains(brush, round.traces.stains))
   camera.flat(brush, 0.0, () => markings.on_deck(brush, round, seconds))
   awning.rigging(brush, camera, round.pool)

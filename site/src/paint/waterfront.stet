@@ -1,7 +1,7 @@
 // The town behind the pontoon, and its neon in the harbor.
 import browser
 import ../rules/vector { Vector }
-import ./brush { Brush, faded, gold, green, pink, scatter }
+import ./brush { Brush, faded, gold, green, new_picture, pink, scatter }
 import ./camera { Camera }
 
 // Signs are placed in centimeters from the middle of the shoreline.
@@ -32,13 +32,12 @@ fn shoreline(camera: Camera) -> F64 {
 
 // The town never changes and its glow is slow to paint, so it's kept as a picture.
 pub fn town(camera: Camera, pixel_ratio: F64) -> HTMLCanvasElement {
-  shore = shoreline(camera)
-  picture = document.create_element("canvas")
-  picture.width = (camera.size.x * pixel_ratio).ceil()
-  picture.height = (shore * pixel_ratio).ceil()
-  pen = picture.get_context("2d") else return picture
-  brush = Brush { pen }
-  pen.scale(pixel_ratio, pixel_ratio)
+  size = Vector { x: camera.size.x, y: shoreline(camera) }
+  new_picture(size, pixel_ratio, brush => skyline(brush, camera, pixel_ratio))
+}
+
+fn skyline(brush: Brush, camera: Camera, pixel_ratio: F64) {
+  (pen, shore) = (brush.pen, shoreline(camera))
   wash(brush, Vector { x: camera.size.x + 1.0, y: shore + 1.0 }, 0.0, "#0b0820", "#43205c")
 
   zoom = camera.upright() / 100.0
@@ -52,7 +51,6 @@ pub fn town(camera: Camera, pixel_ratio: F64) -> HTMLCanvasElement {
   for i in -24..24 { building(brush, i, "#150e2e", 170.0, 2) }
   for sign in if is_tall { rooftop_signs } else { signs } { neon(brush, sign, zoom * pixel_ratio) }
   promenade(brush)
-  picture
 }
 
 // Shades from one color to another, from `top` down to the bottom right `corner`.

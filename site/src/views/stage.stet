@@ -5,7 +5,6 @@ import ../game
 import ../paint/brush { Brush }
 import ../paint/camera
 import ../paint/scene
-import ../paint/waterfront
 import ../rules/vector { Vector }
 
 pub view Stage() {
@@ -35,9 +34,9 @@ fn animate(canvas: HTMLCanvasElement) {
     canvas.height = (size.y * ratio).round()
     pen.scale(ratio, ratio)
     framing = camera.fitting(size)
-    town = waterfront.town(framing, ratio)
+    scenery = scene.Scenery(framing, ratio)
     while size_of(canvas) == size and pixel_ratio() == ratio {
-      scene.paint(Brush { pen }, framing, town, game.round, now / 1000.0)
+      scene.paint(Brush { pen }, framing, scenery, game.round, now / 1000.0)
       now = await Window.next_frame()
     }
   }
