@@ -1,4 +1,4 @@
-import test_tabs { TestColor, css, open_tab, wait }
+import test_tabs { BrowserTab, TestColor, css, open_tab, wait }
 import ./helpers { start }
 
 with test_tabs
@@ -45,4 +45,19 @@ test "Escape can't dismiss the welcome and leave nothing to press" {
   for _ in 0..3 { tab.press("escape") }
   tab.click("Slip the leash")
   expect tab.is_visible("Bark!")
+}
+
+test "after a bark, the deck is drawn lower on the side that everyone ran to" {
+  tab = start()
+  wait(250ms)
+  expect not is_deck(tab, 330.0, 635.0) and is_deck(tab, 950.0, 621.0)
+  tab.press("space")
+  wait(3s)
+  expect is_deck(tab, 330.0, 635.0) and not is_deck(tab, 950.0, 621.0)
+}
+
+// At the front, away from the green neon, planks are reddish. The hull and the harbor are bluish.
+fn is_deck(tab: BrowserTab, x: F64, y: F64) -> Bool {
+  color = tab.color_at(css("#stage"), x, y)
+  color.r > color.b
 }

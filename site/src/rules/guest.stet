@@ -56,6 +56,10 @@ pub fn Guest.consider(edit self, goal: Vector, is_hurried: Bool = false) {
 pub fn Guest.tick(edit self) {
   // A guest only moves on an errand, and only gets one from a glance that has had its full time.
   claim if old @errand is none { identical(@position, old @position) }
+  claim if old @errand is some(errand) {
+    identical(@position, (old @position).step_toward(errand.goal, stride(@kind, errand)))
+  }
+
   claim @errand is none
     or identical(@errand, old @errand)
     or (old @glance is some(seen)
@@ -75,9 +79,12 @@ pub fn Guest.tick(edit self) {
   }
 }
 
+fn stride(kind: Kind, errand: Errand) -> F64 {
+  tick_seconds * (if errand.is_hurried { kind.run } else { kind.walk })
+}
+
 fn Guest.walk(edit self) {
   errand = @errand else return
-  speed = if errand.is_hurried { @kind.run } else { @kind.walk }
-  @position = @position.step_toward(errand.goal, speed * tick_seconds)
+  @position = @position.step_toward(errand.goal, stride(@kind, errand))
   if @position == errand.goal { @errand = none }
 }

@@ -102,3 +102,31 @@ test "the rash makes the grown-ups edge away from the speaker" {
     }
   }
 }
+
+test "however the dog behaves, the speech ends in a photograph with every drop accounted for" (
+  speech: Speech,
+) {
+  for seed in 0..8 {
+    var game = Round(speech, seed), rng = random.new(seed), talked = 0
+    for tick in 0..100 * 60 {
+      if tick % 45 == 0 {
+        game.lead_dog(bearing(360.0 * rng.float()) * (6.0 * rng.float()))
+      }
+
+      if rng.below(2000) < seed { _ = game.bark() }
+      if game.outcome() == :unstopped and tick + 1 < 70 * 60 { talked += 1 }
+      game.tick()
+    }
+
+    expect game.phase == :photographed and game.water.falling.is_empty()
+    expect game.water.pooled + game.water.landed.total() == 40_000 + talked * speech.rain
+    expect game.crowd.guests.all(guest => guest.position.length() < venue.floor_radius + 1e-9)
+  }
+}
+
+test "the aim is lined up only from straight across the floor" {
+  for (degrees, is_lined_up) in [(110.0, true), (114.0, true), (118.0, false), (-70.0, false)] {
+    game = Round { ..Round(:best_man, 1), dog: Dog(bearing(degrees) * 2.0) }
+    expect game.is_lined_up() == is_lined_up
+  }
+}

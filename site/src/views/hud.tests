@@ -1,4 +1,4 @@
-import test_tabs { wait }
+import test_tabs { css, wait }
 import ../helpers { gauge, number_in, start, text_of }
 
 with test_tabs
@@ -30,7 +30,7 @@ test "nothing happens during a pause, and a restart empties the awning" {
 test "the figures and the buttons fit a small phone" {
   tab = start()
   tab.resize(340, 620)
-  for box in tab.bounding_boxes(test_tabs.css(".plate, #caption, figure, button")) {
+  for box in tab.bounding_boxes(css(".plate, #caption, figure, button")) {
     expect box.x >= 0.0 and box.x + box.width <= 340.0 and box.y + box.height <= 620.0
   }
 }

@@ -1,4 +1,4 @@
-import test_tabs { css, wait }
+import test_tabs { becomes_true, css, wait }
 import ../helpers {
   click_here, number_in, point_to, start, text_of, tip_toward, wait_for_photograph,
 }
@@ -33,7 +33,7 @@ test "soak the best man, sit on the mark, and keep the picture" {
   expect text_of(tab, "#kept") == "Best try: {scored} L · Tonight: {scored} L"
 
   tab.click("Save the photograph")
-  expect test_tabs.becomes_true(5s, () => tab.downloads().size == 1)
+  expect becomes_true(5s, () => tab.downloads().size == 1)
 }
 
 test "soaking the couple scores nothing, and the speech has to be tried again" {
@@ -48,4 +48,14 @@ test "soaking the couple scores nothing, and the speech has to be tried again" {
   wait(2s)
   tab.press("enter")
   expect text_of(tab, "#progress, dd") == "Speech 1 of 5 · 70 s left | 40 L | 0 of 120 L"
+}
+
+test "a speech that's never stopped runs out, and can't be skipped" {
+  set_time_limit(3m)
+  tab = start()
+  for _ in 0..4 { expect not tip_toward(tab, 140.0, 3s) }
+  expect becomes_true(20s, () => tab.is_visible("Sit!"))
+  wait_for_photograph(tab)
+  expect tab.is_visible("They got to the toast.") and not tab.is_visible("Next speech")
+  expect text_of(tab, "#explanation") == "It takes 120 L to stop this one, and you delivered 0 L."
 }
