@@ -61,3 +61,22 @@ fn is_deck(tab: BrowserTab, x: F64, y: F64) -> Bool {
   color = tab.color_at(css("#stage"), x, y)
   color.r > color.b
 }
+
+test "arrows show where the guests will run, before they set off" {
+  tab = start()
+  wait(250ms)
+  expect not has_arrows(tab)
+  tab.press("space")
+  wait(500ms)
+  expect has_arrows(tab)
+}
+
+// Looks for gold along a line that crosses the left of the dance floor.
+fn has_arrows(tab: BrowserTab) -> Bool {
+  for y in 490..570 by 2 {
+    color = tab.color_at(css("#stage"), 470.0, F64(y))
+    if color.r > 170 and color.g > 130 and color.r > color.b + 40 { return true }
+  }
+
+  false
+}

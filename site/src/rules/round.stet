@@ -41,6 +41,8 @@ pub type Round {
   barked_at: Int? = none,
   rng: random.Rng,
 }
+  // The photograph waits until every drop has landed and been counted.
+  claim if @phase == :photographed { @water.falling.is_empty() }
 
 pub fn Round.new(speech: Speech, seed: Int) -> Round {
   var rain = Water()

@@ -130,3 +130,13 @@ test "the aim is lined up only from straight across the floor" {
     expect game.is_lined_up() == is_lined_up
   }
 }
+
+test "water over the bride, the groom or the speaker is counted as theirs" (speech: Speech) {
+  var water = Water()
+  water.rain(111)
+  water.spill(1, venue.bride, Vector {})
+  water.spill(10, venue.groom, Vector {})
+  water.spill(100, speech.position(), Vector {})
+  for _ in 0..60 { _ = water.fall(Vector {}, Round(speech, 1).bodies()) }
+  expect water.landed.couple == 11 and water.landed.speaker == 100
+}

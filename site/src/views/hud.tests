@@ -34,3 +34,14 @@ test "the figures and the buttons fit a small phone" {
     expect box.x >= 0.0 and box.x + box.width <= 340.0 and box.y + box.height <= 620.0
   }
 }
+
+test "the gauge shows the pool sliding toward the speaker after a bark" {
+  tab = start()
+  expect text_of(tab, "figcaption") == "Level"
+  expect gauge(tab, "speaker", "cx").is_near(-4.18, 0.01)
+    and gauge(tab, "speaker", "cy").is_near(1.52, 0.01)
+  tab.press("space")
+  wait(3s)
+  expect gauge(tab, "pool", "cx") < -1.8 and 0.4 < gauge(tab, "pool", "cy") < 1.4
+  expect text_of(tab, "figcaption") == "On the brink!"
+}
