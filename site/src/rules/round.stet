@@ -170,6 +170,8 @@ fn Round.speak(edit self) {
 
 // Water leaves by the part of the hem that the pool is on.
 fn Round.spill(edit self, milliliters: Size) {
+  proved require @phase != :photographed
+
   if milliliters == 0 { return }
   outward = @pool.center.unit()
   count = milliliters.ceil_div(250).clamp(1, drops_per_tick)
