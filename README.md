@@ -49,7 +49,9 @@ them each time.
 - Proved: the speaker's count grows by exactly the drops that land on them, and a drop only lands on
   them if it touches them. A speech is won just when that count reaches its target and the couple's
   is zero. The total adds up the whole liters of won speeches, once each, and a retry never lowers it.
-- Only tested: what counts as touching, and that each person's body is where they stand.
+- Proved: a drop hits someone just when it's inside an upright cylinder where they stand. Its radius
+  is 0.6 m for the speaker, and 0.36 m for the bride and the groom, whom nobody can shield.
+- Only tested: the sums that give a distance, and a drop's height.
 
 **Guests glance before they move.** The uncle never looks round, so he raises his hands and leans.
 - Proved: a guest only steps toward their goal, and only gets a goal from a glance that has lasted

@@ -10,7 +10,7 @@ import ./traces { Traces }
 import ./vector { Vector, bearing }
 import ./venue { ticks_per_second }
 import ./verdict { Outcome, Pose, Verdict }
-import ./water { Body, Water }
+import ./water { Body, Drop, Water }
 
 const line_ticks = 7 * ticks_per_second
 pub const speech_ticks: Int = script.line_count * line_ticks
@@ -88,6 +88,39 @@ fn Round.bodies(self) -> List<Body> {
     },
     Body { place: :dog, position: @dog.position, radius: 0.35, height: 0.6 },
   ] + bystanders.map(position => Body { place: :guests, position, radius: 0.28, height: 1.4 })
+}
+
+// The sizes are written out again here, so that a slip in `bodies` or `touches` can't change both.
+pub proof fn water_hits_people_where_they_stand(round: Round, drop: Drop) {
+  spec place = drop.landing(round.bodies())
+  spec on_couple =
+    is_within(drop, venue.bride, 0.36, 1.6) or is_within(drop, venue.groom, 0.36, 1.6)
+  spec on_speaker = is_within(drop, round.speech.position(), 0.6, 1.6)
+  spec on_dog = is_within(drop, round.dog.position, 0.35, 0.6)
+  spec on_bystander = round.crowd.guests.any(guest => is_within(drop, guest.position, 0.28, 1.4))
+    or venue.band.any(musician => is_within(drop, musician, 0.28, 1.4))
+
+  // Nobody can shield the couple, and nobody else can take the speaker's share.
+  claim (place == :couple) == on_couple
+  claim (place == :speaker) == (on_speaker and not on_couple)
+  claim (place == :dog) == (on_dog and not (on_couple or on_speaker))
+  claim (place == :guests) == (on_bystander and not (on_couple or on_speaker or on_dog))
+
+  spec bodies = round.bodies()
+  spec count = round.crowd.guests.size
+  prove every i, guest in round.crowd.guests {
+    drop.touches(bodies[4 + i]) == is_within(drop, guest.position, 0.28, 1.4)
+  }
+
+  prove every i, musician in venue.band {
+    drop.touches(bodies[4 + count + i]) == is_within(drop, musician, 0.28, 1.4)
+  }
+
+  prove on_bystander == any i in 4..bodies.size { drop.touches(bodies[i]) }
+}
+
+spec fn is_within(drop: Drop, feet: Vector, radius: F64, height: F64) -> Bool {
+  drop.position.distance_to(feet) <= radius and drop.height() <= height
 }
 
 pub fn Round.outcome(self) -> Outcome { verdict.outcome(@speech, @water.landed) }

@@ -1,4 +1,5 @@
 import ./bot
+import ./water { Place }
 
 // The best man has been soaked, and the photographer has just called for everyone.
 fn just_silenced() -> Round {
@@ -139,4 +140,43 @@ test "water over the bride, the groom or the speaker is counted as theirs" (spee
   water.spill(100, speech.position(), Vector {})
   for _ in 0..60 { _ = water.fall(Vector {}, Round(speech, 1).bodies()) }
   expect water.landed.couple == 11 and water.landed.speaker == 100
+}
+
+// Where a drop from straight above `spot` would land, if everyone kept still on a level deck.
+fn under(game: Round, spot: Vector) -> Place? {
+  var water = Water()
+  water.rain(1)
+  water.spill(1, spot, Vector {})
+  for _ in 0..60 { _ = water.fall(Vector {}, game.bodies()) }
+  Place.all.first_where(place => water.landed.on(place) == 1)
+}
+
+test "a splash on a shoulder wets the couple, and one just past it doesn't" (speech: Speech) {
+  game = Round(speech, 1)
+  for (feet, outward) in [(venue.bride, -90.0), (venue.groom, 90.0)] {
+    for degrees in [0.0, outward, 180.0] {
+      expect under(game, feet + bearing(degrees) * 0.35) == :couple
+      expect under(game, feet + bearing(degrees) * 0.37) == :deck
+    }
+  }
+}
+
+test "only water inside the speaker's green ring scores" (speech: Speech, degrees: u16) {
+  (game, outward) = (Round(speech, 1), bearing(F64(degrees)))
+  expect under(game, speech.position() + outward * 0.59) == :speaker
+  expect under(game, speech.position() + outward * 0.61) == :deck
+}
+
+test "water hits the guests and the dog where they stand, and not where they're heading" {
+  var game = Round(:encore, 1)
+  expect game.bark()
+  for _ in 0..31 { game.tick() }
+  game.lead_dog(Vector { x: 4.5 })
+  game.tick()
+  expect under(game, game.dog.position) == :dog and under(game, game.dog.goal) == :deck
+  expect game.crowd.guests.all(guest => under(game, guest.position) == :guests)
+  expect venue.band.all(musician => under(game, musician) == :guests)
+
+  // The first row of the huddle is well clear of where anyone starts.
+  for guest in game.crowd.guests[..5] { expect under(game, guest.destination()) == :deck }
 }

@@ -26,12 +26,12 @@ fn Drop.fallen(self, slope: Vector) -> Drop {
   Drop { ..self, position: @position + velocity * tick_seconds, velocity, age: @age + 1 }
 }
 
-fn Drop.touches(self, body: Body) -> Bool {
+pub fn Drop.touches(self, body: Body) -> Bool {
   @height() <= body.height and @position.distance_to(body.position) <= body.radius
 }
 
 // Where the drop has landed, or none if it's still in the air.
-fn Drop.landing(self, bodies: [Body]) -> Place? {
+pub fn Drop.landing(self, bodies: [Body]) -> Place? {
   claim if @age >= fall_ticks { result is not none }
   claim if result == :speaker {
     bodies.any(body => body.place == :speaker and @touches(body))
