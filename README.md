@@ -36,9 +36,10 @@ and the sound setting are saved, but a reload starts a new wedding.
 
 **The tilt follows from where the people and the water are.** It's never stored, but worked out from
 them each time.
-- Proved: the turning force is the sum of each weight times its distance from the middle, and it
-  never presses down a side that has nothing on it.
-- Only tested: that those weights are everyone aboard and the pool, and the slope that results.
+- Proved: a round's slope is in proportion to the sum of each weight times its distance from the
+  middle, to the nearest millimeter, and the heavier side goes down. The weights are every guest,
+  the band, the couple, the speaker, the dog and the pool, where they are now. Spilled water has none.
+- Only tested: that the deck and the gauge are drawn with that slope.
 
 **Every drop that leaves the awning lands somewhere.**
 - Proved: to the milliliter, all the rain is in the awning, in the air or counted where it landed.

@@ -14,7 +14,11 @@ pub fn load(grams: Size, place: Vector) -> Load {
   Load { grams, x: millimeters(place.x), y: millimeters(place.y) }
 }
 
-fn millimeters(meters: F64) -> Int { (meters * 1000.0).round().to_int_clamped() }
+pub fn millimeters(meters: F64) -> Int {
+  claim if meters.abs() <= 100.0 { (F64(result) - meters * 1000.0).abs() <= 0.501 }
+
+  (meters * 1000.0).round().to_int_clamped()
+}
 
 pub fn torque(loads: [Load]) -> Torque {
   claim result.right == loads.sum(it => it.grams * it.x)
@@ -36,7 +40,14 @@ pub fn torque(loads: [Load]) -> Torque {
 }
 
 // Points downhill, and its length is how far the deck drops in each meter.
-pub fn slope(loads: [Load]) -> Vector {
-  turning = torque(loads)
-  Vector { x: F64(turning.right), y: F64(turning.front) } / buoyancy
+pub fn Torque.slope(self) -> Vector {
+  claim identical(result.x, F64(@right) / 22e9) and identical(result.y, F64(@front) / 22e9)
+
+  // The heavier side goes down, and a balanced deck is level.
+  claim (result.x > 0.0) == (@right > 0) and (result.x < 0.0) == (@right < 0)
+  claim (result.y > 0.0) == (@front > 0) and (result.y < 0.0) == (@front < 0)
+
+  Vector { x: F64(@right), y: F64(@front) } / buoyancy
 }
+
+pub fn slope(loads: [Load]) -> Vector { torque(loads).slope() }

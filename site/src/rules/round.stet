@@ -3,6 +3,7 @@ import random
 import ./balance { Load, load }
 import ./crowd { Crowd }
 import ./dog { Dog }
+import ./guest { Kind }
 import ./pool { Pool }
 import ./script { Line }
 import ./speeches { Speech }
@@ -59,8 +60,14 @@ pub fn Round.new(speech: Speech, seed: Int) -> Round {
   }
 }
 
+// The dog weighs almost nothing, so herding anyone at all does more than standing in their place.
+claim every kind: Kind { kind.grams > 3 * dog.grams }
+
 // Everything that weighs on the pontoon. A milliliter of water is a gram.
 fn Round.loads(self) -> List<Load> {
+  claim result.sum(it => it.grams * it.x) == @leverage(:across)
+  claim result.sum(it => it.grams * it.y) == @leverage(:along)
+
   @crowd.guests.map(guest => load(guest.kind.grams, guest.position))
     + venue.band.map(musician => load(71_000, musician))
     + [
@@ -72,7 +79,31 @@ fn Round.loads(self) -> List<Load> {
     ]
 }
 
-pub fn Round.slope(self) -> Vector { balance.slope(@loads()) }
+pub fn Round.slope(self) -> Vector {
+  spec turning = balance.torque(@loads())
+  claim identical(result, turning.slope())
+  claim turning.right == @leverage(:across)
+  claim turning.front == @leverage(:along)
+
+  balance.slope(@loads())
+}
+
+type Axis = across | along
+
+// What everyone aboard and the pool add up to, from where they are now, in gram millimeters. This
+// is kept apart from `loads`, which it checks.
+spec fn Round.leverage(self, axis: Axis) -> Int {
+  @crowd.guests.sum(guest => guest.kind.grams * arm(guest.position, axis))
+    + venue.band.sum(musician => 71_000 * arm(musician, axis))
+    + 70_000 * (arm(venue.bride, axis) + arm(venue.groom, axis))
+    + 80_000 * arm(@speech.position(), axis)
+    + 8000 * arm(@dog.position, axis)
+    + @water.pooled * arm(@pool.center, axis)
+}
+
+spec fn arm(place: Vector, axis: Axis) -> Int {
+  balance.millimeters(if axis == :across { place.x } else { place.y })
+}
 
 // Everyone who can be hit. Speakers wave their arms about, which makes them a wide target.
 fn Round.bodies(self) -> List<Body> {
