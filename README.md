@@ -55,8 +55,10 @@ them each time.
 - Only tested: the sums that give a distance, and a drop's height.
 
 **Guests glance before they move.** The uncle never looks round, so he raises his hands and leans.
+- Proved: a round starts with its speech's cast, standing still. Every tick, bark and line of the
+  speech leaves the same guests aboard, moved only by their own steps, one in each tick.
 - Proved: a guest only steps toward their goal, and only gets a goal from a glance that has lasted
-  half a second. That holds after a bark too.
+  half a second. Herding and whims never cut a glance short, though a bark or a line can.
 - Only tested: the geometry of a step, who reacts to what, and that the arrows are drawn.
 
 **Each speaker stands nearer the couple.** That's proved of their angles round the deck.

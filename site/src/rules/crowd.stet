@@ -1,6 +1,6 @@
 // What makes each guest want to move: the dog, the speech, and whims of their own.
 import random
-import ./guest { Guest, Kind }
+import ./guest { Guest, Kind, has_followed_through, has_only_glanced, has_taken_own_step }
 import ./vector { Vector, bearing }
 import ./venue { floor_radius, tick_seconds }
 
@@ -16,17 +16,49 @@ const shock_ticks = 420
 
 pub type Crowd { pub readonly guests: List<Guest>, shock_left: Size = 0, rng: random.Rng }
 
+// The same guests are aboard, and nobody has moved.
+pub spec fn have_only_glanced(was: [Guest], now: [Guest]) -> Bool {
+  now.size == was.size and every i in 0..was.size { has_only_glanced(was[i], now[i]) }
+}
+
+// The same guests are aboard, and each has had exactly one tick.
+pub spec fn have_taken_own_steps(was: [Guest], now: [Guest]) -> Bool {
+  now.size == was.size and every i in 0..was.size { has_taken_own_step(was[i], now[i]) }
+}
+
+// Whoever was in the middle of a glance has been left alone.
+spec fn keeps_glances(was: [Guest], now: [Guest]) -> Bool {
+  now.size == was.size
+    and every i in 0..was.size { was[i].glance is none or identical(now[i], was[i]) }
+}
+
 // The aunts start in a knot at `middle`, with everyone else in a ring round them.
 pub fn Crowd.new(cast: [Kind], middle: Vector, seed: Int) -> Crowd {
+  claim every kind: Kind {
+    result.guests.count(it => it.kind == kind) == cast.count(it => it == kind)
+  }
+
+  claim every each in result.guests { each.is_idle() }
+
   var rng = random.new(seed), guests = List<Guest>()
   others = cast.filter(kind => kind != :aunt)
   turn = 360.0 * rng.float()
   for i, kind in others {
+    invariant every sort: Kind {
+      guests.count(it => it.kind == sort) == others[..i].count(it => it == sort)
+    }
+
     guests.push(Guest(kind, middle + round_ring(i, others.size, turn) * 1.8))
   }
 
   aunt_count = cast.size - others.size
+  prove aunt_count == cast.count(it => it == :aunt)
   for i in 0..aunt_count {
+    invariant every kind: Kind {
+      guests.count(it => it.kind == kind)
+        == if kind == :aunt { i } else { cast.count(it => it == kind) }
+    }
+
     guests.push(Guest(:aunt, middle + place_in_flock(i, aunt_count)))
   }
 
@@ -42,9 +74,14 @@ fn round_ring(i: Int, count: Int, turn: F64) -> Vector {
 fn place_in_flock(i: Int, count: Int) -> Vector { round_ring(i, count, 25.0) * flock_radius }
 
 pub fn Crowd.tick(edit self, dog: Vector, slope: Vector) {
+  claim have_taken_own_steps(old @guests, @guests)
+  claim every i, was in old @guests { has_followed_through(was, @guests[i]) }
+
   @shock_left = max(@shock_left - 1, 0)
   @steer_aunts(dog)
   for i in 0..@guests.size {
+    invariant have_only_glanced(old @guests, @guests) and keeps_glances(old @guests, @guests)
+
     if not @can_decide(@guests[i], dog) { continue }
     whim = @whim()
     if wish(@guests[i], dog, slope, whim) is some(goal) { @send(i, goal) }
@@ -90,6 +127,9 @@ fn wish(guest: Guest, dog: Vector, slope: Vector, whim: Vector?) -> Vector? {
 
 // If the dog is near any aunt, they all move off together.
 fn Crowd.steer_aunts(edit self, dog: Vector) {
+  claim have_only_glanced(old @guests, @guests)
+  claim keeps_glances(old @guests, @guests)
+
   aunts = @guests.filter(it => it.kind == :aunt)
   if aunts.is_empty() or not aunts.all(is_listening) { return }
 
@@ -104,6 +144,9 @@ fn Crowd.steer_aunts(edit self, dog: Vector) {
 }
 
 fn Crowd.send_aunts(edit self, goal: Vector) {
+  claim have_only_glanced(old @guests, @guests)
+  claim every i, was in old @guests { was.kind == :aunt or identical(@guests[i], was) }
+
   middle = goal.at_most(floor_radius - flock_radius)
   count = @guests.count(it => it.kind == :aunt)
   var sent = 0
@@ -117,6 +160,9 @@ fn Crowd.send_aunts(edit self, goal: Vector) {
 // Nobody is ever pushed, since that would be a move with no glance. Instead they choose a spot
 // that's clear of where the others are going.
 fn Crowd.send(edit self, index: Int, goal: Vector) {
+  claim have_only_glanced(old @guests, @guests)
+  claim every i, was in old @guests { i == index or identical(@guests[i], was) }
+
   var spot = goal.at_most(floor_radius)
   for i, other in @guests {
     taken = other.destination()
@@ -132,6 +178,8 @@ fn Crowd.send(edit self, index: Int, goal: Vector) {
 
 // Something in the speech moves everyone who's paying attention.
 pub fn Crowd.sway(edit self, step: Vector) {
+  claim have_only_glanced(old @guests, @guests)
+
   if @is_in_shock() { return }
   for edit each in @guests {
     if each.kind is :child | :teenager { continue }
@@ -141,6 +189,8 @@ pub fn Crowd.sway(edit self, step: Vector) {
 
 // After a bark, everyone runs to one side of the floor.
 pub fn Crowd.stampede(edit self, side: Vector) {
+  claim have_only_glanced(old @guests, @guests)
+
   @shock_left = shock_ticks
   for i, edit each in @guests { each.consider(place_in_huddle(i, side), is_hurried: true) }
 }

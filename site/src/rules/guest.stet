@@ -1,7 +1,7 @@
 // A guest, who never goes anywhere without glancing there first. Other files can only suggest a
 // place, so no trick of herding can get round that.
 import ./vector { Vector }
-import ./venue { floor_radius, tick_seconds }
+import ./venue { floor_radius, tick_seconds, ticks_per_second }
 
 // Half a second is long enough to see a glance and do something about it.
 pub const glance_ticks = 30
@@ -27,6 +27,50 @@ pub type Guest {
 
   // A guest can glance at the next place while still walking to the last.
   pub readonly glance: Glance? = none,
+}
+
+// All that can happen to a guest between ticks: they may start a new glance.
+pub spec fn has_only_glanced(was: Guest, now: Guest) -> Bool {
+  now.kind == was.kind
+    and identical(now.position, was.position)
+    and identical(now.errand, was.errand)
+    and (identical(now.glance, was.glance) or now.glance?.ticks == 0)
+}
+
+// All that can happen to a guest in a tick.
+pub spec fn has_taken_own_step(was: Guest, now: Guest) -> Bool {
+  place = if was.errand is some(errand) {
+    was.position.step_toward(errand.goal, stride(was.kind, errand))
+  } else {
+    was.position
+  }
+
+  is_errand_announced = now.errand is none
+    or identical(now.errand, was.errand)
+    or (was.glance is some(seen)
+      and 2 * seen.ticks >= ticks_per_second
+      and identical(now.errand, some(seen.errand)))
+  is_glance_timed = if now.glance is some(glance) and glance.ticks > 1 {
+    was.glance is some(before)
+      and glance.ticks == before.ticks + 1
+      and identical(glance.errand, before.errand)
+  } else {
+    true
+  }
+
+  now.kind == was.kind
+    and identical(now.position, place)
+    and is_errand_announced
+    and is_glance_timed
+}
+
+// A glance isn't a feint: it goes on for half a second, and then they set off for that place.
+pub spec fn has_followed_through(was: Guest, now: Guest) -> Bool {
+  glance = was.glance else return true
+  if 2 * glance.ticks >= ticks_per_second { return identical(now.errand, some(glance.errand)) }
+  now.glance is some(next)
+    and next.ticks == glance.ticks + 1
+    and identical(next.errand, glance.errand)
 }
 
 pub fn Guest.new(kind: Kind, position: Vector) -> Guest {
@@ -68,6 +112,8 @@ pub fn Guest.tick(edit self) {
   claim if @glance is some(now) {
     old @glance is some(was) and now.ticks == was.ticks + 1 and identical(now.errand, was.errand)
   }
+
+  claim has_taken_own_step(old self, self) and has_followed_through(old self, self)
 
   @walk()
   glance = @glance else return

@@ -26,3 +26,18 @@ test "nobody heads off the dance floor" {
   guest.consider(Vector { y: -20.0 })
   expect guest.destination() == Vector { y: -floor_radius }
 }
+
+// The claims take a step's geometry on trust, so this measures it without Vector's help.
+test "a step is straight at the goal, and as long as a tick at the guest's own speed" (
+  kind: Kind,
+  is_hurried: Bool,
+  degrees: u16,
+) {
+  (east, south) = (F64(degrees).to_radians().sin(), F64(degrees).to_radians().cos())
+  var guest = Guest(kind, Vector { x: 1.0, y: -0.5 })
+  guest.consider(Vector { x: 1.0 + 2.0 * east, y: -0.5 + 2.0 * south }, is_hurried: is_hurried)
+  for _ in 0..32 { guest.tick() }
+  meters = (if is_hurried { kind.run } else { kind.walk }) / 60.0
+  expect guest.position.x.is_near(1.0 + meters * east, 1e-9)
+  expect guest.position.y.is_near(-0.5 + meters * south, 1e-9)
+}

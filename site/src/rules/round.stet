@@ -1,7 +1,7 @@
 // One speech, from its first word to the photograph.
 import random
 import ./balance { Load, load }
-import ./crowd { Crowd }
+import ./crowd { Crowd, have_only_glanced, have_taken_own_steps }
 import ./dog { Dog }
 import ./guest { Kind }
 import ./pool { Pool }
@@ -44,8 +44,22 @@ pub type Round {
 }
   // The photograph waits until every drop has landed and been counted.
   claim if @phase == :photographed { @water.falling.is_empty() }
+  // Nobody boards or leaves, and nothing moves a guest but their own step in each tick.
+  claim every method {
+    if @ticks == old @ticks {
+      have_only_glanced(old @crowd.guests, @crowd.guests)
+    } else {
+      @ticks == old @ticks + 1 and have_taken_own_steps(old @crowd.guests, @crowd.guests)
+    }
+  }
 
 pub fn Round.new(speech: Speech, seed: Int) -> Round {
+  claim every kind: Kind {
+    result.crowd.guests.count(it => it.kind == kind) == speech.cast().count(it => it == kind)
+  }
+
+  claim every each in result.crowd.guests { each.is_idle() }
+
   var rain = Water()
   rain.rain(opening_milliliters)
 
