@@ -32,6 +32,11 @@ A single drop from the awning on the couple loses the speech, though their umbre
 ordinary rain. You can retry a speech until you move on, and your best try counts. Your best total
 and the sound setting are saved, but a reload starts a new wedding.
 
+Nothing is settled until the photograph. The rain stops with the talking, and once there's no water
+in the air, the photographer calls and barking ends. But the pool goes on sloshing and spilling for
+the five seconds of the pose, and the photograph waits for what's falling. Water that lands then can
+still win a speech whose 70 seconds have run out, or wet the couple and lose one that was won.
+
 ## The rules that it keeps
 
 **The tilt follows from where the people and the water are.** It's never stored, but worked out from
@@ -39,6 +44,7 @@ them each time.
 - Proved: a round's slope is in proportion to the sum of each weight times its distance from the
   middle, to the nearest millimeter, and the heavier side goes down. The weights are every guest,
   the band, the couple, the speaker, the dog and the pool, where they are now. Spilled water has none.
+- Proved: in every tick up to the photograph, that's the slope that the pool and the drops feel.
 - Only tested: that the deck and the gauge are drawn with that slope.
 
 **Every drop that leaves the awning lands somewhere.**
@@ -47,9 +53,10 @@ them each time.
 - Only tested: where drops go as they fall, and that a speech always reaches its photograph.
 
 **You score only what hits the speaker, and the couple must stay dry.**
-- Proved: the speaker's count grows by exactly the drops that land on them, and a drop only lands on
-  them if it touches them. A speech is won just when that count reaches its target and the couple's
-  is zero. The total adds up the whole liters of won speeches, once each, and a retry never lowers it.
+- Proved: the speaker's count and the couple's grow by exactly the drops that hit them in each tick,
+  and nothing changes after the photograph. A speech is won just when the speaker's count reaches
+  its target and the couple's is zero.
+- Proved: the total adds up the whole liters of won speeches, once each, and a retry never lowers it.
 - Proved: a drop hits someone just when it's inside an upright cylinder where they stand. Its radius
   is 0.6 m for the speaker, and 0.36 m for the bride and the groom, whom nobody can shield.
 - Only tested: the sums that give a distance, and a drop's height.

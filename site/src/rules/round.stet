@@ -11,7 +11,7 @@ import ./traces { Traces }
 import ./vector { Vector, bearing }
 import ./venue { ticks_per_second }
 import ./verdict { Outcome, Pose, Verdict }
-import ./water { Body, Drop, Water }
+import ./water { Body, Drop, Water, arriving, has_only_gained, new_drops_hit_nobody }
 
 const line_ticks = 7 * ticks_per_second
 pub const speech_ticks: Int = script.line_count * line_ticks
@@ -51,6 +51,13 @@ pub type Round {
     } else {
       @ticks == old @ticks + 1 and have_taken_own_steps(old @crowd.guests, @crowd.guests)
     }
+  }
+  // Only a tick lands any water, and the photograph is final.
+  claim every method {
+    if @ticks == old @ticks { @water.landed == old @water.landed }
+  }
+  claim every method {
+    if old @phase == :photographed { identical(self, old self) }
   }
 
 pub fn Round.new(speech: Speech, seed: Int) -> Round {
@@ -121,6 +128,8 @@ spec fn arm(place: Vector, axis: Axis) -> Int {
 
 // Everyone who can be hit. Speakers wave their arms about, which makes them a wide target.
 fn Round.bodies(self) -> List<Body> {
+  claim every body in result { body.height <= 2.0 }
+
   bystanders = @crowd.guests.map(guest => guest.position) + venue.band
   [
     Body { place: :couple, position: venue.bride, radius: 0.36, height: 1.6 },
@@ -228,6 +237,22 @@ pub fn Round.sit(edit self) {
 }
 
 pub fn Round.tick(edit self) {
+  spec was = old self
+  spec is_live = was.phase != :photographed
+  claim if is_live { @ticks == was.ticks + 1 }
+
+  // Right up to the photograph, the pool answers to the tilt, and what goes over the hem is
+  // spilled.
+  claim if is_live and was.pool_after_tick() returns (expected, left) {
+    identical(@pool, expected) and @water.pooled <= left
+  }
+
+  // The speaker and the couple get exactly the drops that land on them.
+  claim @water.landed.speaker
+    == was.water.landed.speaker + arriving(was.water.falling, :speaker, was.slope(), @bodies())
+  claim @water.landed.couple
+    == was.water.landed.couple + arriving(was.water.falling, :couple, was.slope(), @bodies())
+
   if @phase == :photographed { return }
   @ticks += 1
   slope = @slope()
@@ -235,11 +260,24 @@ pub fn Round.tick(edit self) {
   @dog.tick()
   @crowd.tick(@dog.position, slope)
   @spill(@pool.slosh(slope, @water.pooled))
+  proof new_drops_hit_nobody(was.water.falling, @water.falling, :speaker, slope, @bodies())
+  proof new_drops_hit_nobody(was.water.falling, @water.falling, :couple, slope, @bodies())
   @traces.tick(@water.fall(slope, @bodies()))
   @phase = @next_phase()
 }
 
+// Where the pool should be, and the most that should be left of it. Only a claim uses this.
+fn Round.pool_after_tick(self) -> (Pool, Int) {
+  is_raining = @outcome() == :unstopped and @ticks + 1 < 70 * ticks_per_second
+  held = @water.pooled + (if is_raining { @speech.rain } else { 0 })
+  var moved = @pool
+  overflow = moved.slosh(@slope(), held)
+  (moved, max(held - overflow, 0))
+}
+
 fn Round.speak(edit self) {
+  proved require @phase != :photographed
+
   @water.rain(@speech.rain)
   if @ticks % line_ticks == cue_ticks and @line().cue is some(cue) {
     @crowd.sway(cue.heading(@speech.position()) * 0.85)
@@ -249,6 +287,8 @@ fn Round.speak(edit self) {
 // Water leaves by the part of the hem that the pool is on.
 fn Round.spill(edit self, milliliters: Size) {
   proved require @phase != :photographed
+  claim has_only_gained(old @water.falling, @water.falling)
+  claim @water.pooled <= max(old @water.pooled - milliliters, 0)
 
   if milliliters == 0 { return }
   outward = @pool.center.unit()

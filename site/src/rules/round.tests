@@ -180,3 +180,37 @@ test "water hits the guests and the dog where they stand, and not where they're 
   // The first row of the huddle is well clear of where anyone starts.
   for guest in game.crowd.guests[..5] { expect under(game, guest.destination()) == :deck }
 }
+
+// Barks everyone toward `target` as the 70 seconds run out, with twenty seconds' rain overhead.
+fn barked_at_the_toast(target: Vector) -> Round {
+  var game = Round(:best_man, 1)
+  bot.herd(edit game, 20)
+  game.lead_dog(target * -0.6)
+  while game.dog.is_running() { game.tick() }
+  game = Round { ..game, ticks: 70 * 60 - 1 }
+  _ = game.bark()
+  game.tick()
+  game
+}
+
+test "water that's spilled after the photographer calls can still win a speech, or wet the couple" {
+  for (degrees, ending) in [(-70.0, Outcome.silenced), (12.0, Outcome.couple_wet)] {
+    var game = barked_at_the_toast(bearing(degrees) * 4.45)
+    expect game.phase is :posing(_) and game.water.pooled == game.water.rained
+    bot.wait(edit game, 5)
+    expect game.phase is :posing(_) and not game.water.falling.is_empty()
+    bot.wait(edit game, 10)
+    expect game.phase == :photographed and game.verdict().outcome() == ending
+  }
+}
+
+test "water leaves from the hem, on the side where the pool is" (degrees: u16, seed: u8) {
+  outward = bearing(F64(degrees))
+  var game = Round { ..Round(:best_man, seed), pool: Pool { center: outward * 3.0 } }
+  game.spill(2000)
+  expect game.water.falling.sum(drop => drop.milliliters) == 2000
+  for drop in game.water.falling {
+    expect drop.position.distance_to(outward * 3.7) <= 0.35
+    expect 0.24 < drop.velocity.dot(outward) < 0.56
+  }
+}

@@ -103,6 +103,7 @@ pub fn Water.rain(edit self, milliliters: Size) {
 pub fn Water.spill(edit self, wanted: Size, position: Vector, velocity: Vector) {
   claim @pooled == max(old @pooled - wanted, 0)
   claim @rained == old @rained and @landed == old @landed
+  claim has_only_gained(old @falling, @falling)
 
   milliliters = min(wanted, @pooled)
   if milliliters == 0 { return }
@@ -138,7 +139,32 @@ pub fn Water.fall(edit self, slope: Vector, bodies: [Body]) -> List<Splash> {
 
 spec fn volume(drops: [Drop]) -> Int { drops.sum(drop => drop.milliliters) }
 
+// The same drops are in the air, followed by any that have only just left the awning.
+pub spec fn has_only_gained(was: [Drop], now: [Drop]) -> Bool {
+  now.size >= was.size
+    and identical(now[..was.size], was)
+    and every i in was.size..now.size { now[i].age == 0 }
+}
+
+pub proof fn new_drops_hit_nobody(
+  was: [Drop],
+  now: [Drop],
+  place: Place,
+  slope: Vector,
+  bodies: [Body],
+) {
+  require has_only_gained(was, now) and was.all(drop => drop.age < fall_ticks)
+  require every body in bodies { body.height <= 2.0 }
+
+  claim arriving(now, place, slope, bodies) == arriving(was, place, slope, bodies)
+
+  prove every drop in now[was.size..] { drop.fallen(slope).height() > 4.0 }
+  prove every drop in now[was.size..] { drop.fallen(slope).landing(bodies) is none }
+  prove arriving(now[was.size..], place, slope, bodies) == 0
+  prove identical(now, was + now[was.size..])
+}
+
 // How much of this water lands on `place` in the next tick.
-spec fn arriving(drops: [Drop], place: Place, slope: Vector, bodies: [Body]) -> Int {
+pub spec fn arriving(drops: [Drop], place: Place, slope: Vector, bodies: [Body]) -> Int {
   drops.sum(drop => if drop.fallen(slope).landing(bodies) == place { drop.milliliters } else { 0 })
 }

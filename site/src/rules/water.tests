@@ -31,3 +31,18 @@ test "the awning can't spill more than it holds" {
   water.spill(1000, Vector {}, Vector {})
   expect water.falling.map(drop => drop.milliliters) == [300]
 }
+
+test "a drop follows a parabola, and takes as long to fall 4.5 m as a real one would" {
+  var water = Water()
+  water.rain(1)
+  water.spill(1, Vector { x: 1.0 }, Vector { x: 0.5 })
+  for tick in 1..58 {
+    expect water.fall(Vector { y: 0.1 }, []).is_empty()
+    (drop, seconds) = (water.falling[0], F64(tick) / 60.0)
+    expect drop.position.x.is_near(1.0 + 0.5 * seconds, 1e-9)
+    expect drop.position.y.is_near(0.49 * seconds * seconds, 0.01)
+    expect drop.height().is_near(4.5 - 4.9 * seconds * seconds, 0.1)
+  }
+
+  expect water.fall(Vector { y: 0.1 }, []).map(splash => splash.place) == [:deck]
+}
