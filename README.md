@@ -70,6 +70,10 @@ them each time.
 
 **Each speaker stands nearer the couple.** That's proved of their angles round the deck.
 
+**Your saved record never goes down.**
+- Checked by the compiler: only a photograph and the sound button save anything.
+- Only tested: that a photograph keeps the higher total, even if another tab saved it meanwhile.
+
 The pool's sloshing, the controls and the figures on the page are only tested. A dog that plays by
 itself shows that every speech can be won. A few pixels of the scene are tested, and the rest was
 checked by eye. The sounds run in the tests, but nobody has listened to them.

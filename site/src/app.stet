@@ -1,9 +1,13 @@
 import ./controls
 import ./game
+import ./sound
 import ./views/cards
 import ./views/hud { Hud }
 import ./views/photograph { Photograph }
 import ./views/stage { Stage }
+
+// Nothing but a photograph and the sound button can change what's saved.
+claim never uses Storage.set except [game.take_photograph, sound.toggle]
 
 view Page() {
   <main

@@ -1,4 +1,4 @@
-import test_tabs { BrowserTab, css }
+import test_tabs { BrowserTab, css, open_tab }
 import ./helpers { number_in, point_to, start, text_of, tip_toward, wait_for_photograph }
 
 with test_tabs
@@ -47,4 +47,30 @@ test "a whole wedding ends in an album, whose total is kept as the record" {
   expect text_of(tab, "#progress, dd") == "Speech 1 of 5 · 70 s left | 40 L | 0 of 120 L"
   tab.reload()
   expect text_of(tab, "#record") == "Your wettest wedding: {total}"
+}
+
+test "a photograph raises the record if tonight's total beats it, and otherwise leaves it" {
+  set_time_limit(3m)
+  for before in [100, 900] {
+    tab = open_tab("/", browser: "with {before}")
+    tab.store(:local, "record", "\{\"liters\":{before}}")
+    tab.reload()
+    expect text_of(tab, "#record") == "Your wettest wedding: {before} L"
+    tab.set_frame_rate(4)
+    tab.click("Slip the leash")
+    tonight = win(tab, -70.0, 12s)
+    expect 100 < tonight < 900
+    tab.reload()
+    expect text_of(tab, "#record") == "Your wettest wedding: {max(before, tonight)} L"
+    tab.close()
+  }
+}
+
+test "a record that another tab sets during the speech survives, even if this one never heard" {
+  set_time_limit(3m)
+  tab = start()
+  tab.store(:local, "record", `{"liters":900}`, is_heard: false)
+  expect win(tab, -70.0, 12s) < 900
+  tab.reload()
+  expect text_of(tab, "#record") == "Your wettest wedding: 900 L"
 }
