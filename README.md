@@ -56,7 +56,8 @@ them each time.
 - Proved: the speaker's count and the couple's grow by exactly the drops that hit them in each tick,
   and nothing changes after the photograph. A speech is won just when the speaker's count reaches
   its target and the couple's is zero.
-- Proved: the total adds up the whole liters of won speeches, once each, and a retry never lowers it.
+- Proved: the total adds up the whole liters of won speeches, once each. The best try counts, and a
+  retry never lowers it.
 - Proved: a drop hits someone just when it's inside an upright cylinder where they stand. Its radius
   is 0.6 m for the speaker, and 0.36 m for the bride and the groom, whom nobody can shield.
 - Only tested: the sums that give a distance, and a drop's height.

@@ -38,6 +38,16 @@ pub fn Album.offer(edit self, attempt: Round) {
     @pages[i].water.landed.speaker >= (old @pages)[i].water.landed.speaker
   }
 
+  // The best try counts, and it's the only page that can change.
+  claim every i, page in @pages {
+    if attempt.outcome() == :silenced and i == Int(attempt.speech) {
+      page.water.landed.speaker
+        == max(attempt.water.landed.speaker, (old @pages).get(i)?.water.landed.speaker else 0)
+    } else {
+      i < old @pages.size and identical(page, (old @pages)[i])
+    }
+  }
+
   if attempt.outcome() != :silenced { return }
   index = Int(attempt.speech)
   if index == @pages.size {

@@ -208,6 +208,7 @@ pub fn Round.pose(self) -> Pose {
 
 pub fn Round.verdict(self) -> Verdict {
   claim result.score() == @water.landed.speaker
+  claim result.landed == @water.landed and result.outcome() == @outcome()
 
   Verdict { speech: @speech, landed: @water.landed, pose: @pose() }
 }

@@ -9,6 +9,7 @@ pub type Pose = innocent | shifty | absent
 
 pub fn outcome(speech: Speech, landed: Tally) -> Outcome {
   claim (result == :silenced) == (landed.couple == 0 and landed.speaker >= speech.liters * 1000)
+  claim (result == :couple_wet) == (landed.couple > 0)
 
   if landed.couple > 0 { return :couple_wet }
   if liters(landed.speaker) >= speech.liters { :silenced } else { :unstopped }

@@ -69,6 +69,8 @@ pub fn Tally.on(self, place: Place) -> Size {
 pub fn Tally.total(self) -> Int { @speaker + @couple + @guests + @dog + @deck + @harbor }
 
 fn Tally.add(edit self, place: Place, milliliters: Size) {
+  claim every other: Place { @on(other) == old @on(other) + (if other == place { milliliters } else { 0 }) }
+
   match place {
     :speaker => @speaker += milliliters
     :couple => @couple += milliliters
