@@ -50,7 +50,8 @@ them each time.
 **Every drop that leaves the awning lands somewhere.**
 - Proved: to the milliliter, all the rain is in the awning, in the air or counted where it landed.
   No drop in the air is older than a fall takes, and the photograph is never taken with one there.
-- Only tested: where drops go as they fall, and that a speech always reaches its photograph.
+- Proved: whatever the dog does, a speech that keeps ticking reaches its photograph in the end.
+- Only tested: that this takes under 100 seconds, where drops leave the hem, and how they fall.
 
 **You score only what hits the speaker, and the couple must stay dry.**
 - Proved: the speaker's count and the couple's grow by exactly the drops that hit them in each tick,

@@ -59,6 +59,11 @@ pub type Round {
   claim every method {
     if old @phase == :photographed { identical(self, old self) }
   }
+  // Every tick brings the photograph nearer, and nothing that the dog does can put it off.
+  // `speak` is only part of a tick, so the rain that it adds is covered there.
+  claim every method except [speak] {
+    0 <= @most_ticks_left() <= old @most_ticks_left() - (@ticks - old @ticks)
+  }
 
 pub fn Round.new(speech: Speech, seed: Int) -> Round {
   claim every kind: Kind {
@@ -290,6 +295,7 @@ fn Round.spill(edit self, milliliters: Size) {
   proved require @phase != :photographed
   claim has_only_gained(old @water.falling, @water.falling)
   claim @water.pooled <= max(old @water.pooled - milliliters, 0)
+  claim @water.most_ticks_to_land() <= old @water.most_ticks_to_land()
 
   if milliliters == 0 { return }
   outward = @pool.center.unit()
@@ -313,4 +319,16 @@ fn Round.next_phase(self) -> Phase {
     :posing(since) if @ticks >= since + pose_ticks => :photographed
     else => @phase
   }
+}
+
+// This is far more than any speech takes. It's only here to show that each one ends.
+spec fn Round.most_ticks_left(self) -> Int {
+  talking = max(speech_ticks - @ticks, 0)
+  posing = match @phase {
+    :speaking => pose_ticks + 2
+    :posing(since) => max(since + pose_ticks - @ticks, 0) + 1
+    :photographed => 0
+  }
+
+  talking + talking * @speech.rain * water.fall_ticks + @water.most_ticks_to_land() + posing
 }

@@ -69,7 +69,9 @@ pub fn Tally.on(self, place: Place) -> Size {
 pub fn Tally.total(self) -> Int { @speaker + @couple + @guests + @dog + @deck + @harbor }
 
 fn Tally.add(edit self, place: Place, milliliters: Size) {
-  claim every other: Place { @on(other) == old @on(other) + (if other == place { milliliters } else { 0 }) }
+  claim every other: Place {
+    @on(other) == old @on(other) + (if other == place { milliliters } else { 0 })
+  }
 
   match place {
     :speaker => @speaker += milliliters
@@ -106,6 +108,7 @@ pub fn Water.spill(edit self, wanted: Size, position: Vector, velocity: Vector) 
   claim @pooled == max(old @pooled - wanted, 0)
   claim @rained == old @rained and @landed == old @landed
   claim has_only_gained(old @falling, @falling)
+  claim @most_ticks_to_land() <= old @most_ticks_to_land()
 
   milliliters = min(wanted, @pooled)
   if milliliters == 0 { return }
@@ -118,12 +121,15 @@ pub fn Water.fall(edit self, slope: Vector, bodies: [Body]) -> List<Splash> {
   claim @rained == old @rained and @pooled == old @pooled
   claim @landed.speaker == old @landed.speaker + arriving(old @falling, :speaker, slope, bodies)
   claim @landed.couple == old @landed.couple + arriving(old @falling, :couple, slope, bodies)
+  claim 0 <= @most_ticks_to_land() <= old @most_ticks_to_land() - old @falling.size
+  claim @falling.size <= old @falling.size
 
   var splashes = List<Splash>(), airborne = List<Drop>(), landed = @landed
   for i, before in @falling {
     invariant volume(airborne) + landed.total() == volume(@falling[..i]) + @landed.total()
     invariant landed.speaker == @landed.speaker + arriving(@falling[..i], :speaker, slope, bodies)
     invariant landed.couple == @landed.couple + arriving(@falling[..i], :couple, slope, bodies)
+    invariant ticks_to_land(airborne) <= ticks_to_land(@falling[..i]) - i
 
     drop = before.fallen(slope)
     if drop.landing(bodies) is some(place) {
@@ -139,6 +145,10 @@ pub fn Water.fall(edit self, slope: Vector, bodies: [Body]) -> List<Splash> {
   splashes
 }
 
+// How long the water could keep falling, if it left a milliliter at a time with no more rain.
+pub spec fn Water.most_ticks_to_land(self) -> Int { @pooled * fall_ticks + ticks_to_land(@falling) }
+
+spec fn ticks_to_land(drops: [Drop]) -> Int { drops.sum(drop => fall_ticks - drop.age) }
 spec fn volume(drops: [Drop]) -> Int { drops.sum(drop => drop.milliliters) }
 
 // The same drops are in the air, followed by any that have only just left the awning.
