@@ -68,7 +68,9 @@ them each time.
   speech leaves the same guests aboard, moved only by their own steps, one in each tick.
 - Proved: a guest only steps toward their goal, and only gets a goal from a glance that has lasted
   half a second. Herding and whims never cut a glance short, though a bark or a line can.
-- Only tested: the geometry of a step, who reacts to what, and that the arrows are drawn.
+- Proved: until the photograph, painting the deck's markings draws an arrowhead for every glance.
+- Only tested: the geometry of a step, who reacts to what, that heads turn and hands go up, and that
+  arrows show on the page, with or without a bark.
 
 **Each speaker stands nearer the couple.** That's proved of their angles round the deck.
 

@@ -65,16 +65,31 @@ fn is_deck(tab: BrowserTab, x: F64, y: F64) -> Bool {
 test "arrows show where the guests will run, before they set off" {
   tab = start()
   wait(250ms)
-  expect not has_arrows(tab)
+  expect not has_arrows(tab, 470.0)
   tab.press("space")
   wait(500ms)
-  expect has_arrows(tab)
+  expect has_arrows(tab, 470.0)
 }
 
-// Looks for gold along a line that crosses the left of the dance floor.
-fn has_arrows(tab: BrowserTab) -> Bool {
+test "with no bark, an arrow shows that a child will chase the dog, for as long as the glance" {
+  tab = open_tab("/")
+  tab.set_frame_rate(20)
+  wait(100ms)
+  expect not has_arrows(tab, 750.0)
+  tab.click("Slip the leash")
+  for _ in 0..3 {
+    wait(150ms)
+    expect has_arrows(tab, 750.0)
+  }
+
+  wait(250ms)
+  expect not has_arrows(tab, 750.0)
+}
+
+// Looks for gold along a line that crosses the dance floor, `x` pixels from the left.
+fn has_arrows(tab: BrowserTab, x: F64) -> Bool {
   for y in 490..570 by 2 {
-    color = tab.color_at(css("#stage"), 470.0, F64(y))
+    color = tab.color_at(css("#stage"), x, F64(y))
     if color.r > 170 and color.g > 130 and color.r > color.b + 40 { return true }
   }
 

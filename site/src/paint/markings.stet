@@ -9,6 +9,10 @@ import ./camera { Camera }
 
 // These are painted under everyone's feet, in meters.
 pub fn on_deck(brush: Brush, round: Round, seconds: F64) {
+  claim if round.phase != :photographed {
+    every each in round.crowd.guests { glance(guest: each) called }
+  }
+
   match round.phase {
     :speaking => aim(brush, round)
     :posing(_) => mark(brush, round.mark(), seconds)
@@ -45,6 +49,8 @@ fn mark(brush: Brush, place: Vector, seconds: F64) {
 
 // The arrow grows for as long as the glance lasts, and the guest sets off once it's whole.
 fn glance(brush: Brush, guest: Guest) {
+  claim (arrowhead called) == (guest.glance is not none)
+
   look = guest.glance else return
   (from, way) = (guest.position, look.errand.goal - guest.position)
   tip = from + way * (0.55 + 0.45 * F64(look.ticks) / F64(glance_ticks))

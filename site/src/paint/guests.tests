@@ -1,0 +1,28 @@
+import ../rules/vector { bearing }
+
+// A guest in the middle of the floor, who has just thought of going to `goal`.
+fn glancing(kind: Kind, goal: Vector, is_hurried: Bool) -> Guest {
+  var guest = Guest(kind, Vector {})
+  guest.consider(goal, is_hurried: is_hurried)
+  guest
+}
+
+test "everyone but the uncle turns their head right round to where they'll go" (
+  degrees: u16,
+  is_hurried: Bool,
+) {
+  (round, way) = (Round(:best_man, 1), bearing(F64(degrees)))
+  for kind in Kind.all.filter(it => it != :uncle) {
+    gaze = gaze_of(glancing(kind, way * 2.0, is_hurried), round)
+    expect gaze.unit().distance_to(way) < 1e-9 and gaze.length() > 1.0
+    expect gaze_of(Guest(kind, Vector {}), round).length() < 1.0
+  }
+}
+
+test "the uncle raises his hands, and never takes his eyes off the dog" (is_hurried: Bool) {
+  (round, uncle) = (Round(:best_man, 1), glancing(:uncle, Vector { x: -2.0 }, is_hurried))
+  expect gaze_of(uncle, round).distance_to(bearing(110.0)) < 1e-9
+  (before, after) = (with_hands(Guest(:uncle, Vector {}), Stance {}), with_hands(uncle, Stance {}))
+  expect before.left_hand.y > 0.0 and before.right_hand.y > 0.0
+  expect after.left_hand.y < 0.0 and after.right_hand.y < 0.0
+}
