@@ -22,7 +22,8 @@ only been run in Chromium.
 - **Herd.** Aunts move as a flock, children chase you, and the uncle backs away. Each later speech
   adds someone new. A gold arrow shows where a guest is about to go. On the round gauge, the gold
   dot is the low side of the deck and the pink circle is the pool.
-- **Listen.** Some lines move the whole room, three seconds after the caption says which way.
+- **Listen.** Some lines move all the grown-ups, three seconds after the caption says which way.
+  For seven seconds after a bark, nobody is listening.
 - **Bark.** Everyone runs to the side opposite you. The dotted line turns green when that's the
   speaker's side. A pool that's already off to one side will swing wide.
 - **Sit** in the gold circle. It earns a halo and a kinder caption, but no points.

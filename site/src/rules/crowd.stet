@@ -12,7 +12,7 @@ const flock_radius = 0.6
 const seconds_between_whims = 7.0
 
 // After a bark, guests stay huddled for long enough to empty the awning, unless they're herded.
-const shock_ticks = 420
+pub const shock_ticks = 420
 
 pub type Crowd { pub readonly guests: List<Guest>, shock_left: Size = 0, rng: random.Rng }
 
@@ -93,7 +93,7 @@ pub fn Crowd.tick(edit self, dog: Vector, slope: Vector) {
 // A glance is never cut short by another, unless the dog barks or the speaker says something.
 fn is_listening(guest: Guest) -> Bool { guest.glance is none and not guest.is_startled() }
 
-pub fn Crowd.is_in_shock(self) -> Bool { @shock_left > 0 }
+fn Crowd.is_in_shock(self) -> Bool { @shock_left > 0 }
 
 fn Crowd.can_decide(self, guest: Guest, dog: Vector) -> Bool {
   is_listening(guest) and (not @is_in_shock() or guest.position.distance_to(dog) < personal_space)

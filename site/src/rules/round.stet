@@ -1,11 +1,11 @@
 // One speech, from its first word to the photograph.
 import random
 import ./balance { Load, load }
-import ./crowd { Crowd, have_only_glanced, have_taken_own_steps }
+import ./crowd { Crowd, have_only_glanced, have_taken_own_steps, shock_ticks }
 import ./dog { Dog }
 import ./guest { Kind }
 import ./pool { Pool }
-import ./script { Line }
+import ./script { Cue, Line }
 import ./speeches { Speech }
 import ./traces { Traces }
 import ./vector { Vector, bearing }
@@ -189,6 +189,13 @@ pub fn Round.is_talking(self) -> Bool { @outcome() == :unstopped and @ticks < sp
 
 pub fn Round.line(self) -> Line {
   script.line(@speech, min(@ticks / line_ticks, script.line_count - 1))
+}
+
+// What this line does to the room. That's nothing if a bark's shock lasts past the time for it.
+pub fn Round.cue(self) -> Cue? {
+  due = @ticks - @ticks % line_ticks + cue_ticks
+  if @barked_at is some(then) and then + shock_ticks >= due { return none }
+  @line().cue
 }
 
 pub fn Round.seconds_left(self) -> Int {

@@ -104,6 +104,20 @@ test "the rash makes the grown-ups edge away from the speaker" {
   }
 }
 
+test "a line is announced for three seconds if it moves the guests, and never if it doesn't" {
+  for (bark_tick, moves) in [(900, true), (1019, true), (1020, false), (1200, false)] {
+    var game = Round { ..Round(:best_man, 1), ticks: bark_tick, dog: Dog(Vector { y: 4.0 }) }
+    expect game.bark()
+    while game.ticks < 28 * 60 - 1 {
+      game.tick()
+      if game.ticks >= 21 * 60 { expect (game.cue() == :recoil) == moves }
+      if game.ticks == 24 * 60 {
+        expect game.crowd.guests.all(it => it.kind == :child or (it.glance?.ticks == 1) == moves)
+      }
+    }
+  }
+}
+
 test "however the dog behaves, the speech ends in a photograph with every drop accounted for" (
   speech: Speech,
 ) {

@@ -72,7 +72,7 @@ view Caption() {
         :couple_wet => <q>"NOT THE DRESS!"</q>
         :unstopped => {
           <q>{@line.words}</q>
-          if @line.cue is some(cue) and not game.round.crowd.is_in_shock() {
+          if game.round.cue() is some(cue) {
             <small>{cue.direction}</small>
           }
         }

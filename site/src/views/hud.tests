@@ -1,5 +1,5 @@
 import test_tabs { css, wait }
-import ../helpers { gauge, number_in, start, text_of }
+import ../helpers { click_here, gauge, number_in, point_to, start, text_of }
 
 with test_tabs
 
@@ -44,4 +44,16 @@ test "the gauge shows the pool sliding toward the speaker after a bark" {
   wait(3s)
   expect gauge(tab, "pool", "cx") < -1.8 and 0.4 < gauge(tab, "pool", "cy") < 1.4
   expect text_of(tab, "figcaption") == "On the brink!"
+}
+
+// The rash is mentioned at 21 seconds, and has its effect at 24. A bark's shock lasts for 7.
+test "the caption warns of a line that will move the guests, even while they're still in shock" {
+  set_time_limit(120s)
+  tab = start()
+  point_to(tab, -2.0, 2.3)
+  wait(16500ms)
+  click_here(tab)
+  wait(5s)
+  expect text_of(tab, "#caption q").contains("the rash")
+  expect text_of(tab, "#caption small") == "The guests edge away."
 }
