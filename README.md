@@ -73,7 +73,8 @@ them each time.
 - Only tested: the geometry of a step, who reacts to what, that heads turn and hands go up, and that
   arrows show on the page, with or without a bark.
 
-**Each speaker stands nearer the couple.** That's proved of their angles round the deck.
+**Each speaker stands nearer the couple.** That's proved of their angles round the deck, and tested
+in meters.
 
 **Your saved record never goes down.**
 - Checked by the compiler: only a photograph and the sound button save anything.

@@ -21,6 +21,23 @@ test "the dog runs while a key is held, and stops when it's let go" {
   expect stopped_at < from - 2.0 and gauge(tab, "dog", "cx") == stopped_at
 }
 
+test "each arrow and each of WASD runs its own way" {
+  tab = start()
+  point_to(tab, 0.0, 0.0)
+  wait(1500ms)
+  for (key, right, front) in [
+    ("left", -1.0, 0.0), ("right", 1.0, 0.0), ("up", 0.0, -1.0), ("down", 0.0, 1.0),
+    ("a", -1.0, 0.0), ("d", 1.0, 0.0), ("w", 0.0, -1.0), ("s", 0.0, 1.0),
+  ] {
+    from = Vector { x: gauge(tab, "dog", "cx"), y: gauge(tab, "dog", "cy") }
+    tab.key_down(key)
+    wait(500ms)
+    tab.key_up(key)
+    to = Vector { x: gauge(tab, "dog", "cx"), y: gauge(tab, "dog", "cy") }
+    expect (to - from).unit().distance_to(Vector { x: right, y: front }) < 0.01
+  }
+}
+
 test "a key that's let go during a pause doesn't stay held" {
   tab = start()
   tab.key_down("a")
