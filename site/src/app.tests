@@ -1,5 +1,5 @@
 import test_tabs { BrowserTab, TestColor, css, open_tab, wait }
-import ./helpers { start }
+import ./helpers { point_to, start }
 
 with test_tabs
 
@@ -91,6 +91,53 @@ fn has_arrows(tab: BrowserTab, x: F64) -> Bool {
   for y in 490..570 by 2 {
     color = tab.color_at(css("#stage"), x, F64(y))
     if color.r > 170 and color.g > 130 and color.r > color.b + 40 { return true }
+  }
+
+  false
+}
+
+test "the pool is seen to grow, to slide to the low side, and to pour on the speaker" {
+  set_time_limit(120s)
+  tab = start()
+  wait(250ms)
+  expect is_pool(tab, 695.0, 138.0) and not is_pool(tab, 730.0, 138.0)
+  wait(9750ms)
+  expect is_pool(tab, 730.0, 138.0) and not is_pool(tab, 470.0, 180.0)
+  tab.press("space")
+  wait(3500ms)
+  expect is_pool(tab, 470.0, 180.0) and not is_pool(tab, 730.0, 138.0)
+  expect not is_pouring(tab)
+  wait(1500ms)
+  expect is_pouring(tab)
+}
+
+// This finds the pool's green side. The awning's own green is far paler.
+fn is_pool(tab: BrowserTab, x: F64, y: F64) -> Bool {
+  color = tab.color_at(css("#stage"), x, y)
+  color.g > color.r + 60
+}
+
+// Without falling water, there's only the dark harbor above the best man's head.
+fn is_pouring(tab: BrowserTab) -> Bool {
+  color = tab.color_at(css("#stage"), 312.0, 305.0)
+  color.r + color.g + color.b > 450
+}
+
+test "the dotted line is green only while a bark would send everyone toward the speaker" {
+  tab = start()
+  wait(250ms)
+  expect has_green_dots(tab)
+  point_to(tab, 4.2, -0.7)
+  wait(500ms)
+  expect not has_green_dots(tab)
+}
+
+// Searches a strip of the dance floor that's as wide as the gap from one dot to the next.
+fn has_green_dots(tab: BrowserTab) -> Bool {
+  for x in 440..465 by 5 {
+    for y in 505..540 by 2 {
+      if tab.color_at(css("#stage"), F64(x), F64(y)).g > 220 { return true }
+    }
   }
 
   false
