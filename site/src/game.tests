@@ -45,6 +45,10 @@ test "a whole wedding ends in an album, whose total is kept as the record" {
   tab.click("Crash another wedding")
   tab.click("Slip the leash")
   expect text_of(tab, "#progress, dd") == "Speech 1 of 5 · 70 s left | 40 L | 0 of 120 L"
+
+  // The new wedding's total starts from nothing, and its first photograph leaves the record alone.
+  first = win(tab, -70.0, 12s)
+  expect text_of(tab, "#kept") == "Best try: {first} L · Tonight: {first} L"
   tab.reload()
   expect text_of(tab, "#record") == "Your wettest wedding: {total}"
 }
@@ -73,4 +77,15 @@ test "a record that another tab sets during the speech survives, even if this on
   expect win(tab, -70.0, 12s) < 900
   tab.reload()
   expect text_of(tab, "#record") == "Your wettest wedding: 900 L"
+}
+
+test "trying for more plays the same speech again, and only the best try counts" {
+  set_time_limit(3m)
+  tab = start()
+  timid = win(tab, -70.0, 12s)
+  tab.click("Try for more")
+  expect text_of(tab, "#progress, dd") == "Speech 1 of 5 · 70 s left | 40 L | 0 of 120 L"
+  daring = win(tab, -70.0, 18s)
+  expect daring > timid
+  expect text_of(tab, "#kept") == "Best try: {daring} L · Tonight: {daring} L"
 }
