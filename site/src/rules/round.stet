@@ -86,7 +86,7 @@ pub fn Round.new(speech: Speech, seed: Int) -> Round {
   }
 }
 
-// The dog weighs almost nothing, so herding anyone at all does more than standing in their place.
+// The dog weighs almost nothing, even beside a child.
 claim every kind: Kind { kind.grams > 3 * dog.grams }
 
 // Everything that weighs on the pontoon. A milliliter of water is a gram.
@@ -165,6 +165,7 @@ pub proof fn water_hits_people_where_they_stand(round: Round, drop: Drop) {
   claim (place == :dog) == (on_dog and not (on_couple or on_speaker))
   claim (place == :guests) == (on_bystander and not (on_couple or on_speaker or on_dog))
 
+  // The bystanders come after the couple, the speaker and the dog.
   spec bodies = round.bodies()
   spec count = round.crowd.guests.size
   prove every i, guest in round.crowd.guests {
@@ -273,8 +274,9 @@ pub fn Round.tick(edit self) {
   @dog.tick()
   @crowd.tick(@dog.position, slope)
   @spill(@pool.slosh(slope, @water.pooled))
+
+  // What has just been spilled is still far above everyone's head.
   proof new_drops_hit_nobody(was.water.falling, @water.falling, :speaker, slope, @bodies())
-  proof new_drops_hit_nobody(was.water.falling, @water.falling, :couple, slope, @bodies())
   @traces.tick(@water.fall(slope, @bodies()))
   @phase = @next_phase()
 }

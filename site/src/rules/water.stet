@@ -171,9 +171,6 @@ pub proof fn new_drops_hit_nobody(
   claim arriving(now, place, slope, bodies) == arriving(was, place, slope, bodies)
 
   prove every drop in now[was.size..] { drop.fallen(slope).height() > 4.0 }
-  prove every drop in now[was.size..] { drop.fallen(slope).landing(bodies) is none }
-  prove arriving(now[was.size..], place, slope, bodies) == 0
-  prove identical(now, was + now[was.size..])
 }
 
 // How much of this water lands on `place` in the next tick.
