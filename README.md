@@ -33,7 +33,7 @@ A single drop from the awning on the couple loses the speech, though their umbre
 ordinary rain. You can retry a speech until you move on, and your best try counts. Your best total
 and the sound setting are saved, but a reload starts a new wedding.
 
-Nothing is settled until the photograph. The rain stops with the talking, and once there's no water
+Nothing is won until the photograph. The rain stops with the talking, and once there's no water
 in the air, the photographer calls and barking ends. But the pool goes on sloshing and spilling for
 the five seconds of the pose, and the photograph waits for what's falling. Water that lands then can
 still win a speech whose 70 seconds have run out, or wet the couple and lose one that was won.
@@ -44,25 +44,29 @@ still win a speech whose 70 seconds have run out, or wet the couple and lose one
 them each time.
 - Proved: a round's slope is in proportion to the sum of each weight times its distance from the
   middle, to the nearest millimeter, and the heavier side goes down. The weights are every guest,
-  the band, the couple, the speaker, the dog and the pool, where they are now. Spilled water has none.
-- Proved: in every tick up to the photograph, that's the slope that the pool and the drops feel.
-- Only tested: that the deck and the gauge are drawn with that slope.
+  the band, the couple, the speaker, the dog and the pool, where they are now. Water that has left
+  the awning doesn't count.
+- Proved: in every tick up to the photograph, the pool is sloshed by that slope, and loses what goes
+  over the hem.
+- Only tested: the sloshing itself, and that the deck, the pool and the gauge are drawn to match.
 
 **Every drop that leaves the awning lands somewhere.**
 - Proved: to the milliliter, all the rain is in the awning, in the air or counted where it landed.
   No drop in the air is older than a fall takes, and the photograph is never taken with one there.
 - Proved: whatever the dog does, a speech that keeps ticking reaches its photograph in the end.
-- Only tested: that this takes under 100 seconds, where drops leave the hem, and how they fall.
+- Only tested: how soon it does, where drops leave the hem, how they fall, and whether one that hits
+  nobody is on the deck or in the harbor.
 
 **You score only what hits the speaker, and the couple must stay dry.**
 - Proved: the speaker's count and the couple's grow by exactly the drops that hit them in each tick,
-  and nothing changes after the photograph. A speech is won just when the speaker's count reaches
-  its target and the couple's is zero.
+  and a round never changes after its photograph. A speech is won just when the speaker's count
+  reaches its target and the couple's is zero.
 - Proved: the total adds up the whole liters of won speeches, once each. The best try counts, and a
   retry never lowers it.
 - Proved: a drop hits someone just when it's inside an upright cylinder where they stand. Its radius
   is 0.6 m for the speaker, and 0.36 m for the bride and the groom, whom nobody can shield.
-- Only tested: the sums that give a distance, and a drop's height.
+- Only tested: the sums that give a distance and a drop's height, and that the page puts each
+  photographed round in the album.
 
 **Guests glance before they move.** The uncle never looks round, so he raises his hands and leans.
 - Proved: a round starts with its speech's cast, standing still. Every tick, bark and line of the
@@ -80,9 +84,14 @@ in meters.
 - Checked by the compiler: only a photograph and the sound button save anything.
 - Only tested: that a photograph keeps the higher total, even if another tab saved it meanwhile.
 
-The pool's sloshing, the controls and the figures on the page are only tested. A dog that plays by
-itself shows that every speech can be won. A few pixels of the scene are tested, and the rest was
-checked by eye. The sounds run in the tests, but nobody has listened to them.
+**Where the proofs stop.** They count time in ticks, and only cover calls that return, so they don't
+rule out a panic. Indexes and overflow are checked at run time wherever they aren't proved. The two
+rules about the page, on arrowheads and on saving, also rely on Stet's experimental model of one.
+
+That the page runs 60 ticks a second is only tested, as are the controls, the figures and the
+caption's warnings. A dog that plays by itself shows that every speech can be won. A few pixels of
+the scene are tested, and the rest, including the guests' lean, was checked by eye. The sounds run
+in the tests, but nobody has listened to them.
 
 ## The code
 
