@@ -228,3 +228,9 @@ test "water leaves from the hem, on the side where the pool is" (degrees: u16, s
     expect 0.24 < drop.velocity.dot(outward) < 0.56
   }
 }
+
+test "a spill that doesn't divide evenly into drops takes no extra water with it" {
+  var game = Round { ..Round(:best_man, 1), pool: Pool { center: Vector { x: 3.0 } } }
+  game.spill(1001)
+  expect game.water.falling.sum(drop => drop.milliliters) == 1001
+}
