@@ -255,10 +255,10 @@ pub fn Round.tick(edit self) {
   spec is_live = was.phase != :photographed
   claim if is_live { @ticks == was.ticks + 1 }
 
-  // Right up to the photograph, the pool answers to the tilt, and what goes over the hem is
-  // spilled.
+  // Right up to the photograph, the pool answers to the tilt, gains the rain, and loses just what
+  // goes over the hem.
   claim if is_live and was.pool_after_tick() returns (expected, left) {
-    identical(@pool, expected) and @water.pooled <= left
+    identical(@pool, expected) and @water.pooled == left
   }
 
   // The speaker and the couple get exactly the drops that land on them.
@@ -281,7 +281,7 @@ pub fn Round.tick(edit self) {
   @phase = @next_phase()
 }
 
-// Where the pool should be, and the most that should be left of it. Only a claim uses this.
+// Where the pool should be, and how much should be left of it. Only a claim uses this.
 fn Round.pool_after_tick(self) -> (Pool, Int) {
   is_raining = @outcome() == :unstopped and @ticks + 1 < 70 * ticks_per_second
   held = @water.pooled + (if is_raining { @speech.rain } else { 0 })
@@ -303,7 +303,7 @@ fn Round.speak(edit self) {
 fn Round.spill(edit self, milliliters: Size) {
   proved require @phase != :photographed
   claim has_only_gained(old @water.falling, @water.falling)
-  claim @water.pooled <= max(old @water.pooled - milliliters, 0)
+  claim @water.pooled == max(old @water.pooled - milliliters, 0)
   claim @water.most_ticks_to_land() <= old @water.most_ticks_to_land()
 
   if milliliters == 0 { return }
