@@ -309,14 +309,16 @@ fn Round.spill(edit self, milliliters: Size) {
   if milliliters == 0 { return }
   outward = @pool.center.unit()
   count = milliliters.ceil_div(250).clamp(1, drops_per_tick)
-  for _ in 0..count {
+  var left = milliliters
+  for made in 0..count {
+    invariant @water.pooled == max(old @water.pooled - (milliliters - left), 0)
+    invariant made < count or left == 0
+
+    share = left.ceil_div(count - made)
+    left -= share
     across = outward.quarter_turn() * (@rng.float() - @rng.float())
     velocity = outward * (0.25 + 0.3 * @rng.float()) + across * 0.2
-    @water.spill(
-      milliliters.ceil_div(count),
-      outward * venue.awning_radius + across * 0.35,
-      velocity,
-    )
+    @water.spill(share, outward * venue.awning_radius + across * 0.35, velocity)
   }
 }
 
