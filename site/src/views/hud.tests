@@ -1,5 +1,8 @@
 import test_tabs { css, wait }
 import ../helpers { click_here, gauge, number_in, point_to, start, text_of }
+import ../paint/camera
+import ../rules/vector { Vector }
+import ../rules/venue
 
 with test_tabs
 
@@ -33,6 +36,13 @@ test "the figures and the buttons fit a small phone" {
   for box in tab.bounding_boxes(css(".plate, #caption, figure, button")) {
     expect box.x >= 0.0 and box.x + box.width <= 340.0 and box.y + box.height <= 620.0
   }
+}
+
+test "the caption doesn't hide the bride on a small phone" {
+  tab = start()
+  tab.resize(375, 553)
+  feet = camera.fitting(Vector { x: 375.0, y: 553.0 }).at(venue.bride)
+  expect feet.y < tab.bounding_box(css("#caption")).y
 }
 
 test "the gauge shows the pool sliding toward the speaker after a bark" {
