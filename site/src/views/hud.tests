@@ -1,6 +1,6 @@
 import test_tabs { css, wait }
 import ../helpers { click_here, gauge, number_in, point_to, start, text_of }
-import ../paint/camera
+import ../paint/camera { Camera }
 import ../rules/vector { Vector }
 import ../rules/venue
 
@@ -43,6 +43,25 @@ test "the caption doesn't hide the bride on a small phone" {
   tab.resize(375, 553)
   feet = camera.fitting(Vector { x: 375.0, y: 553.0 }).at(venue.bride)
   expect feet.y < tab.bounding_box(css("#caption")).y
+}
+
+// The line about the rash is one of the longest, and has a warning under it.
+test "in a window of any shape, the awning and the whole tilted deck show above the caption" {
+  set_time_limit(120s)
+  tab = start()
+  wait(22s)
+  expect text_of(tab, "#caption small") == "The guests edge away."
+  for width in [320, 375, 430, 560, 561, 600, 601, 700, 701, 844, 1000, 1001, 1366] {
+    for height in [320, 390, 501, 553, 664, 800, 1024] {
+      // A window that's both this narrow and this short has no room for the game.
+      if width <= 560 and height < 500 { continue }
+      tab.resize(width, height)
+      framing = camera.fitting(Vector { x: F64(width), y: F64(height) })
+      tipped = Camera { ..framing, slope: Vector { y: 0.13 } }
+      expect tipped.at(Vector { y: venue.deck_radius }).y < tab.bounding_box(css("#caption")).y
+      expect framing.at(Vector { y: -venue.awning_radius }, height: venue.awning_height).y > 0.0
+    }
+  }
 }
 
 test "the gauge shows the pool sliding toward the speaker after a bark" {
