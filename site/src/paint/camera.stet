@@ -15,12 +15,19 @@ pub data Camera {
   slope: Vector = Vector {},
 }
 
-// Fits the whole reception into a picture of this size.
+// Fits the whole reception into a window of this size, above the caption.
 pub fn fitting(size: Vector) -> Camera {
-  scale = min(size.x / 10.9, size.y / 9.8)
-  stretch = (size.y / scale / 14.0).clamp(1.0, 1.35)
-  origin = size / 2.0 + Vector { y: 1.25 * scale * stretch }
+  room = max(size.y - footer_height(size.x), size.y / 2.0)
+  scale = min(size.x / 10.9, min(size.y / 9.8, room / 8.75))
+  stretch = (min(size.y / 14.0, room / 10.5) / scale).clamp(1.0, 1.35)
+  upright = scale * stretch
+  origin = Vector { x: size.x / 2.0, y: min(size.y / 2.0 + 1.25 * upright, room - 2.6 * upright) }
   Camera { size, origin, scale, stretch }
+}
+
+// How many pixels up the window the longest caption reaches, as views/hud.css lays it out.
+fn footer_height(width: F64) -> F64 {
+  if width <= 560.0 { 216.0 } else if width <= 700.0 { 104.0 } else { 84.0 }
 }
 
 // The pixels in an upright meter.

@@ -72,12 +72,16 @@ button.icon { width: 2.6rem; height: 2.6rem; border: var(--edge); background: va
   dl { gap: 0.6rem; }
   dt { font-size: 0.7rem; }
   dd { font-size: 1.2rem; }
+}
+
+/* paint/camera.stet leaves room for the caption, so change its footer_height along with these. */
+@media (max-width: 1000px), (max-height: 500px) {
   #caption { padding: 0.3rem 0.8rem; }
   #caption q { font-size: 1rem; }
   #caption small { font-size: 0.8rem; }
 }
 
-@media (max-width: 600px) {
+@media (max-width: 560px) {
   footer { flex-wrap: wrap; }
   #caption { flex-basis: 100%; order: -1; }
 }
