@@ -59,3 +59,14 @@ test "a speech that's never stopped runs out, and can't be skipped" {
   expect tab.is_visible("They got to the toast.") and not tab.is_visible("Next speech")
   expect text_of(tab, "#explanation") == "It takes 120 L to stop this one, and you delivered 0 L."
 }
+
+test "a press of Sit that comes just too late doesn't throw the photograph away" {
+  set_time_limit(120s)
+  tab = start()
+  expect tip_toward(tab, -70.0, 12s)
+  tab.resize(390, 664)
+  tab.point_at("Sit!", 45.0, 45.0)
+  wait_for_photograph(tab)
+  click_here(tab)
+  expect tab.is_visible("Speech over.")
+}
