@@ -1,5 +1,5 @@
 import test_tabs { BrowserTab, css, open_tab }
-import ./helpers { number_in, point_to, start, text_of, tip_toward, wait_for_photograph }
+import ./helpers { expect_pictures_to_survive_stray_presses, number_in, point_to, start, text_of, tip_toward, wait_for_photograph }
 
 with test_tabs
 
@@ -9,6 +9,7 @@ fn win(tab: BrowserTab, degrees: F64, after: Duration) -> Int {
     point_to(tab, 0.0, 3.0)
     if tip_toward(tab, degrees, after) {
       wait_for_photograph(tab)
+      expect_pictures_to_survive_stray_presses(tab)
       if tab.is_visible("Speech over.") { return number_in(tab, "#tally div:first-child dd") }
       expect not tab.is_visible("Next speech")
       tab.click("Try again")
@@ -38,6 +39,7 @@ test "a whole wedding ends in an album, whose total is kept as the record" {
   }
 
   tab.click("Open the album")
+  expect_pictures_to_survive_stray_presses(tab)
   total = "{scores.sum().with_commas()} L"
   expect text_of(tab, "#total") == total and tab.count(css(".polaroid")) == 5
   expect tab.texts(css("figcaption"))[3] == "The Groom’s Boss: {scores[3]} L"

@@ -47,3 +47,29 @@ pub fn tip_toward(tab: BrowserTab, degrees: F64, after: Duration) -> Bool {
 pub fn wait_for_photograph(tab: BrowserTab) {
   expect becomes_true(8s, () => tab.count(css(".polaroid")) == 1)
 }
+
+// Presses everything in a card that has just appeared, as someone still playing might, and then
+// holds Space until long after its buttons are ready. Its pictures have to outlast all that.
+pub fn expect_pictures_to_survive_stray_presses(tab: BrowserTab) {
+  pictures = tab.count(css(".polaroid"))
+  expect pictures > 0
+  for key in ["space", "enter", "escape"] {
+    tab.press(key)
+    expect tab.count(css(".polaroid")) == pictures
+  }
+
+  // By now, a click can't be taken for half of a double click.
+  wait(600ms)
+  card = tab.bounding_box(css("dialog"))
+  for box in tab.bounding_boxes(css("dialog button")) {
+    tab.point_at(css("dialog"), box.x - card.x + 50.0, box.y - card.y + 20.0)
+    click_here(tab)
+    expect tab.count(css(".polaroid")) == pictures
+  }
+
+  tab.key_down("space")
+  wait(2s)
+  tab.key_repeat("space")
+  tab.key_up("space")
+  expect tab.count(css(".polaroid")) == pictures and tab.is_focused(css("button.primary"))
+}

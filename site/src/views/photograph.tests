@@ -1,6 +1,7 @@
 import test_tabs { becomes_true, css, wait }
 import ../helpers {
-  click_here, number_in, point_to, start, text_of, tip_toward, wait_for_photograph,
+  click_here, expect_pictures_to_survive_stray_presses, number_in, point_to, start, text_of,
+  tip_toward, wait_for_photograph,
 }
 
 with test_tabs
@@ -45,7 +46,7 @@ test "soaking the couple scores nothing, and the speech has to be tried again" {
   expect tab.name_of(css(".polaroid")) == "The dog declined to pose. Suspicious."
   expect text_of(tab, "#tally div:first-child") == "The speaker 0 L"
   expect number_in(tab, "#tally div:nth-child(2) dd") > 50
-  wait(2s)
+  expect_pictures_to_survive_stray_presses(tab)
   tab.press("enter")
   expect text_of(tab, "#progress, dd") == "Speech 1 of 5 · 70 s left | 40 L | 0 of 120 L"
 }
