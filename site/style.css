@@ -56,6 +56,7 @@ dialog {
 
 dialog h2 {
   font: italic 700 2rem/1.1 var(--font-heading);
+  outline: none;
 }
 
 dialog button {
@@ -172,7 +173,6 @@ dialog.photograph {
 
 dialog.photograph .polaroid { flex: 2.2 1 0; min-width: 0; max-width: 100dvh; }
 dialog.photograph .stack { --gap: 0.6rem; flex: 1 1 0; margin: 0; }
-dialog.photograph h2 { outline: none; }
 
 .polaroid {
   display: block;

@@ -36,6 +36,11 @@ pub fn press_key(event: KeyEvent) {
   }
 }
 
+// A key that's still held from the last screen isn't an answer to this one.
+pub fn ignore_repeat(event: KeyEvent) {
+  if event.repeat and event.key == " " { event.prevent_default() }
+}
+
 fn obey(order: Order) {
   match order {
     :pause => game.pause()

@@ -1,5 +1,8 @@
 import test_tabs { BrowserTab, css, open_tab }
-import ./helpers { expect_pictures_to_survive_stray_presses, number_in, point_to, start, text_of, tip_toward, wait_for_photograph }
+import ./helpers {
+  expect_pictures_to_survive_stray_presses, number_in, point_to, start, text_of, tip_toward,
+  wait_for_photograph,
+}
 
 with test_tabs
 

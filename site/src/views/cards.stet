@@ -2,7 +2,7 @@
 import widgets/dialog
 import ../game
 import ../rules/speeches { Speech }
-import ./photograph { Polaroid }
+import ./photograph { PatientButton, Polaroid }
 import ./words
 
 pub view Welcome() {
@@ -65,13 +65,11 @@ pub view Briefing(speech: Speech) {
 pub view Finale() {
   <dialog.AlertDialog class="album" aria-label="The wedding album" on.close={}>
     <div class="stack">
-      <h2>"The wedding album"</h2>
+      <h2 tabindex="-1" autofocus>"The wedding album"</h2>
       <p id="total">"{game.album.score().with_commas()} L"</p>
       <p>"Five speeches stopped, one dry couple, and one very good dog."</p>
       <Record/>
-      <button class="primary" autofocus on.click={game.start_over()}>
-        "Crash another wedding"
-      </button>
+      <PatientButton is_primary on.click={game.start_over()}>"Crash another wedding"</PatientButton>
     </div>
     for page in game.album.pages key page.speech {
       <figure>

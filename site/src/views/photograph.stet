@@ -1,6 +1,7 @@
 // The photograph that ends a speech, and the account of where the water went.
 import browser
 import widgets/dialog
+import ../controls
 import ../game
 import ../paint/brush { Brush }
 import ../paint/polaroid
@@ -9,14 +10,7 @@ import ../rules/water { Place }
 import ./words
 
 pub view Photograph() {
-  // The focus waits, so that a late press of Space to sit doesn't skip the picture.
-  var is_developed = false
   live verdict = game.round.verdict()
-
-  task develop {
-    await sleep(1500ms)
-    @is_developed = true
-  }
 
   <dialog.AlertDialog class="photograph" aria-label="The photograph" on.close={}>
     <Polaroid round={game.round}/>
@@ -35,18 +29,36 @@ pub view Photograph() {
         <small id="kept">
           "Best try: {kept} L · Tonight: {game.album.score().with_commas()} L"
         </small>
-        <button class="primary" autofocus={@is_developed} on.click={game.move_on()}>
+        <PatientButton is_primary on.click={game.move_on()}>
           if game.album.next_speech() is none { "Open the album" } else { "Next speech" }
-        </button>
-        <button on.click={game.retry()}>"Try for more"</button>
+        </PatientButton>
+        <PatientButton on.click={game.retry()}>"Try for more"</PatientButton>
       } else {
-        <button class="primary" autofocus={@is_developed} on.click={game.retry()}>
-          "Try again"
-        </button>
+        <PatientButton is_primary on.click={game.retry()}>"Try again"</PatientButton>
       }
-      <button on.click={await save_picture()}>"Save the photograph"</button>
+      <PatientButton on.click={await save_picture()}>"Save the photograph"</PatientButton>
     </div>
   </dialog.AlertDialog>
+}
+
+// Waits for a picture to develop, so that a press meant for the last screen can't throw it away.
+pub view PatientButton(children: view(), is_primary: Bool = false, ...button) {
+  var is_ready = false
+
+  task develop {
+    await sleep(1500ms)
+    @is_ready = true
+  }
+
+  <button
+    class.primary={is_primary}
+    disabled={not @is_ready}
+    autofocus={is_primary and @is_ready}
+    on.keydown={controls.ignore_repeat(event)}
+    ...
+  >
+    children()
+  </button>
 }
 
 pub view Polaroid(round: Round) {

@@ -33,6 +33,7 @@ test "soak the best man, sit on the mark, and keep the picture" {
 
   expect text_of(tab, "#kept") == "Best try: {scored} L · Tonight: {scored} L"
 
+  wait(1500ms)
   tab.click("Save the photograph")
   expect becomes_true(5s, () => tab.downloads().size == 1)
 }
