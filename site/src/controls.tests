@@ -88,3 +88,11 @@ test "the key that pauses also carries on" {
     expect not tab.is_visible("Stay.")
   }
 }
+
+test "a double click on Carry on doesn't bark" {
+  tab = start()
+  tab.press("p")
+  tab.double_click("Carry on")
+  wait(3s)
+  expect gauge(tab, "weight", "cx") > -1.5
+}
