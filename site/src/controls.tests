@@ -1,5 +1,5 @@
-import test_tabs { css, wait }
-import ./helpers { gauge, point_to, start }
+import test_tabs { BrowserTab, css, open_tab, wait }
+import ./helpers { click_here, gauge, point_to, start }
 
 with test_tabs
 
@@ -95,4 +95,31 @@ test "a double click on Carry on doesn't bark" {
   tab.double_click("Carry on")
   wait(3s)
   expect gauge(tab, "weight", "cx") > -1.5
+}
+
+// Only a bark gets the deck this steep, whichever way it was aimed.
+fn tips_soon(tab: BrowserTab) -> Bool {
+  wait(3s)
+  Vector { x: gauge(tab, "weight", "cx"), y: gauge(tab, "weight", "cy") }.length() > 3.0
+}
+
+test "however a card is double-clicked away, the dog barks only at the click after that" {
+  set_time_limit(120s)
+  tab = open_tab("/")
+  tab.set_frame_rate(4)
+  for label in ["Slip the leash", "Restart this speech", "Carry on"] {
+    tab.hover(label)
+    click_here(tab)
+    wait(300ms)
+    click_here(tab)
+    expect not tips_soon(tab)
+    point_to(tab, 4.0, -1.5)
+    click_here(tab)
+    expect tips_soon(tab)
+
+    tab.press("p")
+    tab.press_in("Restart this speech", "enter")
+    wait(1s)
+    tab.press("p")
+  }
 }
