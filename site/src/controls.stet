@@ -14,6 +14,7 @@ const commands: List<Command<Order>> = [
 
 var listener = Listener()
 var held_keys = Set<Text>()
+var has_just_started = false
 
 // These are the keys' places and not their letters, so they suit any layout.
 fn direction_of(code: Str) -> Vector? {
@@ -89,9 +90,22 @@ fn place_under(event: PointerEvent) -> Vector {
 
 pub fn move_pointer(event: PointerEvent) { game.lead_dog(place_under(event)) }
 
+// The second half of a double click on a card lands in the game, and mustn't be taken for a bark.
+task outwait_double_click {
+  run while game.screen == :playing
+
+  @has_just_started = true
+  await sleep(500ms)
+  @has_just_started = false
+}
+
 // A finger has to come down just to lead the dog, so it barks by the button instead.
 pub fn press_pointer(event: PointerEvent) {
   game.lead_dog(place_under(event), is_firm: true)
   is_only_leading = (event.touch or event.pen) and game.round.phase == :speaking
-  if event.button == 0 and not is_only_leading { game.bark_or_sit() }
+  if not is_only_leading { press_to_bark_or_sit(event) }
+}
+
+pub fn press_to_bark_or_sit(event: PointerEvent) {
+  if event.button == 0 and not @has_just_started { game.bark_or_sit() }
 }

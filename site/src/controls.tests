@@ -123,3 +123,14 @@ test "however a card is double-clicked away, the dog barks only at the click aft
     tab.press("p")
   }
 }
+
+test "a double tap on the welcome doesn't bark, though the button appears under the finger" {
+  tab = open_tab("/")
+  tab.resize(390, 664)
+  tab.set_frame_rate(4)
+  tab.tap("Slip the leash")
+  wait(150ms)
+  tab.finger_down("Bark!", 30.0, 45.0)
+  tab.finger_up()
+  expect not tips_soon(tab)
+}

@@ -1,5 +1,6 @@
 // The figures, the speech and the buttons round the edge of the window.
 import icons { Icon }
+import ../controls
 import ../game
 import ../rules/verdict { liters }
 import ../sound
@@ -44,7 +45,7 @@ pub view Hud() {
       <button
         class="bark"
         class.sit={not @is_speaking}
-        on.pointerdown={if event.button == 0 { game.bark_or_sit() }}
+        on.pointerdown={controls.press_to_bark_or_sit(event)}
         on.click={if event.click_count == 0 { game.bark_or_sit() }}
       >
         if @is_speaking { "Bark!" } else { "Sit!" }
