@@ -134,3 +134,11 @@ test "a double tap on the welcome doesn't bark, though the button appears under 
   tab.finger_up()
   expect not tips_soon(tab)
 }
+
+test "holding Escape leaves the game paused" {
+  tab = start()
+  tab.key_down("escape")
+  tab.key_repeat("escape")
+  tab.key_up("escape")
+  expect tab.is_visible("Stay.")
+}
