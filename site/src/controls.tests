@@ -142,3 +142,29 @@ test "holding Escape leaves the game paused" {
   tab.key_up("escape")
   expect tab.is_visible("Stay.")
 }
+
+test "only a fresh press of a plain key pauses or carries on" {
+  tab = start()
+  for key in ["p", "escape", "enter"] {
+    tab.focus("Pause")
+    for is_paused in [true, false] {
+      tab.key_down(key)
+      for _ in 0..3 {
+        tab.key_repeat(key)
+        expect tab.is_visible("Stay.") == is_paused
+      }
+
+      tab.key_up(key)
+    }
+  }
+
+  tab.key_down("space")
+  tab.click("Pause")
+  tab.key_repeat("space")
+  tab.key_up("space")
+  expect tab.is_visible("Stay.")
+  for shortcut in ["ctrl+p", "meta+p", "alt+p"] {
+    tab.press(shortcut)
+    expect tab.is_visible("Stay.")
+  }
+}
