@@ -27,8 +27,10 @@ fn direction_of(code: Str) -> Vector? {
   }
 }
 
+fn is_for_browser(event: KeyEvent) -> Bool { event.ctrl or event.meta or event.alt }
+
 pub fn press_key(event: KeyEvent) {
-  if game.screen != :playing or event.ctrl or event.meta or event.alt { return }
+  if game.screen != :playing or is_for_browser(event) { return }
   if direction_of(event.code) is not none {
     event.prevent_default()
     if not event.repeat { @held_keys.add(event.code) }
@@ -37,9 +39,15 @@ pub fn press_key(event: KeyEvent) {
   }
 }
 
+// Keys don't leave a dialog, so the pause card has to pass its own on.
+pub fn press_key_while_paused(event: KeyEvent) {
+  ignore_repeat(event)
+  if event.key is "p" | "P" and not event.repeat and not is_for_browser(event) { game.play() }
+}
+
 // A key that's still held from the last screen isn't an answer to this one.
 pub fn ignore_repeat(event: KeyEvent) {
-  if event.repeat and event.key == " " { event.prevent_default() }
+  if event.repeat and event.key is " " | "Escape" { event.prevent_default() }
 }
 
 fn obey(order: Order) {

@@ -1,5 +1,6 @@
 // The cards that come before a speech, interrupt it, and end the evening.
 import widgets/dialog
+import ../controls
 import ../game
 import ../rules/speeches { Speech }
 import ./photograph { PatientButton, Polaroid }
@@ -28,7 +29,7 @@ pub view Paused() {
     class="paused"
     aria-label="Paused"
     on.close={game.play()}
-    on.keydown={if event.key is "p" | "P" and not event.repeat { game.play() }}
+    on.keydown={controls.press_key_while_paused(event)}
   >
     <h2>"Stay."</h2>
     <Controls/>
