@@ -23,3 +23,12 @@ test "a dog that's told to sit gets there first, and stays until it's really led
   dog.run_for_a_while()
   expect not dog.is_sitting()
 }
+
+test "a dog that was sat down by a click beyond the edge stays for a twitch of the mouse" {
+  var dog = Dog(Vector {})
+  dog.lead_to(Vector { x: 2.0, y: 5.9 })
+  dog.is_told_to_sit = true
+  dog.run_for_a_while()
+  dog.lead_to(Vector { x: 2.02, y: 5.9 })
+  expect dog.is_sitting()
+}
