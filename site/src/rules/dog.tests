@@ -32,3 +32,18 @@ test "a dog that was sat down by a click beyond the edge stays for a twitch of t
   dog.lead_to(Vector { x: 2.02, y: 5.9 })
   expect dog.is_sitting()
 }
+
+test "wherever the dog was told to sit, a small tug moves it only if it's firm" (
+  x: i8,
+  y: i8,
+  tug: (i8, i8),
+  is_firm: Bool,
+) {
+  pointer = Vector { x: F64(x), y: F64(y) } / 12.0
+  var dog = Dog(Vector {})
+  dog.lead_to(pointer)
+  dog.is_told_to_sit = true
+  dog.run_for_a_while()
+  dog.lead_to(pointer + Vector { x: F64(tug.0), y: F64(tug.1) } / 200.0, is_firm: is_firm)
+  expect dog.is_sitting() == not is_firm
+}
