@@ -75,7 +75,7 @@ fn release_all() {
 fn follow_keys() {
   var heading = Vector {}
   for code in @held_keys { heading += direction_of(code) else Vector {} }
-  game.lead_dog(game.round.dog.position + heading.unit() * 1.2)
+  game.lead_dog(game.round.dog.position + heading.unit() * 1.2, is_firm: not @held_keys.is_empty())
 }
 
 task steer {

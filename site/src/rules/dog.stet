@@ -24,8 +24,9 @@ pub fn Dog.is_running(self) -> Bool { @position != @goal }
 pub fn Dog.is_sitting(self) -> Bool { @is_told_to_sit and not @is_running() }
 
 pub fn Dog.lead_to(edit self, place: Vector, is_firm: Bool = false) {
-  if @is_told_to_sit and not is_firm and place.distance_to(@goal) < stubbornness { return }
-  @goal = place.at_most(reach)
+  goal = place.at_most(reach)
+  if @is_told_to_sit and not is_firm and goal.distance_to(@goal) < stubbornness { return }
+  @goal = goal
   @is_told_to_sit = false
 }
 

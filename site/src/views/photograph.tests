@@ -72,3 +72,16 @@ test "a press of Sit that comes just too late doesn't throw the photograph away"
   click_here(tab)
   expect tab.is_visible("Speech over.")
 }
+
+test "a dog that's sitting at the edge gets up for any arrow, even one that points off the deck" {
+  set_time_limit(120s)
+  tab = start()
+  expect tip_toward(tab, -70.0, 12s)
+  point_to(tab, 2.0, 5.9)
+  click_here(tab)
+  wait(2s)
+  expect tab.is_visible("Good dog. Stay.")
+  tab.key_down("down")
+  wait(250ms)
+  expect tab.is_visible("Run to the gold circle, and sit!")
+}
