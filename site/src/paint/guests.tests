@@ -26,3 +26,11 @@ test "the uncle raises his hands, and never takes his eyes off the dog" (is_hurr
   expect before.left_hand.y > 0.0 and before.right_hand.y > 0.0
   expect after.left_hand.y < 0.0 and after.right_hand.y < 0.0
 }
+
+test "the uncle's hands give a sign when he turns toward the couple in the middle of a walk" {
+  var uncle = glancing(:uncle, Vector { x: 3.0 }, false)
+  for _ in 0..40 { uncle.tick() }
+  before = with_hands(uncle, Stance {})
+  uncle.consider(uncle.position + Vector { y: 2.0 })
+  expect with_hands(uncle, Stance {}) != before
+}
