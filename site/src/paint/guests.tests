@@ -34,3 +34,25 @@ test "the uncle's hands give a sign when he turns toward the couple in the middl
   uncle.consider(uncle.position + Vector { y: 2.0 })
   expect with_hands(uncle, Stance {}) != before
 }
+
+// What a guest's head and hands are doing.
+fn signs(guest: Guest, round: Round) -> Stance {
+  with_hands(guest, Stance { gaze: gaze_of(guest, round) })
+}
+
+test "every glance shows in a guest's head or hands, whether they're standing, walking or running" (
+  degrees: u16,
+  was_hurried: Bool,
+  is_hurried: Bool,
+  ticks_walked: u8,
+) {
+  round = Round(:best_man, 1)
+  for kind in Kind.all {
+    var guest = glancing(kind, Vector { x: 2.0 }, was_hurried)
+    for _ in 0..31 + Int(ticks_walked) { guest.tick() }
+    before = signs(guest, round)
+    guest.consider(guest.position + bearing(F64(degrees)), is_hurried: is_hurried)
+    after = signs(guest, round)
+    expect after.gaze.distance_to(before.gaze) > 0.3 or after.left_hand.y < 0.0 < before.left_hand.y
+  }
+}
