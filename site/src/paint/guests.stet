@@ -15,7 +15,7 @@ pub fn paint(brush: Brush, round: Round, index: Int) {
   stride = if guest.errand is none or guest.kind == :granny { 0.0 } else { (beat * pace).sin() }
   stance = Stance { face: face_of(guest, round), gaze, stride }
 
-  // Everyone leans the way that they're about to go. It's the only sign that the uncle gives.
+  // Everyone leans to the side that they're about to go to.
   if guest.glance is not none {
     brush.pen.rotate((guest.destination() - guest.position).unit().x * 0.11)
   }
@@ -53,7 +53,7 @@ fn with_hands(guest: Guest, stance: Stance) -> Stance {
   match guest.kind {
     :waiter | :vicar => Stance { ..stance, right_hand: Vector { x: 26.0, y: -14.0 } }
     :teenager => Stance { ..stance, right_hand: Vector { x: -6.0, y: 14.0 } }
-    :uncle if not guest.is_idle() => stance.with_hands_up()
+    :uncle => if guest.glance is none { stance } else { stance.with_hands_up() }
     else => if guest.is_startled() { stance.with_hands_up() } else { stance }
   }
 }
