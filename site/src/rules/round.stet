@@ -59,6 +59,24 @@ pub type Round {
   claim every method {
     if old @phase == :photographed { identical(self, old self) }
   }
+  // Running, barking and sitting only move water by way of the tilt. The two that are left out are
+  // parts of a tick.
+  claim every method except [speak, spill] {
+    if @ticks == old @ticks {
+      identical(@water, old @water) and identical(@pool, old @pool)
+    }
+  }
+  // Nothing cuts a speech short, and the dog always has five seconds to reach its mark.
+  claim every method {
+    if @phase != old @phase {
+      match old @phase {
+        :speaking => @phase == :posing(@ticks)
+          and (@outcome() != :unstopped or @ticks >= 70 * ticks_per_second)
+        :posing(since) => @phase == :photographed and @ticks >= since + 5 * ticks_per_second
+        :photographed => false
+      }
+    }
+  }
   // Every tick brings the photograph nearer, and nothing that the dog does can put it off.
   // `speak` is only part of a tick, so the rain that it adds is covered there.
   claim every method except [speak] {

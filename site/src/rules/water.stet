@@ -119,16 +119,20 @@ pub fn Water.spill(edit self, wanted: Size, position: Vector, velocity: Vector) 
 // Lets every drop fall for one tick, and returns those that landed.
 pub fn Water.fall(edit self, slope: Vector, bodies: [Body]) -> List<Splash> {
   claim @rained == old @rained and @pooled == old @pooled
-  claim @landed.speaker == old @landed.speaker + arriving(old @falling, :speaker, slope, bodies)
-  claim @landed.couple == old @landed.couple + arriving(old @falling, :couple, slope, bodies)
+  claim every target: Place {
+    @landed.on(target) == old @landed.on(target) + arriving(old @falling, target, slope, bodies)
+  }
+
   claim 0 <= @most_ticks_to_land() <= old @most_ticks_to_land() - old @falling.size
   claim @falling.size <= old @falling.size
 
   var splashes = List<Splash>(), airborne = List<Drop>(), landed = @landed
   for i, before in @falling {
     invariant volume(airborne) + landed.total() == volume(@falling[..i]) + @landed.total()
-    invariant landed.speaker == @landed.speaker + arriving(@falling[..i], :speaker, slope, bodies)
-    invariant landed.couple == @landed.couple + arriving(@falling[..i], :couple, slope, bodies)
+    invariant every target: Place {
+      landed.on(target) == @landed.on(target) + arriving(@falling[..i], target, slope, bodies)
+    }
+
     invariant ticks_to_land(airborne) <= ticks_to_land(@falling[..i]) - i
 
     drop = before.fallen(slope)
