@@ -11,6 +11,24 @@ only been run in Chromium.
     stet test           # the page's tests need Chromium
     stet prove
 
+## Open questions for the owner
+
+The spec doesn't settle these.
+- **Should water that lands during the pose count?** It does, so it can win a speech that has run
+  out, or wet the couple and lose one that was won. The hem could hold once the photographer calls.
+- **Should a green line mean that the couple are safe?** It only means that a bark points at the
+  speaker. In the last speech, its side nearest the couple can wet them, even from a settled pool.
+  It could be narrower there.
+- **Should a wedding survive a reload?** Only the best total does. The album is lost, and its
+  pictures can only be saved as they're taken.
+- **Should "Try for more" have a way back?** The win is kept, but the retry has to be played to its
+  photograph before you can move on.
+- **Should landed water tilt the deck?** It weighs nothing, as if it drained at once, though its
+  puddles stay.
+- **Is the speaker too wide?** Everything inside the green ring scores, and that's wider than the
+  painted figure.
+- **Should sitting earn points?** It only changes the photograph.
+
 ## How to play
 
 | | Mouse | Keys | Touch |
@@ -27,6 +45,9 @@ only been run in Chromium.
 - **Bark.** Everyone runs to the side opposite you. The dotted line turns green when that's the
   speaker's side. A pool that's already off to one side will swing wide.
 - **Sit** in the gold circle. It earns a halo and a kinder caption, but no points.
+
+A click or a tap doesn't bark or sit in the first half second after a card, and the buttons beside a
+photograph or the album wait for a second and a half. That's so a stray press can't cost you.
 
 A speech lasts 70 seconds, and takes 120 to 200 liters to stop. If you miss, the awning fills again.
 A single drop from the awning on the couple loses the speech, though their umbrella copes with the
@@ -46,15 +67,16 @@ them each time.
   middle, to the nearest millimeter, and the heavier side goes down. The weights are every guest,
   the band, the couple, the speaker, the dog and the pool, where they are now. Water that has left
   the awning doesn't count.
-- Proved: in every tick up to the photograph, the pool is sloshed by that slope, and loses what goes
-  over the hem.
+- Proved: in every tick up to the photograph, the pool is sloshed by that slope, gains the rain, and
+  loses exactly what goes over the hem. Running, barking and sitting move no water by themselves.
 - Only tested: the sloshing itself, and that the deck, the pool and the gauge are drawn to match.
 
 **Every drop that leaves the awning lands somewhere.**
 - Proved: to the milliliter, all the rain is in the awning, in the air or counted where it landed.
   No drop in the air is older than a fall takes, and the photograph is never taken with one there.
-- Proved: whatever the dog does, a speech that keeps ticking reaches its photograph in the end.
-- Only tested: how soon it does, where drops leave the hem, how they fall, and whether one that hits
+- Proved: whatever the dog does, a speech that keeps ticking reaches its photograph in the end. The
+  photographer never calls until it's won, lost or 70 seconds old, and then allows five seconds.
+- Only tested: how soon the photograph comes, where drops leave the hem, how they fall, and whether one that hits
   nobody is on the deck or in the harbor.
 
 **You score only what hits the speaker, and the couple must stay dry.**
@@ -64,16 +86,19 @@ them each time.
 - Proved: the total adds up the whole liters of won speeches, once each. The best try counts, and a
   retry never lowers it.
 - Proved: a drop hits someone just when it's inside an upright cylinder where they stand. Its radius
-  is 0.6 m for the speaker, and 0.36 m for the bride and the groom, whom nobody can shield.
+  is 0.6 m for the speaker, and 0.36 m for the bride and the groom. A drop that's inside several
+  is the couple's first, and then the speaker's. One that hits someone else on its way, such as the
+  dog, never reaches them.
 - Only tested: the sums that give a distance and a drop's height, and that the page puts each
   photographed round in the album.
 
-**Guests glance before they move.** The uncle never looks round, so he raises his hands and leans.
+**Guests glance before they move.** The uncle never looks round, so he raises his hands instead.
 - Proved: a round starts with its speech's cast, standing still. Every tick, bark and line of the
   speech leaves the same guests aboard, moved only by their own steps, one in each tick.
 - Proved: a guest only steps toward their goal, and only gets a goal from a glance that has lasted
   half a second. Herding and whims never cut a glance short, though a bark or a line can.
 - Proved: until the photograph, painting the deck's markings draws an arrowhead for every glance.
+  Its size isn't proved, and is zero if the guest is already there, as after a repeated bark.
 - Only tested: the geometry of a step, who reacts to what, that heads turn and hands go up, and that
   arrows show on the page, with or without a bark.
 
@@ -92,6 +117,10 @@ That the page runs 60 ticks a second is only tested, as are the controls, the fi
 caption's warnings. A dog that plays by itself shows that every speech can be won. A few pixels of
 the scene are tested, and the rest, including the guests' lean, was checked by eye. The sounds run
 in the tests, but nobody has listened to them.
+
+That the deck shows above the caption is tested with one long line, in windows from 320 pixels wide.
+One that's both under about 560 wide and under 500 high is too small, and on the smallest phones the
+figures overlap the back of the awning.
 
 ## The code
 
