@@ -128,6 +128,7 @@ pub fn Water.fall(edit self, slope: Vector, bodies: [Body]) -> List<Splash> {
 
   var splashes = List<Splash>(), airborne = List<Drop>(), landed = @landed
   for i, before in @falling {
+    // Each drop so far is still in the air, or has been counted just where it landed.
     invariant volume(airborne) + landed.total() == volume(@falling[..i]) + @landed.total()
     invariant every target: Place {
       landed.on(target) == @landed.on(target) + arriving(@falling[..i], target, slope, bodies)
