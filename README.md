@@ -11,24 +11,6 @@ only been run in Chromium.
     stet test           # the page's tests need Chromium
     stet prove
 
-## Open questions for the owner
-
-The spec doesn't settle these.
-- **Should water that lands during the pose count?** It does, so it can win a speech that has run
-  out, or wet the couple and lose one that was won. The hem could hold once the photographer calls.
-- **Should a green line mean that the couple are safe?** It only means that a bark points at the
-  speaker. In the last speech, its side nearest the couple can wet them, even from a settled pool.
-  It could be narrower there.
-- **Should a wedding survive a reload?** Only the best total does. The album is lost, and its
-  pictures can only be saved as they're taken.
-- **Should "Try for more" have a way back?** The win is kept, but the retry has to be played to its
-  photograph before you can move on.
-- **Should landed water tilt the deck?** It weighs nothing, as if it drained at once, though its
-  puddles stay.
-- **Is the speaker too wide?** Everything inside the green ring scores, and that's wider than the
-  painted figure.
-- **Should sitting earn points?** It only changes the photograph.
-
 ## How to play
 
 | | Mouse | Keys | Touch |
@@ -50,14 +32,18 @@ A click or a tap doesn't bark or sit in the first half second after a card, and 
 photograph or the album wait for a second and a half. That's so a stray press can't cost you.
 
 A speech lasts 70 seconds, and takes 120 to 200 liters to stop. If you miss, the awning fills again.
-A single drop from the awning on the couple loses the speech, though their umbrella copes with the
-ordinary rain. You can retry a speech until you move on, and your best try counts. Your best total
-and the sound setting are saved, but a reload starts a new wedding.
+Everything inside the speaker's green ring scores, though that's wider than the painted figure. A
+single drop from the awning on the couple loses the speech, though their umbrella copes with the
+ordinary rain. Landed water weighs nothing, though its puddles stay.
+
+You can retry a speech until you move on, and your best try counts. Your best total and the sound
+setting are saved, but a reload starts a new wedding.
 
 Nothing is won until the photograph. The rain stops with the talking, and once there's no water
 in the air, the photographer calls and barking ends. But the pool goes on sloshing and spilling for
-the five seconds of the pose, and the photograph waits for what's falling. Water that lands then can
-still win a speech whose 70 seconds have run out, or wet the couple and lose one that was won.
+the five seconds of the pose, and the photograph waits for what's falling. Water that lands during
+the pose counts. It can still win a speech whose 70 seconds have run out, or wet the couple and lose
+one that was won.
 
 ## The rules that it keeps
 
