@@ -146,6 +146,15 @@ test "the aim is lined up only from straight across the floor" {
   }
 }
 
+// A new round whose dotted line points this many degrees round from the couple.
+fn aiming(speech: Speech, degrees: F64, meters_back: F64 = 3.0) -> Round {
+  Round { ..Round(speech, 1), dog: Dog(bearing(degrees) * -meters_back) }
+}
+
+test "in the last speech, a line 5 degrees to the couple's side of the speaker isn't green" {
+  expect not aiming(:encore, -17.0).is_lined_up()
+}
+
 test "water over the bride, the groom or the speaker is counted as theirs" (speech: Speech) {
   var water = Water()
   water.rain(111)
