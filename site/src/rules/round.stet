@@ -246,6 +246,8 @@ pub fn Round.verdict(self) -> Verdict {
 
 // Whether a bark from here would send everyone toward the speaker.
 pub fn Round.is_lined_up(self) -> Bool {
+  claim if @dog.aim().degrees().abs() < 21.0 { not result }
+
   (@dog.aim() * venue.drip_line).distance_to(@speech.position()) < venue.speaker_radius * 0.7
 }
 

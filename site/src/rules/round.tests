@@ -155,6 +155,22 @@ test "in the last speech, a line 5 degrees to the couple's side of the speaker i
   expect not aiming(:encore, -17.0).is_lined_up()
 }
 
+// This measures from where the bride and groom stand, and without `Vector.degrees`.
+test "all round the deck, a line is green just when it's on the speaker and clear of the couple" (
+  speech: Speech,
+) {
+  couple = (venue.bride + venue.groom).unit()
+  for meters_back in [0.02, 1.0, 4.85] {
+    for step in -900..900 {
+      degrees = (F64(step) + 0.5) / 5.0
+      is_at_couple = bearing(degrees).dot(couple) > F64(21).to_radians().cos()
+      is_at_speaker = degrees.is_near(F64(speech.degrees), 5.4)
+      game = aiming(speech, degrees, meters_back: meters_back)
+      expect game.is_lined_up() == (is_at_speaker and not is_at_couple)
+    }
+  }
+}
+
 test "water over the bride, the groom or the speaker is counted as theirs" (speech: Speech) {
   var water = Water()
   water.rain(111)

@@ -8,6 +8,9 @@ pub fn bearing(degrees: F64) -> Vector {
   Vector { x: degrees.to_radians().sin(), y: degrees.to_radians().cos() }
 }
 
+// The reverse of `bearing`, from -180 to 180.
+pub fn Vector.degrees(self) -> F64 { @x.atan2(@y).to_degrees() }
+
 pub fn Vector.dot(self, other: Vector) -> F64 { @x * other.x + @y * other.y }
 pub fn Vector.length(self) -> F64 { @dot(self).sqrt() }
 pub fn Vector.distance_to(self, other: Vector) -> F64 { (other - self).length() }
@@ -29,6 +32,7 @@ pub fn Vector.step_toward(self, goal: Vector, stride: F64) -> Vector {
 }
 
 expect bearing(90.0).distance_to(Vector { x: 1.0 }) < 1e-9
+expect bearing(-110.0).degrees().is_near(-110.0, 1e-9)
 expect Vector {}.unit() == Vector {}
 expect Vector { x: 6.0, y: 8.0 }.at_most(5.0) == Vector { x: 3.0, y: 4.0 }
 expect Vector {}.step_toward(Vector { y: 3.0 }, 1.0) == Vector { y: 1.0 }
