@@ -24,8 +24,11 @@ only been run in Chromium.
   dot is the low side of the deck and the pink circle is the pool.
 - **Listen.** Some lines move all the grown-ups, three seconds after the caption says which way.
   For seven seconds after a bark, nobody is listening.
-- **Bark.** Everyone runs to the side opposite you. The dotted line turns green when that's the
-  speaker's side. A pool that's already off to one side will swing wide.
+- **Bark.** Everyone runs to the side opposite you. The dotted line is red, and ends in a cross,
+  when it points less than 21 degrees round the deck from midway between the bride and groom.
+  Elsewhere it turns green when it points at the speaker. Barking works whatever the color, and no
+  color promises a dry couple: a pool that's off center swings wide, and can still reach them from a
+  green line.
 - **Sit** in the gold circle. It earns a halo and a kinder caption, but no points.
 
 A click or a tap doesn't bark or sit in the first half second after a card, and the buttons beside a
@@ -87,6 +90,12 @@ them each time.
   Its size isn't proved, and is zero if the guest is already there, as after a repeated bark.
 - Only tested: the geometry of a step, who reacts to what, that heads turn and hands go up, and that
   arrows show on the page, with or without a bark.
+
+**The line is never green when it points within 21 degrees of the couple.**
+- Proved: an aim counts as at the couple just when it's less than 21 degrees from them, and so it
+  can't count as at the speaker there.
+- Only tested: the sum that gives that angle, where the aim counts as at the speaker, and the
+  painting of the colors and the cross.
 
 **Each speaker stands nearer the couple.** That's proved of their angles round the deck, and tested
 in meters.

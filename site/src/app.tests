@@ -1,5 +1,7 @@
 import test_tabs { BrowserTab, TestColor, css, open_tab, wait }
-import ./helpers { point_to, start }
+import ./helpers { gauge, point_to, start }
+import ./paint/camera { Camera }
+import ./rules/vector { Vector, bearing }
 
 with test_tabs
 
@@ -141,4 +143,36 @@ fn has_green_dots(tab: BrowserTab) -> Bool {
   }
 
   false
+}
+
+test "near the couple, the line is red and ends in a cross, and just beyond that it's plain" {
+  set_time_limit(120s)
+  tab = start()
+  for (degrees, is_warned) in [
+    (-22.0, false), (-20.0, true), (0.0, true), (20.0, true), (22.0, false),
+  ] {
+    way = bearing(degrees)
+    point_to(tab, way.x * -4.5, way.y * -4.5)
+    wait(1s)
+    seen = camera_of(tab)
+    dots = List.filled_by(12, i => way * (3.85 + 0.05 * F64(i)))
+    expect dots.any(place => is_red(tab, seen.at(place))) == is_warned
+
+    // A cross has four arms, with gaps between them.
+    for eighth in 0..8 {
+      place = way * 4.9 + bearing(45.0 * F64(eighth)) * 0.25
+      expect is_red(tab, seen.at(place)) == (is_warned and eighth % 2 == 1)
+    }
+  }
+}
+
+// The page's camera, with the tilt that the gauge shows.
+fn camera_of(tab: BrowserTab) -> Camera {
+  slope = Vector { x: gauge(tab, "weight", "cx"), y: gauge(tab, "weight", "cy") } / 60.0
+  Camera { ..camera.fitting(Vector { x: 1280.0, y: 800.0 }), slope }
+}
+
+fn is_red(tab: BrowserTab, pixel: Vector) -> Bool {
+  color = tab.color_at(css("#stage"), pixel.x, pixel.y)
+  color.r > 200 and color.g < 80 and color.b < 80
 }

@@ -5,6 +5,7 @@ import ../rules/vector { Vector }
 
 pub const pink = "#ff4fa7"
 pub const green = "#3dffb0"
+pub const red = "#ff2b2b"
 pub const gold = "#ffd98a"
 pub const cream = "#fff4e2"
 pub const ink = "#1a1230"

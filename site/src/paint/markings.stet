@@ -4,7 +4,7 @@ import ../rules/guest { Guest, glance_ticks }
 import ../rules/round { Round, mark_radius }
 import ../rules/vector { Vector }
 import ../rules/venue { drip_line, speaker_radius }
-import ./brush { Brush, cream, faded, gold, green }
+import ./brush { Brush, cream, faded, gold, green, red }
 import ./camera { Camera }
 
 // These are painted under everyone's feet, in meters.
@@ -28,18 +28,27 @@ pub fn on_deck(brush: Brush, round: Round, seconds: F64) {
   }
 }
 
-// The dotted line turns green when a bark would send everyone toward the speaker.
+// The dotted line shows where a bark would send everyone.
 fn aim(brush: Brush, round: Round) {
   (from, to, target) = (round.dog.position, round.dog.aim() * drip_line, round.speech.position())
-  color = if round.is_lined_up() { faded(green, 1.0) } else { faded(cream, 0.4) }
-  brush.glow(green, target, 1.2, if round.is_lined_up() { 0.7 } else { 0.3 })
+  color = match round.aim() {
+    :at_couple => faded(red, 1.0)
+    :at_speaker => faded(green, 1.0)
+    :elsewhere => faded(cream, 0.4)
+  }
+
+  brush.glow(green, target, 1.2, if round.aim() == :at_speaker { 0.7 } else { 0.3 })
   brush.ring(green, 0.06, target, speaker_radius)
   brush.layer(() => {
     brush.pen.set_line_dash([0.02, 0.3])
     brush.line(color, 0.1, [to.x, to.y, from.x, from.y])
   })
 
-  arrowhead(brush, color, to * 1.13, to.unit())
+  if round.aim() == :at_couple {
+    cross(brush, color, to * 1.1)
+  } else {
+    arrowhead(brush, color, to * 1.13, to.unit())
+  }
 }
 
 fn mark(brush: Brush, place: Vector, seconds: F64) {
@@ -68,6 +77,13 @@ fn arrowhead(brush: Brush, color: Str, tip: Vector, ahead: Vector) {
     base.x - side.x,
     base.y - side.y,
   ])
+}
+
+fn cross(brush: Brush, color: Str, middle: Vector) {
+  for arm in [Vector { x: 0.22, y: 0.28 }, Vector { x: -0.22, y: 0.28 }] {
+    (from, to) = (middle - arm, middle + arm)
+    brush.line(color, 0.12, [from.x, from.y, to.x, to.y])
+  }
 }
 
 // This is painted over everyone, so that the dog can be found in a crowd.

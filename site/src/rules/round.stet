@@ -23,10 +23,14 @@ const bark_rest_ticks = ticks_per_second
 const pose_ticks = 5 * ticks_per_second
 pub const mark_radius: F64 = 0.9
 
+// A bark that's aimed within this of the couple is likely to wet them.
+const danger_degrees = 21.0
+
 const opening_milliliters = 40_000
 const drops_per_tick = 4
 
 pub type Phase = speaking | posing(since: Int) | photographed
+pub type Aim = at_couple | at_speaker | elsewhere
 
 // There's no field for the tilt. It's worked out from these whenever it's needed, so it can't get
 // out of step with them.
@@ -244,11 +248,14 @@ pub fn Round.verdict(self) -> Verdict {
   Verdict { speech: @speech, landed: @water.landed, pose: @pose() }
 }
 
-// Whether a bark from here would send everyone toward the speaker.
-pub fn Round.is_lined_up(self) -> Bool {
-  claim if @dog.aim().degrees().abs() < 21.0 { not result }
+// Who a bark from here would send everyone toward.
+pub fn Round.aim(self) -> Aim {
+  claim (result == :at_couple) == (@dog.aim().degrees().abs() < 21.0)
 
-  (@dog.aim() * venue.drip_line).distance_to(@speech.position()) < venue.speaker_radius * 0.7
+  way = @dog.aim()
+  if way.degrees().abs() < danger_degrees { return :at_couple }
+  miss = (way * venue.drip_line).distance_to(@speech.position())
+  if miss < venue.speaker_radius * 0.7 { :at_speaker } else { :elsewhere }
 }
 
 pub fn Round.ticks_since_bark(self) -> Int? { @barked_at.map(then => @ticks - then) }

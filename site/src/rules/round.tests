@@ -142,7 +142,7 @@ test "however the dog behaves, the speech ends in a photograph with every drop a
 test "the aim is lined up only from straight across the floor" {
   for (degrees, is_lined_up) in [(110.0, true), (114.0, true), (118.0, false), (-70.0, false)] {
     game = Round { ..Round(:best_man, 1), dog: Dog(bearing(degrees) * 2.0) }
-    expect game.is_lined_up() == is_lined_up
+    expect (game.aim() == :at_speaker) == is_lined_up
   }
 }
 
@@ -151,12 +151,25 @@ fn aiming(speech: Speech, degrees: F64, meters_back: F64 = 3.0) -> Round {
   Round { ..Round(speech, 1), dog: Dog(bearing(degrees) * -meters_back) }
 }
 
-test "in the last speech, a line 5 degrees to the couple's side of the speaker isn't green" {
-  expect not aiming(:encore, -17.0).is_lined_up()
+test "in the last speech, the speaker's side nearest the couple is red and not green" {
+  expect [-17.0, -20.0, -22.0, -25.0, -30.0].map(degrees => aiming(:encore, degrees).aim())
+    == [:at_couple, :at_couple, :at_speaker, :at_speaker, :elsewhere]
+}
+
+test "in the first speech, the line is red on both sides of the couple, and a bark still works" {
+  expect [-22.0, 22.0, -70.0].map(degrees => aiming(:best_man, degrees).aim())
+    == [:elsewhere, :elsewhere, :at_speaker]
+  for degrees in [0.0, -20.0, 20.0] {
+    var game = aiming(:best_man, degrees)
+    expect game.aim() == :at_couple
+    expect game.bark()
+    bot.wait(edit game, 3)
+    expect game.crowd.guests.all(it => it.position.dot(bearing(degrees)) > 2.5)
+  }
 }
 
 // This measures from where the bride and groom stand, and without `Vector.degrees`.
-test "all round the deck, a line is green just when it's on the speaker and clear of the couple" (
+test "all round the deck, a line is red near the couple, and otherwise green just on the speaker" (
   speech: Speech,
 ) {
   couple = (venue.bride + venue.groom).unit()
@@ -165,8 +178,9 @@ test "all round the deck, a line is green just when it's on the speaker and clea
       degrees = (F64(step) + 0.5) / 5.0
       is_at_couple = bearing(degrees).dot(couple) > F64(21).to_radians().cos()
       is_at_speaker = degrees.is_near(F64(speech.degrees), 5.4)
-      game = aiming(speech, degrees, meters_back: meters_back)
-      expect game.is_lined_up() == (is_at_speaker and not is_at_couple)
+      aim = aiming(speech, degrees, meters_back: meters_back).aim()
+      expect (aim == :at_couple) == is_at_couple
+      expect (aim == :at_speaker) == (is_at_speaker and not is_at_couple)
     }
   }
 }
