@@ -104,6 +104,23 @@ test "the rash makes the grown-ups edge away from the speaker" {
   }
 }
 
+test "when the father's car is clamped, the waiter glances left and then walks left" {
+  var game = Round(:father, 114)
+  waiter = game.crowd.guests.find_where(it => it.kind == :waiter) else panic("there's no waiter")
+  bot.wait(edit game, 52)
+  expect game.cue() == :left and game.crowd.guests[waiter].glance?.ticks == 1
+  for _ in 0..30 {
+    expect game.crowd.guests[waiter].destination().x < game.crowd.guests[waiter].position.x
+    game.tick()
+  }
+
+  for _ in 0..30 {
+    before = game.crowd.guests[waiter].position.x
+    game.tick()
+    expect game.crowd.guests[waiter].position.x < before
+  }
+}
+
 test "a line is announced for three seconds if it moves the guests, and never if it doesn't" {
   for (bark_tick, moves) in [(900, true), (1019, true), (1020, false), (1200, false)] {
     var game = Round { ..Round(:best_man, 1), ticks: bark_tick, dog: Dog(Vector { y: 4.0 }) }
