@@ -46,6 +46,45 @@ test "a bark sends everyone to one side, whatever the speaker says meanwhile" (
   expect crowd.guests.all(it => it.is_startled() and it.destination().dot(side) > 2.5)
 }
 
+// Over half of these are on the floor's edge.
+fn on_floor(spot: (i8, i8)) -> Vector {
+  (Vector { x: F64(spot.0), y: F64(spot.1) } / 25.0).at_most(floor_radius)
+}
+
+// Each stroll is a place to go and the ticks that pass, so this guest may be standing, glancing,
+// walking, or walking and glancing at once.
+fn after_strolls(kind: Kind, start: (i8, i8), strolls: [((i8, i8), u8)]) -> Guest {
+  var guest = Guest(kind, on_floor(start))
+  for (spot, ticks) in strolls {
+    guest.consider(on_floor(spot))
+    for _ in 0..ticks { guest.tick() }
+  }
+
+  guest
+}
+
+test "whatever a grown-up was doing, a line takes them its whole step, as far as the floor allows" (
+  start: (i8, i8),
+  strolls: [((i8, i8), u8); 2],
+  degrees: u16,
+) {
+  step = bearing(F64(degrees)) * 0.85
+  for kind in [Kind.aunt, :uncle, :waiter, :granny, :vicar] {
+    var crowd = Crowd { guests: [after_strolls(kind, start, strolls)], rng: random.new(1) }
+    crowd.sway(step)
+    edit guest = crowd.guests[0]
+    while guest.glance is not none { guest.tick() }
+    end = (guest.position + step).at_most(floor_radius)
+    while not guest.is_idle() {
+      before = guest.position
+      guest.tick()
+      expect (guest.position - before).dot(step) > -1e-9
+    }
+
+    expect guest.position.distance_to(end) < 1e-9
+  }
+}
+
 test "whatever the dog does, each step is toward a place that was glanced at for half a second" (
   seed: u8,
   moves: [(i8, i8, Bool); 4],

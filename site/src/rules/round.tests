@@ -121,6 +121,36 @@ test "when the father's car is clamped, the waiter glances left and then walks l
   }
 }
 
+test "however the dog runs, nobody steps against a caption between its glance and their next" (
+  speech: Speech,
+) {
+  var steps_watched = 0
+  for seed in 0..6 {
+    var game = Round(speech, seed), rng = random.new(seed)
+    var promised = game.crowd.guests.map(_ => Vector {})
+    while game.is_talking() {
+      if rng.below(300) < seed {
+        game.lead_dog(bearing(360.0 * rng.float()) * (5.0 * rng.float()))
+      }
+
+      before = copy game.crowd.guests
+      game.tick()
+      for i, now in game.crowd.guests {
+        expect (now.position - before[i].position).dot(promised[i]) > -1e-9
+        if promised[i] != Vector {} { steps_watched += 1 }
+        if before[i].glance is none or now.glance is not none { continue }
+
+        // A line's glance ends three and a half seconds into its seven.
+        is_from_line = game.ticks % 420 == 210 and now.kind is not :child | :teenager
+        cue = if is_from_line { game.cue() } else { none }
+        promised[i] = cue.map(it => it.heading(speech.position())) else Vector {}
+      }
+    }
+  }
+
+  expect steps_watched > 1000
+}
+
 test "a line is announced for three seconds if it moves the guests, and never if it doesn't" {
   for (bark_tick, moves) in [(900, true), (1019, true), (1020, false), (1200, false)] {
     var game = Round { ..Round(:best_man, 1), ticks: bark_tick, dog: Dog(Vector { y: 4.0 }) }
