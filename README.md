@@ -23,6 +23,7 @@ only been run in Chromium.
   adds someone new. A gold arrow shows where a guest is about to go. On the round gauge, the gold
   dot is the low side of the deck and the pink circle is the pool.
 - **Listen.** Some lines move all the grown-ups, three seconds after the caption says which way.
+  After their glance, they give up any other walk and go 85 cm that way, as far as the floor allows.
   For seven seconds after a bark, nobody is listening.
 - **Bark.** Everyone runs to the side opposite you. The dotted line is red, and ends in a cross,
   when it points less than 21 degrees round the deck from midway between the bride and groom.
@@ -90,6 +91,9 @@ them each time.
   Its size isn't proved, and is zero if the guest is already there, as after a repeated bark.
 - Only tested: the geometry of a step, who reacts to what, that heads turn and hands go up, and that
   arrows show on the page, with or without a bark.
+
+**A line of a speech never sends a guest against its caption,** from the end of its glance until
+their next. That's only tested, on generated guests and on whole speeches.
 
 **The line is never green when it points within 21 degrees of the couple.**
 - Proved: an aim counts as at the couple just when it's less than 21 degrees from them, and so it

@@ -183,7 +183,7 @@ pub fn Crowd.sway(edit self, step: Vector) {
   if @is_in_shock() { return }
   for edit each in @guests {
     if each.kind is :child | :teenager { continue }
-    each.consider(each.destination() + step)
+    each.consider(each.place_after_glance() + step)
   }
 }
 

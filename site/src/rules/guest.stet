@@ -89,6 +89,13 @@ pub fn Guest.intention(self) -> Errand? {
 pub fn Guest.destination(self) -> Vector { @intention()?.goal else @position }
 pub fn Guest.is_startled(self) -> Bool { @intention()?.is_hurried else false }
 
+// Where they'd set off from if a glance began now, since they keep walking until it's over.
+pub fn Guest.place_after_glance(self) -> Vector {
+  var later = self
+  for _ in 0..=glance_ticks { later.walk() }
+  later.position
+}
+
 // Starts a glance at `goal`, or at the nearest part of the dance floor.
 pub fn Guest.consider(edit self, goal: Vector, is_hurried: Bool = false) {
   claim identical(self, Guest { ..old self, glance: @glance })
