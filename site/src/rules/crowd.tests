@@ -18,6 +18,25 @@ test "the aunts move off as a flock when the dog is near just one of them" {
   }
 }
 
+test "aunts who are held against the floor's edge keep still, until the dog goes round behind" {
+  var crowd = Crowd([:aunt, :aunt, :aunt, :aunt], Vector { x: 2.1 }, 1)
+  dog = Vector { x: 1.2 }
+  crowd.wait(180, dog)
+  pinned = copy crowd.guests
+  expect pinned.any(it => it.position.distance_to(dog) < personal_space)
+  for _ in 0..600 {
+    crowd.wait(1, dog)
+    expect crowd.guests.all(it => it.is_idle())
+  }
+
+  crowd.wait(1, Vector { x: 4.5 })
+  expect crowd.guests.all(it => it.glance is not none)
+  crowd.wait(79, Vector { x: 4.5 })
+  for i, aunt in crowd.guests {
+    expect aunt.position.distance_to(pinned[i].position - Vector { x: 0.85 }) < 0.01
+  }
+}
+
 test "children and Granny come toward the dog" {
   expect wish_of(:child, -2.8) is some(goal) and goal.distance_to(Vector { x: -2.0 }) < 1e-9
   expect wish_of(:granny, -2.8) == Vector { x: 0.4 }

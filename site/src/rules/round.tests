@@ -76,6 +76,22 @@ test "the dog has to get its breath back between barks" {
   expect game.bark()
 }
 
+test "a second bark from the same spot makes nobody glance, but starts its seven seconds again" {
+  var game = Round(:best_man, 1)
+  expect game.bark()
+  bot.wait(edit game, 4)
+  huddle = copy game.crowd.guests
+  expect huddle.all(it => it.is_idle())
+  expect game.bark()
+  expect game.ticks_since_bark() == 0
+  while game.ticks < 11 * 60 {
+    expect game.crowd.guests == huddle
+    game.tick()
+  }
+
+  expect game.crowd.guests.all(it => it.kind != :child or it.glance is not none)
+}
+
 test "the photograph flatters only a dog that's sitting on its mark" {
   for (goes, sits, pose) in [
     (true, true, Pose.innocent),
