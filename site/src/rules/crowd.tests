@@ -104,6 +104,26 @@ test "whatever a grown-up was doing, a line takes them its whole step, as far as
   }
 }
 
+// The dog keeps to the inner side of one guest, which drives them into the edge and along it.
+test "however they're cornered, nobody is seen standing and glancing at a place within 25 cm" (
+  seed: u8,
+  quarry: u8,
+  wobbles: [(i8, i8); 6],
+) {
+  var crowd = Crowd([Kind.aunt, :aunt, :aunt] + Kind.all, Vector {}, seed)
+  for (x, y) in wobbles {
+    for _ in 0..90 {
+      chased = crowd.guests[Int(quarry) % crowd.guests.size].position
+      crowd.wait(1, chased - chased.unit() * 1.1 + Vector { x: F64(x), y: F64(y) } / 256.0)
+      for guest in crowd.guests {
+        if guest.errand is none and guest.glance is some(glance) {
+          expect guest.position.distance_to(glance.errand.goal) >= 0.25
+        }
+      }
+    }
+  }
+}
+
 test "whatever the dog does, each step is toward a place that was glanced at for half a second" (
   seed: u8,
   moves: [(i8, i8, Bool); 4],

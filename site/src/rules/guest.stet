@@ -35,6 +35,13 @@ pub spec fn has_only_glanced(was: Guest, now: Guest) -> Bool {
     and identical(now.position, was.position)
     and identical(now.errand, was.errand)
     and (identical(now.glance, was.glance) or now.glance?.ticks == 0)
+    and not has_glanced_for_nothing(was, now)
+}
+
+spec fn has_glanced_for_nothing(was: Guest, now: Guest) -> Bool {
+  was.is_idle()
+    and now.glance is some(glance)
+    and was.position.distance_to(glance.errand.goal) < 0.25
 }
 
 // All that can happen to a guest in a tick.
@@ -62,6 +69,7 @@ pub spec fn has_taken_own_step(was: Guest, now: Guest) -> Bool {
     and identical(now.position, place)
     and is_errand_announced
     and is_glance_timed
+    and not has_glanced_for_nothing(was, now)
 }
 
 // A glance isn't a feint: it goes on for half a second, and then they set off for that place.
