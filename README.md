@@ -24,7 +24,7 @@ only been run in Chromium.
   dot is the low side of the deck and the pink circle is the pool.
 - **Listen.** Some lines move all the grown-ups, three seconds after the caption says which way.
   After their glance, they give up any other walk and go 85 cm that way, as far as the floor allows.
-  For seven seconds after a bark, nobody is listening.
+  For seven seconds after a bark, even one that moves no one, nobody is listening.
 - **Bark.** Everyone runs to the side opposite you. The dotted line is red, and ends in a cross,
   when it points less than 21 degrees round the deck from midway between the bride and groom.
   Elsewhere it turns green when it points at the speaker. Barking works whatever the color, and no
@@ -87,10 +87,12 @@ them each time.
   speech leaves the same guests aboard, moved only by their own steps, one in each tick.
 - Proved: a guest only steps toward their goal, and only gets a goal from a glance that has lasted
   half a second. Herding and whims never cut a glance short, though a bark or a line can.
+- Proved: no tick, bark or line has a guest who's neither walking nor glancing start a glance at a
+  place less than 25 cm away. They stay put.
 - Proved: until the photograph, painting the deck's markings draws an arrowhead for every glance.
-  Its size isn't proved, and is zero if the guest is already there, as after a repeated bark.
-- Only tested: the geometry of a step, who reacts to what, that heads turn and hands go up, and that
-  arrows show on the page, with or without a bark.
+  Its size isn't proved. A bark or a line still gets a glance from a guest who's about to arrive.
+- Only tested: the geometry of a step, who reacts to what, that cornered guests come to rest, that
+  heads turn and hands go up, and that arrows show on the page, with or without a bark.
 
 **A line of a speech never sends a guest against its caption,** from the end of its glance until
 their next. That's only tested, on generated guests and on whole speeches.

@@ -1,6 +1,8 @@
 // What makes each guest want to move: the dog, the speech, and whims of their own.
 import random
-import ./guest { Guest, Kind, has_followed_through, has_only_glanced, has_taken_own_step }
+import ./guest {
+  Guest, Kind, has_followed_through, has_only_glanced, has_taken_own_step, shortest_walk,
+}
 import ./vector { Vector, bearing }
 import ./venue { floor_radius, tick_seconds }
 
@@ -148,13 +150,23 @@ fn Crowd.send_aunts(edit self, goal: Vector) {
   claim every i, was in old @guests { was.kind == :aunt or identical(@guests[i], was) }
 
   middle = goal.at_most(floor_radius - flock_radius)
+  is_cornered = middle != goal
   count = @guests.count(it => it.kind == :aunt)
   var sent = 0
   for edit each in @guests {
     if each.kind != :aunt { continue }
-    each.consider(middle + place_in_flock(sent, count))
+    spot = middle + place_in_flock(sent, count)
     sent += 1
+    if not (is_cornered and is_stopping_near(each, spot)) { each.consider(spot) }
   }
+}
+
+// A cornered aunt is sent again as soon as each glance ends. Without this she'd never be idle, and
+// would go on glancing at her own feet.
+fn is_stopping_near(guest: Guest, spot: Vector) -> Bool {
+  stop = guest.destination()
+  stop.distance_to(spot.at_most(floor_radius)) < shortest_walk
+    and guest.place_after_glance() == stop
 }
 
 // Nobody is ever pushed, since that would be a move with no glance. Instead they choose a spot
@@ -171,7 +183,7 @@ fn Crowd.send(edit self, index: Int, goal: Vector) {
     }
   }
 
-  if spot.at_most(floor_radius).distance_to(@guests[index].destination()) > 0.25 {
+  if spot.at_most(floor_radius).distance_to(@guests[index].destination()) > shortest_walk {
     @guests[index].consider(spot)
   }
 }

@@ -90,10 +90,12 @@ test "whatever a grown-up was doing, a line takes them its whole step, as far as
   step = bearing(F64(degrees)) * 0.85
   for kind in [Kind.aunt, :uncle, :waiter, :granny, :vicar] {
     var crowd = Crowd { guests: [after_strolls(kind, start, strolls)], rng: random.new(1) }
+    was_idle = crowd.guests[0].is_idle()
     crowd.sway(step)
     edit guest = crowd.guests[0]
     while guest.glance is not none { guest.tick() }
-    end = (guest.position + step).at_most(floor_radius)
+    goal = (guest.position + step).at_most(floor_radius)
+    end = if was_idle and guest.position.distance_to(goal) < 0.25 { guest.position } else { goal }
     while not guest.is_idle() {
       before = guest.position
       guest.tick()

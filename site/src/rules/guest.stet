@@ -6,6 +6,9 @@ import ./venue { floor_radius, tick_seconds, ticks_per_second }
 // Half a second is long enough to see a glance and do something about it.
 pub const glance_ticks = 30
 
+// In meters. Anything shorter isn't worth a glance.
+pub const shortest_walk: F64 = 0.25
+
 // Speeds are in meters a second.
 pub table Kind | grams: Size | walk: F64 | run: F64 {
   aunt         | 75_000      | 1.2       | 2.9
@@ -104,12 +107,19 @@ pub fn Guest.place_after_glance(self) -> Vector {
   later.position
 }
 
-// Starts a glance at `goal`, or at the nearest part of the dance floor.
+// Starts a glance at `goal`, or at the nearest part of the dance floor. An idle guest who's as good
+// as there stays put.
 pub fn Guest.consider(edit self, goal: Vector, is_hurried: Bool = false) {
   claim identical(self, Guest { ..old self, glance: @glance })
-  claim @glance is some(glance) and glance.ticks == 0
+  claim if old @is_idle() and @position.distance_to(goal.at_most(floor_radius)) < 0.25 {
+    @glance is none
+  } else {
+    @glance is some(glance) and glance.ticks == 0
+  }
 
-  @glance = Glance { errand: Errand { goal: goal.at_most(floor_radius), is_hurried } }
+  spot = goal.at_most(floor_radius)
+  if @is_idle() and @position.distance_to(spot) < shortest_walk { return }
+  @glance = Glance { errand: Errand { goal: spot, is_hurried } }
 }
 
 pub fn Guest.tick(edit self) {
