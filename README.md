@@ -106,13 +106,19 @@ their next. That's only tested, on generated guests and on whole speeches.
 **Each speaker stands nearer the couple.** That's proved of their angles round the deck, and tested
 in meters.
 
+**A try that's abandoned before its photograph changes neither the album nor the saved record.**
+- Proved: the album only holds photographed tries, and the page only takes the photograph of a round
+  that has reached it.
+- Checked by the compiler: nothing else on the page offers a try to the album.
+- Only tested: that restarting drops the try, and doesn't play it out.
+
 **Your saved record never goes down.**
 - Checked by the compiler: only a photograph and the sound button save anything.
 - Only tested: that a photograph keeps the higher total, even if another tab saved it meanwhile.
 
 **Where the proofs stop.** They count time in ticks, and only cover calls that return, so they don't
-rule out a panic. Indexes and overflow are checked at run time wherever they aren't proved. The two
-rules about the page, on arrowheads and on saving, also rely on Stet's experimental model of one.
+rule out a panic. Indexes and overflow are checked at run time wherever they aren't proved. The rules
+about the page, on arrowheads, the album and saving, also rely on Stet's experimental model of one.
 
 That the page runs 60 ticks a second is only tested, as are the controls, the figures and the
 caption's warnings. A dog that plays by itself shows that every speech can be won. A few pixels of

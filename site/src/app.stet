@@ -1,5 +1,6 @@
 import ./controls
 import ./game
+import ./rules/album { Album }
 import ./sound
 import ./views/cards
 import ./views/hud { Hud }
@@ -8,6 +9,9 @@ import ./views/stage { Stage }
 
 // Nothing but a photograph and the sound button can change what's saved.
 claim never uses Storage.set except [game.take_photograph, sound.toggle]
+
+// A try that's abandoned never reaches the album.
+claim never uses Album.offer except [game.take_photograph]
 
 view Page() {
   <main

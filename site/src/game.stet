@@ -51,8 +51,10 @@ pub fn start_over() {
 }
 
 fn take_photograph() {
-  sound.shutter()
+  proved require @round.phase == :photographed
+
   @album.offer(@round)
+  sound.shutter()
   @screen = :photograph
   score = @album.score()
   if score > @best_score { @record.change(it => it.liters = max(it.liters, score)) }

@@ -94,3 +94,23 @@ test "trying for more plays the same speech again, and only the best try counts"
   expect daring > timid
   expect text_of(tab, "#kept") == "Best try: {daring} L · Tonight: {daring} L"
 }
+
+// Stops the best man with the couple dry, and pauses before the photograph. Returns the liters.
+fn pause_in_winning_pose(tab: BrowserTab, after: Duration) -> Int {
+  point_to(tab, 0.0, 3.0)
+  expect tip_toward(tab, -70.0, after)
+  tab.click("Pause")
+  expect text_of(tab, "#caption q").starts_with("Photograph in")
+  number_in(tab, "#scored")
+}
+
+test "a win that's restarted during its pose counts for nothing" {
+  set_time_limit(3m)
+  tab = start()
+  expect pause_in_winning_pose(tab, 12s) >= 120
+  tab.click("Restart this speech")
+  expect tip_toward(tab, 12.0, 10s)
+  wait_for_photograph(tab)
+  expect text_of(tab, "dialog button") == "Try again | Save the photograph"
+  expect tab.count(css("#kept")) == 0 and tab.stored(:local, "record") is none
+}

@@ -6,6 +6,8 @@ import ./verdict { liters }
 pub type Album { pub readonly pages: List<Round> = [] }
   // No speech is skipped or counted twice.
   claim every i in 0..@pages.size { Int(@pages[i].speech) == i }
+  // Only a photographed try counts, since until then more water could reach the couple.
+  claim every page in @pages { page.phase == :photographed }
   // Nothing counts unless the speaker was stopped and the couple stayed completely dry.
   claim every page in @pages {
     page.water.landed.couple == 0 and page.water.landed.speaker >= page.speech.liters * 1000
@@ -28,6 +30,8 @@ pub fn Album.score(self) -> Int {
 
 // Keeps the best attempt at each speech.
 pub fn Album.offer(edit self, attempt: Round) {
+  proved require attempt.phase == :photographed
+
   // A win at the next speech is always kept, and trying again never loses anything.
   claim if attempt.outcome() == :silenced and Int(attempt.speech) == old @pages.size {
     @pages.size == old @pages.size + 1

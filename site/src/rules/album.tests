@@ -4,6 +4,7 @@ fn attempt(speech: Speech, seconds: Int) -> Round {
   var game = Round(speech, 1)
   bot.herd(edit game, seconds)
   bot.tip_toward(edit game, speech.position())
+  while game.phase != :photographed { game.tick() }
   game
 }
 
