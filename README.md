@@ -40,8 +40,10 @@ Everything inside the speaker's green ring scores, though that's wider than the 
 single drop from the awning on the couple loses the speech, though their umbrella copes with the
 ordinary rain. Landed water weighs nothing, though its puddles stay.
 
-You can retry a speech until you move on, and your best try counts. Your best total and the sound
-setting are saved, but a reload starts a new wedding.
+You can retry a speech until you move on, and your best try counts. While you're replaying one that
+you've won tonight, the pause card also offers "Keep my best try". That abandons the try in
+progress, however well it's going, and shows the best try's photograph and tally again. Your best
+total and the sound setting are saved, but a reload starts a new wedding.
 
 Nothing is won until the photograph. The rain stops with the talking, and once there's no water
 in the air, the photographer calls and barking ends. But the pool goes on sloshing and spilling for
@@ -110,7 +112,7 @@ in meters.
 - Proved: the album only holds photographed tries, and the page only takes the photograph of a round
   that has reached it.
 - Checked by the compiler: nothing else on the page offers a try to the album.
-- Only tested: that restarting drops the try, and doesn't play it out.
+- Only tested: that restarting and "Keep my best try" drop the try and leave the album as it was.
 
 **Your saved record never goes down.**
 - Checked by the compiler: only a photograph and the sound button save anything.

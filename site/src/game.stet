@@ -36,6 +36,12 @@ pub fn retry() {
   play()
 }
 
+// Abandons the try in progress, and goes back to the photograph that's already in the album.
+pub fn keep_best_try() {
+  @round = @album.best_try(@round.speech) else return
+  @screen = :photograph
+}
+
 pub fn move_on() {
   if @album.next_speech() is some(speech) {
     @round = new_round(speech)

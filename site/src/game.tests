@@ -1,4 +1,4 @@
-import test_tabs { BrowserTab, css, open_tab }
+import test_tabs { BrowserTab, TestColor, css, open_tab, wait }
 import ./helpers {
   expect_pictures_to_survive_stray_presses, number_in, point_to, start, text_of, tip_toward,
   wait_for_photograph,
@@ -108,9 +108,63 @@ test "a win that's restarted during its pose counts for nothing" {
   set_time_limit(3m)
   tab = start()
   expect pause_in_winning_pose(tab, 12s) >= 120
+  expect text_of(tab, "dialog .row button") == "Carry on | Restart this speech"
   tab.click("Restart this speech")
   expect tip_toward(tab, 12.0, 10s)
   wait_for_photograph(tab)
   expect text_of(tab, "dialog button") == "Try again | Save the photograph"
   expect tab.count(css("#kept")) == 0 and tab.stored(:local, "record") is none
+}
+
+// All that the photograph's card says, and a row of pixels across its picture.
+fn read_photograph(tab: BrowserTab) -> (Text, List<TestColor>) {
+  pixels = List.filled_by(20, i => tab.color_at(css(".polaroid"), 50.0 + 28.0 * F64(i), 330.0))
+  (text_of(tab, "dialog"), pixels)
+}
+
+test "keeping the best try drops a better one that's still posing, and brings the first back" {
+  set_time_limit(3m)
+  tab = start()
+  first = win(tab, -70.0, 12s)
+  photograph = read_photograph(tab)
+  tab.click("Try for more")
+  expect pause_in_winning_pose(tab, 18s) > first
+  tab.click("Keep my best try")
+  expect_pictures_to_survive_stray_presses(tab)
+
+  // By now, the other try would have had its photograph.
+  wait(5s)
+  expect read_photograph(tab) == photograph
+  expect text_of(tab, "#kept") == "Best try: {first} L · Tonight: {first} L"
+  expect tab.stored(:local, "record") == "\{\"liters\":{first}}"
+
+  // A win at the first speech is no way out of the second.
+  tab.click("Next speech")
+  tab.click("Pray silence")
+  tab.click("Pause")
+  expect text_of(tab, "dialog .row button") == "Carry on | Restart this speech"
+}
+
+test "the way back outlasts a lost try and a restart, and leads to the same speech's best try" {
+  set_time_limit(3m)
+  tab = start()
+  _ = win(tab, -70.0, 12s)
+  tab.click("Next speech")
+  tab.click("Pray silence")
+  _ = win(tab, 52.0, 15s)
+  photograph = read_photograph(tab)
+  tab.click("Try for more")
+  expect tip_toward(tab, 0.0, 8s)
+  wait_for_photograph(tab)
+  expect tab.is_visible("You got the couple.")
+  wait(2s)
+  for label in ["Try for more", "Pause", "Restart this speech", "Pause"] { tab.click(label) }
+
+  // Enter is held until after the photograph's own buttons are ready.
+  tab.focus("Keep my best try")
+  tab.key_down("enter")
+  wait(2s)
+  tab.key_repeat("enter")
+  tab.key_up("enter")
+  expect read_photograph(tab) == photograph
 }

@@ -17,9 +17,16 @@ pub fn Album.new() -> Album { Album {} }
 
 pub fn Album.next_speech(self) -> Speech? { Speech.all.get(@pages.size) }
 
-// The liters that count for this speech, or none if it hasn't been stopped.
+// The try that counts for this speech, or none if it hasn't been stopped.
+pub fn Album.best_try(self, speech: Speech) -> read Round? {
+  claim (result is not none) == @pages.any(page => page.speech == speech)
+  claim if result is some(page) { page.speech == speech }
+
+  @pages.get(Int(speech))
+}
+
 pub fn Album.score_for(self, speech: Speech) -> Int? {
-  liters((try @pages.get(Int(speech))).water.landed.speaker)
+  liters((try @best_try(speech)).water.landed.speaker)
 }
 
 pub fn Album.score(self) -> Int {

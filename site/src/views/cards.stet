@@ -36,6 +36,9 @@ pub view Paused() {
     <div class="row">
       <button class="primary" autofocus on.click={game.play()}>"Carry on"</button>
       <button on.click={game.retry()}>"Restart this speech"</button>
+      if game.album.best_try(game.round.speech) is not none {
+        <button on.click={game.keep_best_try()}>"Keep my best try"</button>
+      }
     </div>
   </dialog.Dialog>
 }
