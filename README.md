@@ -94,7 +94,8 @@ them each time.
 - Proved: until the photograph, painting the deck's markings draws an arrowhead for every glance.
   Its size isn't proved. A bark or a line still gets a glance from a guest who's about to arrive.
 - Only tested: the geometry of a step, who reacts to what, that cornered guests come to rest, that
-  heads turn and hands go up, and that arrows show on the page, with or without a bark.
+  heads turn and hands go up, that a glancing guest leans the way they'll go, and that arrows show
+  on the page, with or without a bark.
 
 **A line of a speech never sends a guest against its caption,** from the end of its glance until
 their next. That's only tested, on generated guests and on whole speeches.
@@ -124,8 +125,8 @@ about the page, on arrowheads, the album and saving, also rely on Stet's experim
 
 That the page runs 60 ticks a second is only tested, as are the controls, the figures and the
 caption's warnings. A dog that plays by itself shows that every speech can be won. A few pixels of
-the scene are tested, and the rest, including the guests' lean, was checked by eye. The sounds run
-in the tests, but nobody has listened to them.
+the scene are tested, and the rest was checked by eye. The sounds run in the tests, but nobody has
+listened to them.
 
 That the deck shows above the caption is tested with one long line, in windows from 320 pixels wide.
 One that's both under about 560 wide and under 500 high is too small, and on the smallest phones the

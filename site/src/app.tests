@@ -176,3 +176,35 @@ fn is_red(tab: BrowserTab, pixel: Vector) -> Bool {
   color = tab.color_at(css("#stage"), pixel.x, pixel.y)
   color.r > 200 and color.g < 80 and color.b < 80
 }
+
+test "an aunt is painted upright, and then leaning to the side that a bark will send her to" {
+  set_time_limit(120s)
+  tab = start()
+
+  // These are the aunts at the front of the opening flock, and of the first bark's huddle.
+  for (feet, dress, side) in [
+    (Vector { x: 0.8, y: 0.35 }, TestColor { r: 200, g: 149, b: 255, a: 255 }, -1.0),
+    (Vector { x: -2.6, y: 2.19 }, TestColor { r: 255, g: 134, b: 189, a: 255 }, 1.0),
+  ] {
+    wait(250ms)
+    expect pixels_of_lean(tab, feet, dress).abs() <= 2.0
+    tab.press("space")
+    wait(250ms)
+    expect pixels_of_lean(tab, feet, dress) * side >= 4.0
+    wait(2s)
+    point_to(tab, -0.8, -0.3)
+    wait(1s)
+  }
+}
+
+// Looks for the left edge of her bodice, which is 14 pixels from her middle when she's upright.
+fn pixels_of_lean(tab: BrowserTab, feet: Vector, dress: TestColor) -> F64 {
+  middle = camera_of(tab).at(feet, height: 0.66)
+  for lean in -12..=12 {
+    if tab.color_at(css("#stage"), middle.x - 14.0 + F64(lean), middle.y) == dress {
+      return F64(lean)
+    }
+  }
+
+  panic("she isn't there")
+}

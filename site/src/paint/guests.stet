@@ -15,11 +15,7 @@ pub fn paint(brush: Brush, round: Round, index: Int) {
   stride = if guest.errand is none or guest.kind == :granny { 0.0 } else { (beat * pace).sin() }
   stance = Stance { face: face_of(guest, round), gaze, stride }
 
-  // Everyone leans to the side that they're about to go to.
-  if guest.glance is not none {
-    brush.pen.rotate((guest.destination() - guest.position).unit().x * 0.11)
-  }
-
+  brush.pen.rotate(lean_of(guest))
   size = if guest.kind == :child { 0.6 } else { 0.88 }
   brush.pen.scale(size, size)
   if guest.kind == :vicar { brush.pen.rotate((beat * 0.04).sin() * 0.09) }
@@ -28,6 +24,12 @@ pub fn paint(brush: Brush, round: Round, index: Int) {
   if guest.glance is not none and guest.is_startled() {
     brush.write(gold, "900 44px sans-serif", "!", 0.0, -182.0)
   }
+}
+
+// Everyone leans to the side that they're about to go to. This is in radians, to the right.
+fn lean_of(guest: Guest) -> F64 {
+  if guest.glance is none { return 0.0 }
+  (guest.destination() - guest.position).unit().x * 0.11
 }
 
 fn gaze_of(guest: Guest, round: Round) -> Vector {

@@ -56,3 +56,26 @@ test "every glance shows in a guest's head or hands, whether they're standing, w
     expect after.gaze.distance_to(before.gaze) > 0.3 or after.left_hand.y < 0.0 < before.left_hand.y
   }
 }
+
+test "an aunt leans right or left with her glance, and otherwise stands straight" {
+  expect lean_of(glancing(:aunt, Vector { x: 2.0 }, false)) > 0.1
+  expect lean_of(glancing(:aunt, Vector { x: -2.0 }, false)) < -0.1
+  expect lean_of(Guest(:aunt, Vector {})) == 0.0
+}
+
+test "wherever a guest is, and wherever they were going, they lean toward the place they glance at" (
+  degrees_walked: u16,
+  ticks_walked: u8,
+  degrees: u16,
+  is_hurried: Bool,
+) {
+  way = bearing(F64(degrees))
+  for kind in Kind.all {
+    var guest = glancing(kind, bearing(F64(degrees_walked)) * 2.0, false)
+    for _ in 0..31 + Int(ticks_walked) { guest.tick() }
+    expect lean_of(guest) == 0.0
+    guest.consider(guest.position + way, is_hurried: is_hurried)
+    lean = lean_of(guest)
+    expect if way.x.abs() < 1e-6 { lean.abs() < 1e-6 } else { 0.1 < lean / way.x < 0.2 }
+  }
+}
