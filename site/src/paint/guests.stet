@@ -15,10 +15,9 @@ pub fn paint(brush: Brush, round: Round, index: Int) {
   stride = if guest.errand is none or guest.kind == :granny { 0.0 } else { (beat * pace).sin() }
   stance = Stance { face: face_of(guest, round), gaze, stride }
 
-  brush.pen.rotate(lean_of(guest))
+  brush.pen.rotate(lean_of(guest, beat))
   size = if guest.kind == :child { 0.6 } else { 0.88 }
   brush.pen.scale(size, size)
-  if guest.kind == :vicar { brush.pen.rotate((beat * 0.04).sin() * 0.09) }
   figure.paint(brush, wardrobe.of_guest(guest.kind, index), with_hands(guest, stance))
   prop(brush, guest.kind, gaze)
   if guest.glance is not none and guest.is_startled() {
@@ -27,9 +26,10 @@ pub fn paint(brush: Brush, round: Round, index: Int) {
 }
 
 // Everyone leans to the side that they're about to go to. This is in radians, to the right.
-fn lean_of(guest: Guest) -> F64 {
-  if guest.glance is none { return 0.0 }
-  (guest.destination() - guest.position).unit().x * 0.11
+fn lean_of(guest: Guest, beat: F64) -> F64 {
+  sway = if guest.kind == :vicar { (beat * 0.04).sin() * 0.09 } else { 0.0 }
+  if guest.glance is none { return sway }
+  sway + (guest.destination() - guest.position).unit().x * 0.11
 }
 
 fn gaze_of(guest: Guest, round: Round) -> Vector {

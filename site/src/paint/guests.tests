@@ -58,9 +58,9 @@ test "every glance shows in a guest's head or hands, whether they're standing, w
 }
 
 test "an aunt leans right or left with her glance, and otherwise stands straight" {
-  expect lean_of(glancing(:aunt, Vector { x: 2.0 }, false)) > 0.1
-  expect lean_of(glancing(:aunt, Vector { x: -2.0 }, false)) < -0.1
-  expect lean_of(Guest(:aunt, Vector {})) == 0.0
+  expect lean_of(glancing(:aunt, Vector { x: 2.0 }, false), 0.0) > 0.1
+  expect lean_of(glancing(:aunt, Vector { x: -2.0 }, false), 0.0) < -0.1
+  expect lean_of(Guest(:aunt, Vector {}), 0.0) == 0.0
 }
 
 test "wherever a guest is, and wherever they were going, they lean toward the place they glance at" (
@@ -73,9 +73,14 @@ test "wherever a guest is, and wherever they were going, they lean toward the pl
   for kind in Kind.all {
     var guest = glancing(kind, bearing(F64(degrees_walked)) * 2.0, false)
     for _ in 0..31 + Int(ticks_walked) { guest.tick() }
-    expect lean_of(guest) == 0.0
+    expect lean_of(guest, 0.0) == 0.0
     guest.consider(guest.position + way, is_hurried: is_hurried)
-    lean = lean_of(guest)
+    lean = lean_of(guest, 0.0)
     expect if way.x.abs() < 1e-6 { lean.abs() < 1e-6 } else { 0.1 < lean / way.x < 0.2 }
   }
+}
+
+test "the vicar leans right for a glance to the front right, even as he sways left" {
+  expect lean_of(Guest(:vicar, Vector {}), 118.0) < -0.08
+  expect lean_of(glancing(:vicar, Vector { x: 1.0, y: 1.0 }, false), 118.0) > 0.0
 }
