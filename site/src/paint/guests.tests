@@ -68,14 +68,15 @@ test "wherever a guest is, and wherever they were going, they lean toward the pl
   ticks_walked: u8,
   degrees: u16,
   is_hurried: Bool,
+  beat: u16,
 ) {
   way = bearing(F64(degrees))
   for kind in Kind.all {
     var guest = glancing(kind, bearing(F64(degrees_walked)) * 2.0, false)
     for _ in 0..31 + Int(ticks_walked) { guest.tick() }
-    expect lean_of(guest, 0.0) == 0.0
+    expect lean_of(guest, if kind == :vicar { 0.0 } else { F64(beat) }) == 0.0
     guest.consider(guest.position + way, is_hurried: is_hurried)
-    lean = lean_of(guest, 0.0)
+    lean = lean_of(guest, F64(beat))
     expect if way.x.abs() < 1e-6 { lean.abs() < 1e-6 } else { 0.1 < lean / way.x < 0.2 }
   }
 }
