@@ -85,6 +85,7 @@ them each time.
   photographed round in the album.
 
 **Guests glance before they move.** The uncle never looks round, so he raises his hands instead.
+The vicar stops swaying for a glance, so that his lean can be read.
 - Proved: a round starts with its speech's cast, standing still. Every tick, bark and line of the
   speech leaves the same guests aboard, moved only by their own steps, one in each tick.
 - Proved: a guest only steps toward their goal, and only gets a goal from a glance that has lasted

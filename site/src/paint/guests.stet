@@ -27,9 +27,11 @@ pub fn paint(brush: Brush, round: Round, index: Int) {
 
 // Everyone leans to the side that they're about to go to. This is in radians, to the right.
 fn lean_of(guest: Guest, beat: F64) -> F64 {
-  sway = if guest.kind == :vicar { (beat * 0.04).sin() * 0.09 } else { 0.0 }
-  if guest.glance is none { return sway }
-  sway + (guest.destination() - guest.position).unit().x * 0.11
+  if guest.glance is not none {
+    return (guest.destination() - guest.position).unit().x * 0.11
+  }
+
+  if guest.kind == :vicar { (beat * 0.04).sin() * 0.09 } else { 0.0 }
 }
 
 fn gaze_of(guest: Guest, round: Round) -> Vector {
