@@ -73,6 +73,26 @@ test "arrows show where the guests will run, before they set off" {
   expect has_arrows(tab, 470.0)
 }
 
+test "a second bark that moves nobody still says WOOF!" {
+  tab = start()
+  tab.press("space")
+  wait(4s)
+  expect not says_woof(tab)
+  tab.press("space")
+  wait(250ms)
+  expect says_woof(tab)
+}
+
+// Looks for gold letters above the place where the dog starts.
+fn says_woof(tab: BrowserTab) -> Bool {
+  gold = TestColor { r: 255, g: 217, b: 138, a: 255 }
+  for x in 920..990 by 2 {
+    if tab.color_at(css("#stage"), F64(x), 322.0) == gold { return true }
+  }
+
+  false
+}
+
 test "with no bark, an arrow shows that a child will chase the dog, for as long as the glance" {
   tab = open_tab("/")
   tab.set_frame_rate(20)
