@@ -186,7 +186,7 @@ test "near the couple, the line is red and ends in a cross, and just beyond that
   }
 }
 
-// The page's camera, with the tilt that the gauge shows.
+// The page's camera, with the tilt that the gauge shows. A bark's tilt is too steep for that.
 fn camera_of(tab: BrowserTab) -> Camera {
   slope = Vector { x: gauge(tab, "weight", "cx"), y: gauge(tab, "weight", "cy") } / 60.0
   Camera { ..camera.fitting(Vector { x: 1280.0, y: 800.0 }), slope }
@@ -202,15 +202,15 @@ test "an aunt is painted upright, and then leaning to the side that a bark will 
   tab = start()
 
   // These are the aunts at the front of the opening flock, and of the first bark's huddle.
-  for (feet, dress, side) in [
-    (Vector { x: 0.8, y: 0.35 }, TestColor { r: 200, g: 149, b: 255, a: 255 }, -1.0),
-    (Vector { x: -2.6, y: 2.19 }, TestColor { r: 255, g: 134, b: 189, a: 255 }, 1.0),
+  for (bodice, dress, side) in [
+    (Vector { x: 705.0, y: 460.0 }, TestColor { r: 200, g: 149, b: 255, a: 255 }, -1.0),
+    (Vector { x: 422.0, y: 543.0 }, TestColor { r: 255, g: 134, b: 189, a: 255 }, 1.0),
   ] {
     wait(250ms)
-    expect pixels_of_lean(tab, feet, dress).abs() <= 2.0
+    expect pixels_of_lean(tab, bodice, dress).abs() <= 2.0
     tab.press("space")
     wait(250ms)
-    expect pixels_of_lean(tab, feet, dress) * side >= 4.0
+    expect pixels_of_lean(tab, bodice, dress) * side >= 4.0
     wait(2s)
     point_to(tab, -0.8, -0.3)
     wait(1s)
@@ -218,10 +218,9 @@ test "an aunt is painted upright, and then leaning to the side that a bark will 
 }
 
 // Looks for the left edge of her bodice, which is 14 pixels from her middle when she's upright.
-fn pixels_of_lean(tab: BrowserTab, feet: Vector, dress: TestColor) -> F64 {
-  middle = camera_of(tab).at(feet, height: 0.66)
+fn pixels_of_lean(tab: BrowserTab, bodice: Vector, dress: TestColor) -> F64 {
   for lean in -12..=12 {
-    if tab.color_at(css("#stage"), middle.x - 14.0 + F64(lean), middle.y) == dress {
+    if tab.color_at(css("#stage"), bodice.x - 14.0 + F64(lean), bodice.y) == dress {
       return F64(lean)
     }
   }
