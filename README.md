@@ -35,21 +35,35 @@ only been run in Chromium.
 A click or a tap doesn't bark or sit in the first half second after a card, and the buttons beside a
 photograph or the album wait for a second and a half. That's so a stray press can't cost you.
 
-A speech lasts 70 seconds, and takes 120 to 200 liters to stop. If you miss, the awning fills again.
+A speech lasts 70 seconds, and the speaker has a towel. Their **soaking** is what has hit them in
+this try, less what they've toweled off. Sixty times a second, for as long as the rain falls, the
+towel takes 200 mL or all that there is, and then whatever hits is added. They mop while there's
+something to mop, and stop talking when the soaking reaches the target: 200, 210, 220, 230 and then
+240 liters. Toweled water still scores. If you miss, the awning fills again.
+
 Everything inside the speaker's green ring scores, though that's wider than the painted figure. A
 single drop from the awning on the couple loses the speech, though their umbrella copes with the
 ordinary rain. Landed water weighs nothing, though its puddles stay.
 
-You can retry a speech until you move on, and your best try counts. While you're replaying one that
-you've won tonight, the pause card also offers "Keep my best try". That abandons the try in
-progress, however well it's going, and shows the best try's photograph and tally again. Your best
-total and the sound setting are saved, but a reload starts a new wedding.
+A photographed win earns a **rosette** by its final soaking: gold from 320 liters, silver from 270,
+and otherwise bronze. The awning's figure turns green when it and the soaking, in the whole liters
+that they show, add up to the target, and it names the rosette that this sum would earn. That's no
+promise. The towel goes on working while the water pours, some may miss, and the figure takes no
+notice of a wet couple.
 
-Nothing is won until the photograph. The rain stops with the talking, and once there's no water
-in the air, the photographer calls and barking ends. But the pool goes on sloshing and spilling for
-the five seconds of the pose, and the photograph waits for what's falling. Water that lands during
-the pose counts. It can still win a speech whose 70 seconds have run out, or wet the couple and lose
-one that was won.
+You can retry a speech until you move on, and again by "Try for more" in the final album. Your best
+try counts, which is the win with the most water on the speaker, whatever its rosette. While you're
+replaying one that you've won tonight, the pause card also offers "Keep my best try". That abandons
+the try in progress, however well it's going, and shows the best try's photograph and tally again.
+
+Your best total, each speech's best rosette ever and the sound setting are saved, but a reload starts
+a new wedding. A rosette is saved even if the album keeps another try.
+
+Nothing is won until the photograph. The rain and the towel stop with the talking, and once there's
+no water in the air, the photographer calls and barking ends. But the pool goes on sloshing and
+spilling for the five seconds of the pose, and the photograph waits for what's falling. Water that
+lands during the pose counts. It can still win a speech whose 70 seconds have run out, or wet the
+couple and lose one that was won.
 
 ## The rules that it keeps
 
