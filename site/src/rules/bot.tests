@@ -30,14 +30,12 @@ fn flock_of(game: Round) -> Vector {
   middle
 }
 
-// Nudges the aunts uphill whenever the deck leans, and otherwise keeps clear of them.
+// Stays at the aunts' heels, and drives them against the pull on the pool, so that it settles.
 pub fn herd(edit game: Round, seconds: Int) {
   for tick in 0..seconds * 60 {
     if tick % 4 == 0 {
-      slope = game.slope()
-      are_settled = game.crowd.guests.all(it => it.kind != :aunt or it.is_idle())
-      gap = if slope.length() > 0.009 and are_settled { 1.6 } else { 2.3 }
-      sneak_to(edit game, flock_of(game) + slope.unit() * gap)
+      pull = game.slope() - game.pool.center * 0.027 - game.pool.velocity * 0.005
+      sneak_to(edit game, flock_of(game) + pull.unit() * 1.4)
     }
 
     game.tick()

@@ -52,6 +52,17 @@ test "herding holds the pool for longer than doing nothing" {
   expect accidents > 6
 }
 
+test "in every speech, herding can hold all the rain for fifty seconds" (speech: Speech) {
+  var held = 0
+  for seed in 0..6 {
+    var game = Round(speech, seed)
+    bot.herd(edit game, 50)
+    if game.water.pooled == 40_000 + 50 * 60 * speech.rain { held += 1 }
+  }
+
+  expect held >= 4
+}
+
 test "tipping it on the couple ends the speech, and scores nothing" {
   var game = Round(:best_man, 1)
   bot.herd(edit game, 20)
