@@ -1,44 +1,34 @@
 import test_tabs { BrowserTab, TestColor, css, open_tab, wait }
 import ./helpers {
-  expect_pictures_to_survive_stray_presses, number_in, point_to, start, text_of, tip_toward,
+  expect_pictures_to_survive_stray_presses, hold_and_tip, number_in, start, text_of, tip_toward,
   wait_for_photograph,
 }
 
 with test_tabs
 
-// This player does no herding, so it may need a few tries. Returns the liters that it scored.
-fn win(tab: BrowserTab, degrees: F64, after: Duration) -> Int {
-  for _ in 0..10 {
-    point_to(tab, 0.0, 3.0)
-    if tip_toward(tab, degrees, after) {
-      wait_for_photograph(tab)
-      expect_pictures_to_survive_stray_presses(tab)
-      if tab.is_visible("Speech over.") { return number_in(tab, "#tally div:first-child dd") }
-      expect not tab.is_visible("Next speech")
-      tab.click("Try again")
-    } else {
-      tab.click("Pause")
-      tab.click("Restart this speech")
-    }
-  }
-
-  panic("the speech couldn't be stopped")
+// Wins with a pool of at least this many liters, and returns the liters that it scored.
+fn win(tab: BrowserTab, degrees: F64, liters: Int) -> Int {
+  hold_and_tip(tab, degrees, liters)
+  wait_for_photograph(tab)
+  expect_pictures_to_survive_stray_presses(tab)
+  expect tab.is_visible("Speech over.")
+  number_in(tab, "#tally div:first-child dd")
 }
 
 test "a whole wedding ends in an album, whose total is kept as the record" {
-  set_time_limit(5m)
+  set_time_limit(15m)
   tab = start()
-  var scores: List<Int> = [win(tab, -70.0, 12s)]
-  for (speaker, degrees, after) in [
-    ("The Father of the Bride", 52.0, 15s),
-    ("The Maid of Honor", -38.0, 17s),
-    ("The Groom’s Boss", 30.0, 19s),
-    ("The Best Man, Again", -23.0, 21s),
+  var scores: List<Int> = [win(tab, -70.0, 210)]
+  for (speaker, degrees, liters) in [
+    ("The Father of the Bride", 52.0, 220),
+    ("The Maid of Honor", -38.0, 230),
+    ("The Groom’s Boss", 29.0, 240),
+    ("The Best Man, Again", -22.0, 250),
   ] {
     tab.click("Next speech")
     expect text_of(tab, "h1") == speaker
     tab.click("Pray silence")
-    scores.push(win(tab, degrees, after))
+    scores.push(win(tab, degrees, liters))
   }
 
   tab.click("Open the album")
@@ -52,14 +42,14 @@ test "a whole wedding ends in an album, whose total is kept as the record" {
   expect text_of(tab, "#progress, dd") == "Speech 1 of 5 · 70 s left | 40 L | 0 of 120 L"
 
   // The new wedding's total starts from nothing, and its first photograph leaves the record alone.
-  first = win(tab, -70.0, 12s)
+  first = win(tab, -70.0, 210)
   expect text_of(tab, "#kept") == "Best try: {first} L · Tonight: {first} L"
   tab.reload()
   expect text_of(tab, "#record") == "Your wettest wedding: {total}"
 }
 
 test "a photograph raises the record if tonight's total beats it, and otherwise leaves it" {
-  set_time_limit(3m)
+  set_time_limit(6m)
   for before in [100, 900] {
     tab = open_tab("/", browser: "with {before}")
     tab.store(:local, "record", "\{\"liters\":{before}}")
@@ -67,7 +57,7 @@ test "a photograph raises the record if tonight's total beats it, and otherwise 
     expect text_of(tab, "#record") == "Your wettest wedding: {before} L"
     tab.set_frame_rate(4)
     tab.click("Slip the leash")
-    tonight = win(tab, -70.0, 12s)
+    tonight = win(tab, -70.0, 210)
     expect 100 < tonight < 900
     tab.reload()
     expect text_of(tab, "#record") == "Your wettest wedding: {max(before, tonight)} L"
@@ -76,38 +66,37 @@ test "a photograph raises the record if tonight's total beats it, and otherwise 
 }
 
 test "a record that another tab sets during the speech survives, even if this one never heard" {
-  set_time_limit(3m)
+  set_time_limit(6m)
   tab = start()
   tab.store(:local, "record", `{"liters":900}`, is_heard: false)
-  expect win(tab, -70.0, 12s) < 900
+  expect win(tab, -70.0, 210) < 900
   tab.reload()
   expect text_of(tab, "#record") == "Your wettest wedding: 900 L"
 }
 
 test "trying for more plays the same speech again, and only the best try counts" {
-  set_time_limit(3m)
+  set_time_limit(6m)
   tab = start()
-  timid = win(tab, -70.0, 12s)
+  timid = win(tab, -70.0, 210)
   tab.click("Try for more")
   expect text_of(tab, "#progress, dd") == "Speech 1 of 5 · 70 s left | 40 L | 0 of 120 L"
-  daring = win(tab, -70.0, 18s)
+  daring = win(tab, -70.0, 240)
   expect daring > timid
   expect text_of(tab, "#kept") == "Best try: {daring} L · Tonight: {daring} L"
 }
 
 // Stops the best man with the couple dry, and pauses before the photograph. Returns the liters.
-fn pause_in_winning_pose(tab: BrowserTab, after: Duration) -> Int {
-  point_to(tab, 0.0, 3.0)
-  expect tip_toward(tab, -70.0, after)
+fn pause_in_winning_pose(tab: BrowserTab, liters: Int) -> Int {
+  hold_and_tip(tab, -70.0, liters)
   tab.click("Pause")
   expect text_of(tab, "#caption q").starts_with("Photograph in")
   number_in(tab, "#scored")
 }
 
 test "a win that's restarted during its pose counts for nothing" {
-  set_time_limit(3m)
+  set_time_limit(6m)
   tab = start()
-  expect pause_in_winning_pose(tab, 12s) >= 120
+  expect pause_in_winning_pose(tab, 210) >= 120
   expect text_of(tab, "dialog .row button") == "Carry on | Restart this speech"
   tab.click("Restart this speech")
   expect tip_toward(tab, 12.0, 10s)
@@ -123,12 +112,12 @@ fn read_photograph(tab: BrowserTab) -> (Text, List<TestColor>) {
 }
 
 test "keeping the best try drops a better one that's still posing, and brings the first back" {
-  set_time_limit(3m)
+  set_time_limit(6m)
   tab = start()
-  first = win(tab, -70.0, 12s)
+  first = win(tab, -70.0, 210)
   photograph = read_photograph(tab)
   tab.click("Try for more")
-  expect pause_in_winning_pose(tab, 18s) > first
+  expect pause_in_winning_pose(tab, 240) > first
   tab.click("Keep my best try")
   expect_pictures_to_survive_stray_presses(tab)
 
@@ -146,12 +135,12 @@ test "keeping the best try drops a better one that's still posing, and brings th
 }
 
 test "the way back outlasts a lost try and a restart, and leads to the same speech's best try" {
-  set_time_limit(3m)
+  set_time_limit(6m)
   tab = start()
-  _ = win(tab, -70.0, 12s)
+  _ = win(tab, -70.0, 210)
   tab.click("Next speech")
   tab.click("Pray silence")
-  _ = win(tab, 52.0, 15s)
+  _ = win(tab, 52.0, 220)
   photograph = read_photograph(tab)
   tab.click("Try for more")
   expect tip_toward(tab, 0.0, 8s)

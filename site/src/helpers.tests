@@ -1,5 +1,7 @@
 // Steps that the page's tests share. The window is 1280 by 800.
 import test_tabs { BrowserTab, becomes_true, css, open_tab, wait }
+import ./paint/camera
+import ./rules/vector { Vector, bearing }
 
 pub fn start() -> BrowserTab {
   tab = open_tab("/")
@@ -42,6 +44,41 @@ pub fn tip_toward(tab: BrowserTab, degrees: F64, after: Duration) -> Bool {
   wait(1250ms)
   click_here(tab)
   becomes_true(10s, () => tab.is_visible("Sit!"))
+}
+
+// Holds the pool until it has this many liters, and then tips it toward `degrees`, which has to bring
+// the photographer. The gauge doesn't show the guests, so this player keeps them near the middle by
+// barking them to and fro.
+pub fn hold_and_tip(tab: BrowserTab, degrees: F64, liters: Int) {
+  target = bearing(degrees)
+  point_to(tab, target.x * -2.0, target.y * -2.0)
+  wait(750ms)
+
+  // A small window is much quicker to paint.
+  tab.resize(600, 300)
+  small = camera.fitting(Vector { x: 600.0, y: 300.0 })
+  while number_in(tab, "#pooled") < liters {
+    for side in [-target, target] {
+      bark_from(tab, small, side + low_side(tab) * 0.1)
+      wait(750ms)
+      if low_side(tab).dot(side) > 1.4 { wait(250ms) }
+    }
+  }
+
+  bark_from(tab, small, -target)
+  expect becomes_true(10s, () => tab.is_visible("Sit!"))
+  tab.resize(1280, 800)
+}
+
+fn low_side(tab: BrowserTab) -> Vector {
+  Vector { x: gauge(tab, "weight", "cx"), y: gauge(tab, "weight", "cy") }
+}
+
+fn bark_from(tab: BrowserTab, framing: camera.Camera, side: Vector) {
+  pixel = camera.Camera { ..framing, slope: low_side(tab) / 60.0 }.at(side.unit() * 0.5)
+  tab.point_at(css("#stage"), pixel.x, pixel.y)
+  wait(250ms)
+  click_here(tab)
 }
 
 pub fn wait_for_photograph(tab: BrowserTab) {

@@ -1,19 +1,19 @@
 import test_tabs { becomes_true, css, wait }
 import ../helpers {
-  click_here, expect_pictures_to_survive_stray_presses, number_in, point_to, start, text_of,
-  tip_toward, wait_for_photograph,
+  click_here, expect_pictures_to_survive_stray_presses, hold_and_tip, number_in, point_to, start,
+  text_of, tip_toward, wait_for_photograph,
 }
 
 with test_tabs
 
 test "soak the best man, sit on the mark, and keep the picture" {
-  set_time_limit(120s)
+  set_time_limit(4m)
   tab = start()
-  expect tip_toward(tab, -70.0, 15s)
+  hold_and_tip(tab, -70.0, 210)
   scored = number_in(tab, "#scored")
 
-  // That's the 40 liters that it began with, and 5.7 a second for 20 to 23 seconds.
-  expect 150 <= scored <= 171
+  // That's the 40 liters that it began with, and 5.7 a second for 34 to 37 seconds.
+  expect 233 <= scored <= 250
   point_to(tab, 2.7, 4.0)
   click_here(tab)
   wait(2s)
@@ -39,7 +39,7 @@ test "soak the best man, sit on the mark, and keep the picture" {
 }
 
 test "soaking the couple scores nothing, and the speech has to be tried again" {
-  set_time_limit(120s)
+  set_time_limit(4m)
   tab = start()
   expect tip_toward(tab, 12.0, 10s)
   wait_for_photograph(tab)
@@ -63,9 +63,9 @@ test "a speech that's never stopped runs out, and can't be skipped" {
 }
 
 test "a press of Sit that comes just too late doesn't throw the photograph away" {
-  set_time_limit(120s)
+  set_time_limit(4m)
   tab = start()
-  expect tip_toward(tab, -70.0, 12s)
+  hold_and_tip(tab, -70.0, 210)
   tab.resize(390, 664)
   tab.point_at("Sit!", 45.0, 45.0)
   wait_for_photograph(tab)
@@ -74,9 +74,9 @@ test "a press of Sit that comes just too late doesn't throw the photograph away"
 }
 
 test "a dog that's sitting at the edge gets up for any arrow, even one that points off the deck" {
-  set_time_limit(120s)
+  set_time_limit(4m)
   tab = start()
-  expect tip_toward(tab, -70.0, 12s)
+  hold_and_tip(tab, -70.0, 210)
   point_to(tab, 2.0, 5.9)
   click_here(tab)
   wait(2s)
