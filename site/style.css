@@ -182,6 +182,11 @@ dialog.photograph .stack { --gap: 0.6rem; flex: 1 1 0; margin: 0; }
   rotate: -1.5deg;
 }
 
+#towel { display: flex; justify-content: space-between; gap: 0.6rem; margin: 0; }
+#towel div { display: block; }
+#towel dt { color: var(--lilac); font-size: 0.8rem; }
+#towel dd { margin: 0; font-size: 1.15rem; font-weight: 800; line-height: 1.15; }
+
 #tally,
 #tally div { display: flex; justify-content: space-between; gap: 0; margin: 0; }
 #tally { flex-direction: column; }

@@ -39,7 +39,7 @@ test "a whole wedding ends in an album, whose total is kept as the record" {
 
   tab.click("Crash another wedding")
   tab.click("Slip the leash")
-  expect text_of(tab, "#progress, dd") == "Speech 1 of 5 · 70 s left | 40 L | 0 of 120 L"
+  expect text_of(tab, "#progress, dd") == "Speech 1 of 5 · 70 s left | 40 L | 0 of 200 L"
 
   // The new wedding's total starts from nothing, and its first photograph leaves the record alone.
   first = win(tab, -70.0, 210)
@@ -79,24 +79,24 @@ test "trying for more plays the same speech again, and only the best try counts"
   tab = start()
   timid = win(tab, -70.0, 210)
   tab.click("Try for more")
-  expect text_of(tab, "#progress, dd") == "Speech 1 of 5 · 70 s left | 40 L | 0 of 120 L"
+  expect text_of(tab, "#progress, dd") == "Speech 1 of 5 · 70 s left | 40 L | 0 of 200 L"
   daring = win(tab, -70.0, 240)
   expect daring > timid
   expect text_of(tab, "#kept") == "Best try: {daring} L · Tonight: {daring} L"
 }
 
-// Stops the best man with the couple dry, and pauses before the photograph. Returns the liters.
+// Stops the best man with the couple dry, and pauses before the photograph. Returns his soaking.
 fn pause_in_winning_pose(tab: BrowserTab, liters: Int) -> Int {
   hold_and_tip(tab, -70.0, liters)
   tab.click("Pause")
   expect text_of(tab, "#caption q").starts_with("Photograph in")
-  number_in(tab, "#scored")
+  number_in(tab, "#soaking")
 }
 
 test "a win that's restarted during its pose counts for nothing" {
   set_time_limit(6m)
   tab = start()
-  expect pause_in_winning_pose(tab, 210) >= 120
+  expect pause_in_winning_pose(tab, 210) >= 200
   expect text_of(tab, "dialog .row button") == "Carry on | Restart this speech"
   tab.click("Restart this speech")
   expect tip_toward(tab, 12.0, 10s)
@@ -117,7 +117,7 @@ test "keeping the best try drops a better one that's still posing, and brings th
   first = win(tab, -70.0, 210)
   photograph = read_photograph(tab)
   tab.click("Try for more")
-  expect pause_in_winning_pose(tab, 240) > first
+  expect pause_in_winning_pose(tab, 330) > first
   tab.click("Keep my best try")
   expect_pictures_to_survive_stray_presses(tab)
 

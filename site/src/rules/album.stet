@@ -10,7 +10,7 @@ pub type Album { pub readonly pages: List<Round> = [] }
   claim every page in @pages { page.phase == :photographed }
   // Nothing counts unless the speaker was stopped and the couple stayed completely dry.
   claim every page in @pages {
-    page.water.landed.couple == 0 and page.water.landed.speaker >= page.speech.liters * 1000
+    page.water.landed.couple == 0 and page.soaking.now >= page.speech.liters * 1000
   }
 
 pub fn Album.new() -> Album { Album {} }

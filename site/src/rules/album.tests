@@ -9,8 +9,8 @@ fn attempt(speech: Speech, seconds: Int) -> Round {
 }
 
 test "the album keeps the best attempt at each speech, in order" {
-  (timid, fair, daring) = (attempt(:best_man, 3), attempt(:best_man, 15), attempt(:best_man, 20))
-  second = attempt(:father, 15)
+  (timid, fair, daring) = (attempt(:best_man, 3), attempt(:best_man, 34), attempt(:best_man, 40))
+  second = attempt(:father, 34)
   var album = Album()
   album.offer(timid)
   album.offer(second)

@@ -6,6 +6,7 @@ import ./dog { Dog }
 import ./guest { Kind }
 import ./pool { Pool }
 import ./script { Cue, Line }
+import ./soaking { Soaking }
 import ./speeches { Speech }
 import ./traces { Traces }
 import ./vector { Vector, bearing }
@@ -40,6 +41,7 @@ pub type Round {
   pub readonly dog: Dog,
   pub readonly water: Water,
   pub readonly pool: Pool = Pool {},
+  pub readonly soaking: Soaking = Soaking {},
   pub readonly traces: Traces = Traces {},
   pub readonly phase: Phase = :speaking,
   pub readonly ticks: Size = 0,
@@ -48,6 +50,12 @@ pub type Round {
 }
   // The photograph waits until every drop has landed and been counted.
   claim if @phase == :photographed { @water.falling.is_empty() }
+  // All that has hit the speaker is still on them, or in their towel.
+  claim @soaking.now + @soaking.toweled == @water.landed.speaker
+  // Nobody dries off and starts again, so a lost try never shows a soaking that reached its target,
+  // unless the couple got wet.
+  claim @soaking.now <= @soaking.highest
+  claim if @soaking.highest >= @speech.liters * 1000 { @soaking.now == @soaking.highest }
   // Nobody boards or leaves, and nothing moves a guest but their own step in each tick.
   claim every method {
     if @ticks == old @ticks {
@@ -67,7 +75,7 @@ pub type Round {
   // parts of a tick.
   claim every method except [speak, spill] {
     if @ticks == old @ticks {
-      identical(@water, old @water) and identical(@pool, old @pool)
+      identical(@water, old @water) and identical(@pool, old @pool) and @soaking == old @soaking
     }
   }
   // Nothing cuts a speech short, and the dog always has five seconds to reach its mark.
@@ -93,6 +101,7 @@ pub fn Round.new(speech: Speech, seed: Int) -> Round {
   }
 
   claim every each in result.crowd.guests { each.is_idle() }
+  claim result.soaking == Soaking { now: 0, highest: 0, toweled: 0 }
 
   var rain = Water()
   rain.rain(opening_milliliters)
@@ -205,9 +214,14 @@ spec fn is_within(drop: Drop, feet: Vector, radius: F64, height: F64) -> Bool {
   drop.position.distance_to(feet) <= radius and drop.height() <= height
 }
 
-pub fn Round.outcome(self) -> Outcome { verdict.outcome(@speech, @water.landed) }
+pub fn Round.outcome(self) -> Outcome {
+  claim (result == :silenced)
+    == (@soaking.highest >= @speech.liters * 1000 and @water.landed.couple == 0)
 
-// The rain lasts for just as long as the talking does.
+  verdict.outcome(@speech, @water.landed, @soaking)
+}
+
+// The rain and the towel last for just as long as the talking does.
 pub fn Round.is_talking(self) -> Bool { @outcome() == :unstopped and @ticks < speech_ticks }
 
 pub fn Round.line(self) -> Line {
@@ -244,8 +258,9 @@ pub fn Round.pose(self) -> Pose {
 pub fn Round.verdict(self) -> Verdict {
   claim result.score() == @water.landed.speaker
   claim result.landed == @water.landed and result.outcome() == @outcome()
+  claim result.soaking == @soaking
 
-  Verdict { speech: @speech, landed: @water.landed, pose: @pose() }
+  Verdict { speech: @speech, landed: @water.landed, soaking: @soaking, pose: @pose() }
 }
 
 // Who a bark from here would send everyone toward.
@@ -294,6 +309,14 @@ pub fn Round.tick(edit self) {
   claim @water.landed.couple
     == was.water.landed.couple + arriving(was.water.falling, :couple, was.slope(), @bodies())
 
+  // The towel works for just as long as the rain falls, and before anything lands.
+  spec is_raining =
+    is_live and was.outcome() == :unstopped and was.ticks + 1 < 70 * ticks_per_second
+  claim (@water.rained > was.water.rained) == is_raining
+  claim @soaking.toweled
+    == was.soaking.toweled + (if is_raining { min(200, was.soaking.now) } else { 0 })
+  claim @soaking.highest == max(was.soaking.highest, @soaking.now)
+
   if @phase == :photographed { return }
   @ticks += 1
   slope = @slope()
@@ -304,7 +327,9 @@ pub fn Round.tick(edit self) {
 
   // What has just been spilled is still far above everyone's head.
   proof new_drops_hit_nobody(was.water.falling, @water.falling, :speaker, slope, @bodies())
+  already_hit = @water.landed.speaker
   @traces.tick(@water.fall(slope, @bodies()))
+  @soaking.add(@water.landed.speaker - already_hit)
   @phase = @next_phase()
 }
 
@@ -318,9 +343,10 @@ fn Round.pool_after_tick(self) -> (Pool, Int) {
 }
 
 fn Round.speak(edit self) {
-  proved require @phase != :photographed
+  proved require @phase != :photographed and @outcome() == :unstopped
 
   @water.rain(@speech.rain)
+  @soaking.towel()
   if @ticks % line_ticks == cue_ticks and @line().cue is some(cue) {
     @crowd.sway(cue.heading(@speech.position()) * 0.85)
   }

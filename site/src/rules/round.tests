@@ -4,7 +4,7 @@ import ./water { Place }
 // The best man has been soaked, and the photographer has just called for everyone.
 fn just_silenced() -> Round {
   var game = Round(:best_man, 1)
-  bot.herd(edit game, 20)
+  bot.herd(edit game, 34)
   bot.tip_toward(edit game, game.speech.position())
   game
 }
@@ -31,7 +31,7 @@ test "every speech can be won by herding and then barking" (speech: Speech) {
   var wins = 0
   for seed in 0..6 {
     var game = Round(speech, seed)
-    bot.herd(edit game, 26)
+    bot.herd(edit game, 34)
     bot.tip_toward(edit game, speech.position())
     if game.outcome() == :silenced { wins += 1 }
   }
@@ -196,15 +196,22 @@ test "however the dog behaves, the speech ends in a photograph with every drop a
   speech: Speech,
 ) {
   for seed in 0..8 {
-    var game = Round(speech, seed), rng = random.new(seed), talked = 0
+    var game = Round(speech, seed), rng = random.new(seed), talked = 0, wet = 0
     for tick in 0..100 * 60 {
       if tick % 45 == 0 {
         game.lead_dog(bearing(360.0 * rng.float()) * (6.0 * rng.float()))
       }
 
       if rng.below(2000) < seed { _ = game.bark() }
-      if game.outcome() == :unstopped and tick + 1 < 70 * 60 { talked += 1 }
+      before = game.water.landed
+      if wet < speech.liters * 1000 and before.couple == 0 and tick + 1 < 70 * 60 {
+        talked += 1
+        wet = max(wet - 200, 0)
+      }
+
       game.tick()
+      wet += game.water.landed.speaker - before.speaker
+      expect game.soaking.now == wet
     }
 
     expect game.phase == :photographed and game.water.falling.is_empty()
@@ -308,10 +315,10 @@ test "water hits the guests and the dog where they stand, and not where they're 
   for guest in game.crowd.guests[..5] { expect under(game, guest.destination()) == :deck }
 }
 
-// Barks everyone toward `target` as the 70 seconds run out, with twenty seconds' rain overhead.
+// Barks everyone toward `target` as the 70 seconds run out, with 34 seconds' rain overhead.
 fn barked_at_the_toast(target: Vector) -> Round {
   var game = Round(:best_man, 1)
-  bot.herd(edit game, 20)
+  bot.herd(edit game, 34)
   game.lead_dog(target * -0.6)
   while game.dog.is_running() { game.tick() }
   game = Round { ..game, ticks: 70 * 60 - 1 }
@@ -346,4 +353,88 @@ test "a spill that doesn't divide evenly into drops takes no extra water with it
   var game = Round { ..Round(:best_man, 1), pool: Pool { center: Vector { x: 3.0 } } }
   game.spill(1001)
   expect game.water.falling.sum(drop => drop.milliliters) == 1001
+}
+
+// Adds water that's just above the head of whoever stands at `spot`, and lands it in one tick.
+fn hit(edit game: Round, spot: Vector, milliliters: Size) {
+  var water = game.water
+  water.rain(milliliters)
+  water.spill(milliliters, spot, Vector {})
+  for _ in 0..46 { _ = water.fall(Vector {}, []) }
+  game = Round { ..game, water }
+  game.tick()
+}
+
+pub fn soaked(speech: Speech, milliliters: Size) -> Round {
+  var game = Round(speech, 1)
+  hit(edit game, speech.position(), milliliters)
+  game
+}
+
+fn finish(edit game: Round) {
+  while game.phase != :photographed { game.tick() }
+}
+
+test "a speaker towels off 12 liters a second, which still count as theirs" {
+  var game = soaked(:best_man, 60_000)
+  expect game.soaking.now == 60_000
+  for (seconds, left) in [(2, 36_000), (3, 0), (3, 0)] {
+    bot.wait(edit game, seconds)
+    expect game.soaking == Soaking { now: left, highest: 60_000, toweled: 60_000 - left }
+    expect game.verdict().score() == 60_000
+  }
+}
+
+test "the towel takes its share before the next water hits, so 299 mL more isn't enough" {
+  var game = soaked(:best_man, 199_900)
+  hit(edit game, game.speech.position(), 299)
+  expect game.soaking.now == 199_999 and verdict.liters(game.soaking.now) == 199
+  expect game.is_talking()
+}
+
+test "at the target, the talking, the rain and the towel all stop for good" {
+  var game = soaked(:best_man, 199_900)
+  hit(edit game, game.speech.position(), 300)
+  rained = game.water.rained
+  while game.phase != :photographed {
+    expect game.outcome() == :silenced and not game.is_talking()
+    game.tick()
+    expect game.soaking.now == 200_000 and game.water.rained == rained
+  }
+}
+
+test "each speech takes ten liters more than the last" {
+  for i, target in [200_000, 210_000, 220_000, 230_000, 240_000] {
+    expect soaked(Speech.all[i], target - 1).outcome() == :unstopped
+    expect soaked(Speech.all[i], target).outcome() == :silenced
+  }
+}
+
+test "a bark every five seconds lands over 400 liters, but never stops anyone" (speech: Speech) {
+  for seed in 0..6 {
+    var game = Round(speech, seed)
+    while game.phase != :photographed {
+      _ = game.bark()
+      bot.wait(edit game, 5)
+    }
+
+    expect game.water.landed.speaker > 400_000 and game.soaking.highest < 100_000
+    expect game.outcome() == :unstopped
+  }
+}
+
+test "after the toast there's no towel, and what lands in the pose adds to the soaking" {
+  for (on_speaker, on_bride, ending) in [
+    (50_000, 0, Outcome.silenced),
+    (49_999, 0, Outcome.unstopped),
+    (200_000, 1, Outcome.couple_wet),
+  ] {
+    var game = Round { ..soaked(:best_man, 150_000), ticks: 70 * 60 - 1 }
+    bot.wait(edit game, 2)
+    expect game.phase is :posing(_) and game.soaking.now == 150_000
+    hit(edit game, game.speech.position(), on_speaker)
+    hit(edit game, venue.bride, on_bride)
+    finish(edit game)
+    expect game.soaking.now == 150_000 + on_speaker and game.outcome() == ending
+  }
 }

@@ -3,14 +3,14 @@ import ./guest { Kind }
 import ./vector { Vector, bearing }
 import ./venue
 
-// `degrees` is how far round the deck from the couple the speaker stands. `liters` is how much it
-// takes to stop them, and `rain` is the milliliters that the awning catches in a tick.
+// `degrees` is how far round the deck from the couple the speaker stands. `liters` is the soaking
+// that stops them, and `rain` is the milliliters that the awning catches in a tick.
 pub table Speech | speaker: Str              | degrees: Int | liters: Size | rain: Size {
-  best_man       | "The Best Man"            | -70          | 120          | 95
-  father         | "The Father of the Bride" | 52           | 140          | 100
-  maid           | "The Maid of Honor"       | -38          | 160          | 105
-  boss           | "The Groom’s Boss"        | 29           | 180          | 110
-  encore         | "The Best Man, Again"     | -22          | 200          | 115
+  best_man       | "The Best Man"            | -70          | 200          | 95
+  father         | "The Father of the Bride" | 52           | 210          | 100
+  maid           | "The Maid of Honor"       | -38          | 220          | 105
+  boss           | "The Groom’s Boss"        | 29           | 230          | 110
+  encore         | "The Best Man, Again"     | -22          | 240          | 115
 }
 
 // Each speaker stands nearer the couple than all those before.

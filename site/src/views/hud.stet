@@ -10,7 +10,7 @@ pub view Hud() {
   live speech = game.round.speech
   live is_speaking = game.round.phase == :speaking
   live pooled = liters(game.round.water.pooled)
-  live scored = liters(game.round.water.landed.speaker)
+  live soaking = liters(game.round.soaking.now)
 
   <header>
     <div class="plate">
@@ -21,13 +21,13 @@ pub view Hud() {
       <h2>{@speech.speaker}</h2>
     </div>
     <dl class="plate">
-      <div class.enough={@pooled + @scored >= @speech.liters}>
+      <div class.enough={@pooled + @soaking >= @speech.liters}>
         <dt>"In the awning"</dt>
         <dd id="pooled">"{@pooled} L"</dd>
       </div>
-      <div class.enough={@scored >= @speech.liters}>
-        <dt>"On the speaker"</dt>
-        <dd id="scored">"{@scored} " <small>"of {@speech.liters} L"</small></dd>
+      <div class.enough={@soaking >= @speech.liters}>
+        <dt>"Soaking"</dt>
+        <dd id="soaking">"{@soaking} " <small>"of {@speech.liters} L"</small></dd>
       </div>
     </dl>
   </header>

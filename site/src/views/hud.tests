@@ -8,7 +8,7 @@ with test_tabs
 
 test "the figures follow the rain and the clock" {
   tab = start()
-  expect text_of(tab, "#progress, dd") == "Speech 1 of 5 · 70 s left | 40 L | 0 of 120 L"
+  expect text_of(tab, "#progress, dd") == "Speech 1 of 5 · 70 s left | 40 L | 0 of 200 L"
   expect text_of(tab, "#caption") == "…which brings us to the second day of the stag weekend."
 
   // It rains 5.7 liters a second, and the first frame may come a quarter of a second late.

@@ -17,6 +17,11 @@ pub view Photograph() {
     <div class="stack">
       <h2 tabindex="-1" autofocus>{words.headline(@verdict.outcome())}</h2>
       <p id="explanation">{words.explanation(@verdict)}</p>
+      <dl id="towel">
+        <div><dt>"Highest soaking"</dt><dd>{words.amount(@verdict.soaking.highest)}</dd></div>
+        <div><dt>"Target"</dt><dd>"{@verdict.speech.liters} L"</dd></div>
+        <div><dt>"Toweled off"</dt><dd>{words.amount(@verdict.soaking.toweled)}</dd></div>
+      </dl>
       <dl id="tally">
         for place in Place.all {
           <div class.dry={@verdict.landed.on(place) == 0}>

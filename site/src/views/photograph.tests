@@ -10,10 +10,7 @@ test "soak the best man, sit on the mark, and keep the picture" {
   set_time_limit(4m)
   tab = start()
   hold_and_tip(tab, -70.0, 210)
-  scored = number_in(tab, "#scored")
-
-  // That's the 40 liters that it began with, and 5.7 a second for 34 to 37 seconds.
-  expect 233 <= scored <= 250
+  soaking = number_in(tab, "#soaking")
   point_to(tab, 2.7, 4.0)
   click_here(tab)
   wait(2s)
@@ -27,8 +24,16 @@ test "soak the best man, sit on the mark, and keep the picture" {
   wait_for_photograph(tab)
   tab.press("space")
   expect tab.name_of(css(".polaroid")) == "Nobody suspects a thing."
+
+  // That's the 40 liters that it began with, and 5.7 a second for 35 to 38 seconds. The towel had
+  // two to four of those.
+  scored = number_in(tab, "#tally div:first-child dd")
+  toweled = number_in(tab, "#towel div:last-child dd")
+  expect 239 <= scored <= 256 and 24 <= toweled <= 48 and scored - soaking - toweled is 0 | 1
+  expect text_of(tab, "#towel div")
+    == "Highest soaking {soaking} L | Target 200 L | Toweled off {toweled} L"
   expect text_of(tab, "#explanation")
-    == "You needed 120 L and delivered {scored} L. The couple are bone dry."
+    == "You delivered {scored} L, too much for the towel. The couple are bone dry."
   expect tab.texts(css("#tally div"))[..2] == ["The speaker {scored} L", "The couple 0 L"]
 
   expect text_of(tab, "#kept") == "Best try: {scored} L · Tonight: {scored} L"
@@ -49,7 +54,7 @@ test "soaking the couple scores nothing, and the speech has to be tried again" {
   expect number_in(tab, "#tally div:nth-child(2) dd") > 50
   expect_pictures_to_survive_stray_presses(tab)
   tab.press("enter")
-  expect text_of(tab, "#progress, dd") == "Speech 1 of 5 · 70 s left | 40 L | 0 of 120 L"
+  expect text_of(tab, "#progress, dd") == "Speech 1 of 5 · 70 s left | 40 L | 0 of 200 L"
 }
 
 test "a speech that's never stopped runs out, and can't be skipped" {
@@ -59,7 +64,27 @@ test "a speech that's never stopped runs out, and can't be skipped" {
   expect becomes_true(20s, () => tab.is_visible("Sit!"))
   wait_for_photograph(tab)
   expect tab.is_visible("They got to the toast.") and not tab.is_visible("Next speech")
-  expect text_of(tab, "#explanation") == "It takes 120 L to stop this one, and you delivered 0 L."
+  expect text_of(tab, "#explanation")
+    == "You delivered 0 L, and the soaking never reached its target."
+  expect text_of(tab, "#towel dd") == "0 L | 200 L | 0 L"
+}
+
+test "dribbling lands 400 liters and loses, and the photograph shows why" {
+  set_time_limit(4m)
+  tab = start()
+  for _ in 0..14 {
+    tab.press("space")
+    wait(5s)
+    expect number_in(tab, "#soaking") < 100
+  }
+
+  expect becomes_true(10s, () => tab.is_visible("Sit!"))
+  wait_for_photograph(tab)
+  expect tab.is_visible("They got to the toast.")
+  scored = number_in(tab, "#tally div:first-child dd")
+  expect scored > 400 and 20 < number_in(tab, "#towel div:first-child dd") < 100
+  expect scored - 100 < number_in(tab, "#towel div:last-child dd") <= scored
+  expect tab.count(css("#kept")) == 0 and tab.stored(:local, "record") is none
 }
 
 test "a press of Sit that comes just too late doesn't throw the photograph away" {

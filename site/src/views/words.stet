@@ -34,10 +34,10 @@ pub fn amount(milliliters: Size) -> Text {
 expect [0, 66, 1999].map(it => amount(it)) == ["0 L", "66 mL", "1 L"]
 
 pub fn explanation(result: Verdict) -> Text {
-  (scored, needed) = (amount(result.score()), result.speech.liters)
+  scored = amount(result.score())
   match result.outcome() {
-    :silenced => "You needed {needed} L and delivered {scored}. The couple are bone dry."
-    :unstopped => "It takes {needed} L to stop this one, and you delivered {scored}."
+    :silenced => "You delivered {scored}, too much for the towel. The couple are bone dry."
+    :unstopped => "You delivered {scored}, and the soaking never reached its target."
     :couple_wet => "They took {amount(result.landed.couple)}, and they must stay dry. Let the pool settle before you bark, and aim a little wide of them."
   }
 }
