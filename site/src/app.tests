@@ -1,5 +1,5 @@
 import test_tabs { BrowserTab, TestColor, css, open_tab, wait }
-import ./helpers { gauge, point_to, start }
+import ./helpers { gauge, number_in, point_to, start, text_of }
 import ./paint/camera { Camera }
 import ./rules/vector { Vector, bearing }
 
@@ -131,6 +131,29 @@ test "the pool is seen to grow, to slide to the low side, and to pour on the spe
   expect not is_pouring(tab)
   wait(1500ms)
   expect is_pouring(tab)
+}
+
+test "the towel shows while the speaker is wet, and the speech carries on" {
+  set_time_limit(120s)
+  tab = start()
+  wait(5s)
+  expect not has_towel(tab)
+  tab.press("space")
+  wait(7s)
+  expect number_in(tab, "#soaking") > 0 and has_towel(tab)
+  expect text_of(tab, "#caption").contains("marinade")
+  wait(10s)
+  expect number_in(tab, "#soaking") == 0 and not has_towel(tab)
+}
+
+// Looks for its orange stripes beside the best man's head, wherever the tilt has put that.
+fn has_towel(tab: BrowserTab) -> Bool {
+  orange = TestColor { r: 255, g: 122, b: 26, a: 255 }
+  for y in 430..530 by 3 {
+    if tab.color_at(css("#stage"), 272.0, F64(y)) == orange { return true }
+  }
+
+  false
 }
 
 // This finds the pool's green side. The awning's own green is far paler.

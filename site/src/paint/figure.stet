@@ -19,17 +19,18 @@ pub data Look {
 }
 
 // `gaze` is a direction on the deck, and `stride` swings from -1 to 1 as they walk. The hands are
-// measured from their shoulders.
+// measured from their shoulders. `wetness` runs from 0 for dry to 1 for wet through.
 pub data Stance {
   face: Face = :calm,
   gaze: Vector = Vector {},
   stride: F64 = 0.0,
+  wetness: F64 = 0.0,
   left_hand: Vector = Vector { x: -7.0, y: 32.0 },
   right_hand: Vector = Vector { x: 7.0, y: 32.0 },
 }
 
 pub const head_y: F64 = -116.0
-const shoulder_y = -86.0
+pub const shoulder_y: F64 = -86.0
 
 pub fn Stance.with_hands_up(self) -> Stance {
   Stance {
@@ -50,6 +51,7 @@ pub fn paint(brush: Brush, look: Look, stance: Stance) {
 
     arm(brush, look, -1.0, stance.left_hand)
     torso(brush, look)
+    if stance.wetness > 0.0 { wet_patch(brush, look, stance.wetness) }
     brush.layer(() => head(brush, look, stance))
     arm(brush, look, 1.0, stance.right_hand)
   })
@@ -87,12 +89,22 @@ fn torso(brush: Brush, look: Look) {
   brush.line(look.trim, 5.0, [5.0 - girth, -66.0, girth - 5.0, -66.0])
 }
 
+// It spreads down from the shoulders, and drips from its lower edge.
+fn wet_patch(brush: Brush, look: Look, wetness: F64) {
+  depth = 60.0 * wetness.sqrt()
+  brush.box("#0a185890", -look.girth, -97.0, look.girth * 2.0, depth, corner: look.girth * 0.75)
+  for i in 0..(wetness * 7.0).ceil().to_int_clamped(0, 7) {
+    x = look.girth * (F64(i * 3 % 7) / 3.5 - 0.85)
+    brush.oval("#b5f0ff", x, depth - 95.0 + F64(i % 3) * 9.0, 2.4, 4.4)
+  }
+}
+
 // The whole head turns and tips with a glance, so that it can be read from across the room.
 fn head(brush: Brush, look: Look, stance: Stance) {
   brush.pen.translate(stance.gaze.x * 5.0, head_y)
   brush.pen.rotate(stance.gaze.x * 0.14)
   brush.disc(look.skin, 0.0, 0.0, 23.0)
-  if stance.face == :drenched { wet_hair(brush, look) } else { hair_on_top(brush, look) }
+  if stance.face == :drenched or stance.wetness >= 0.5 { wet_hair(brush, look) } else { hair_on_top(brush, look) }
   brush.pen.translate(stance.gaze.x * 7.0, stance.gaze.y * 4.0)
   for side in [-1.0, 1.0] { eye(brush, look, stance, side * 8.5) }
   mouth(brush, stance.face)

@@ -8,17 +8,33 @@ import ./figure { Face, Stance }
 import ./wardrobe
 
 pub fn speaker(brush: Brush, round: Round, seconds: F64) {
-  look = wardrobe.of_speaker(round.speech)
+  (look, stance) = (wardrobe.of_speaker(round.speech), speaker_stance(round, seconds))
   brush.pen.scale(1.06, 1.06)
-  if round.water.landed.speaker > 0 and not round.is_talking() {
-    figure.paint(brush, look, Stance { face: :drenched })
+  figure.paint(brush, look, stance)
+  if stance.face == :drenched {
     brush.line(ink, 5.0, [34.0, 4.0, 52.0, 0.0])
     brush.disc("#aab0c4", 55.0, -1.0, 6.0)
     return
   }
 
+  hand = stance.left_hand + Vector { x: 5.0 - look.girth, y: figure.shoulder_y }
+  if not is_mopping(round) {
+    brush.box(cream, hand.x - 13.0, hand.y - 18.0, 22.0, 15.0, corner: 2.0)
+  }
+
+  brush.line(ink, 5.0, [look.girth + 1.0, -81.0, 15.0, -94.0])
+  brush.disc("#aab0c4", 14.0, -97.0, 6.0)
+  if round.speech == :encore { ukulele(brush) }
+  if is_mopping(round) { towel(brush, hand, look.skin) }
+}
+
+fn is_mopping(round: Round) -> Bool { round.is_talking() and round.soaking.now > 0 }
+
+fn speaker_stance(round: Round, seconds: F64) -> Stance {
+  wetness = F64(round.soaking.now) / F64(round.speech.liters * 1000)
+  if wetness >= 1.0 { return Stance { face: :drenched, wetness: 1.0 } }
+
   is_mouth_open = (seconds * 15.0).sin() + (seconds * 4.3).sin() > 0.0
-  flourish = Vector { x: -32.0, y: (seconds * 2.6).sin() * 22.0 - 6.0 }
   face: Face = if round.outcome() == :couple_wet {
     :alarmed
   } else if is_mouth_open {
@@ -27,18 +43,21 @@ pub fn speaker(brush: Brush, round: Round, seconds: F64) {
     :happy
   }
 
-  gaze = Vector { x: (seconds * 0.7).sin() * 0.4 }
-  figure.paint(brush, look, Stance {
-    face,
-    gaze,
-    left_hand: flourish,
-    right_hand: Vector { x: 6.0, y: 4.0 },
-  })
+  // The towel keeps to the side of the head, so that they can be seen to talk on.
+  left_hand = if is_mopping(round) {
+    Vector { x: (seconds * 11.0).cos() * 4.0 - 11.0, y: (seconds * 11.0).sin() * 11.0 - 32.0 }
+  } else {
+    Vector { x: -32.0, y: (seconds * 2.6).sin() * 22.0 - 6.0 }
+  }
 
-  brush.box(cream, flourish.x - look.girth - 8.0, flourish.y - 104.0, 22.0, 15.0, corner: 2.0)
-  brush.line(ink, 5.0, [look.girth + 1.0, -81.0, 15.0, -94.0])
-  brush.disc("#aab0c4", 14.0, -97.0, 6.0)
-  if round.speech == :encore { ukulele(brush) }
+  gaze = Vector { x: (seconds * 0.7).sin() * 0.4 }
+  Stance { face, gaze, wetness, left_hand, right_hand: Vector { x: 6.0, y: 4.0 } }
+}
+
+fn towel(brush: Brush, hand: Vector, skin: Str) {
+  brush.box("#ffffff", hand.x - 13.0, hand.y - 14.0, 26.0, 46.0, corner: 7.0)
+  for y in [10.0, 21.0] { brush.box("#ff7a1a", hand.x - 13.0, hand.y + y, 26.0, 6.0) }
+  brush.disc(skin, hand.x - 5.0, hand.y - 2.0, 5.5)
 }
 
 fn ukulele(brush: Brush) {
