@@ -85,6 +85,22 @@ pub fn wait_for_photograph(tab: BrowserTab) {
   expect becomes_true(8s, () => tab.count(css(".polaroid")) == 1)
 }
 
+// Names the color of the ribbon in either top corner of a picture, which is also what's saved.
+pub fn rosette_on(tab: BrowserTab, picture: Str) -> Str {
+  width = tab.bounding_box(css(picture)).width
+  for across in [0.12, 0.87] {
+    color = tab.color_at(css(picture), width * across, width * 0.075)
+    match (color.r, color.g, color.b) {
+      (224, 147, 90) => return "bronze"
+      (213, 220, 232) => return "silver"
+      (255, 203, 46) => return "gold"
+      else => {}
+    }
+  }
+
+  "none"
+}
+
 // Presses everything in a card that has just appeared, as someone still playing might, and then
 // holds Space until long after its buttons are ready. Its pictures have to outlast all that.
 pub fn expect_pictures_to_survive_stray_presses(tab: BrowserTab) {

@@ -4,6 +4,7 @@ import ../rules/round { Round }
 import ../rules/vector { Vector }
 import ./brush { Brush, cream, ink }
 import ./camera { Camera }
+import ./ribbon
 import ./scene
 
 pub const width: F64 = 960.0
@@ -38,4 +39,12 @@ pub fn paint(brush: Brush, round: Round, caption: Str) {
     scene.paint(brush, camera, scene.Scenery(camera, 1.0), round, 0.0)
     brush.glow(cream, Vector { x: picture_size.x / 2.0, y: 460.0 }, 560.0, 0.14)
   })
+
+  if round.rosette() is some(earned) {
+    brush.layer(() => {
+      // It takes the corner that's away from the speaker.
+      brush.pen.translate(if round.speech.degrees < 0 { width - 116.0 } else { 116.0 }, 116.0)
+      ribbon.paint(brush, earned)
+    })
+  }
 }

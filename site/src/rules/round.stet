@@ -5,13 +5,14 @@ import ./crowd { Crowd, have_only_glanced, have_taken_own_steps, shock_ticks }
 import ./dog { Dog }
 import ./guest { Kind }
 import ./pool { Pool }
+import ./rosette { Rosette }
 import ./script { Cue, Line }
 import ./soaking { Soaking }
 import ./speeches { Speech }
 import ./traces { Traces }
 import ./vector { Vector, bearing }
 import ./venue { ticks_per_second }
-import ./verdict { Outcome, Pose, Verdict }
+import ./verdict { Outcome, Pose, Verdict, liters }
 import ./water { Body, Drop, Water, arriving, has_only_gained, new_drops_hit_nobody }
 
 const line_ticks = 7 * ticks_per_second
@@ -261,6 +262,26 @@ pub fn Round.verdict(self) -> Verdict {
   claim result.soaking == @soaking
 
   Verdict { speech: @speech, landed: @water.landed, soaking: @soaking, pose: @pose() }
+}
+
+pub fn Round.rosette(self) -> Rosette? {
+  claim (result is not none) == (@phase == :photographed and @outcome() == :silenced)
+  claim if result is some(earned) {
+    (earned == :gold) == (@soaking.now >= 320_000)
+      and (earned == :bronze) == (@soaking.now < 270_000)
+  }
+
+  // Nobody is rewarded for a wet dress.
+  claim if @water.landed.couple > 0 { result is none }
+
+  if @phase != :photographed or @outcome() != :silenced { return none }
+  rosette.for_soaking(@speech, liters(@soaking.now))
+}
+
+// What the pool and the soaking would earn together. They're added in whole liters, so that the
+// answer agrees with the two figures that the player sees.
+pub fn Round.prospect(self) -> Rosette? {
+  rosette.for_soaking(@speech, liters(@water.pooled) + liters(@soaking.now))
 }
 
 // Who a bark from here would send everyone toward.

@@ -39,6 +39,19 @@ test "every speech can be won by herding and then barking" (speech: Speech) {
   expect wins >= 4
 }
 
+test "every speech's gold can be won by herding for longer" (speech: Speech) {
+  var golds = 0
+  for seed in 0..6 {
+    var game = Round(speech, seed)
+    bot.herd(edit game, 295_000 / (60 * speech.rain))
+    bot.tip_toward(edit game, speech.position())
+    finish(edit game)
+    if game.rosette() == :gold { golds += 1 }
+  }
+
+  expect golds >= 4
+}
+
 test "herding holds the pool for longer than doing nothing" {
   var accidents = 0
   for seed in 0..12 {
@@ -388,7 +401,7 @@ test "a speaker towels off 12 liters a second, which still count as theirs" {
 test "the towel takes its share before the next water hits, so 299 mL more isn't enough" {
   var game = soaked(:best_man, 199_900)
   hit(edit game, game.speech.position(), 299)
-  expect game.soaking.now == 199_999 and verdict.liters(game.soaking.now) == 199
+  expect game.soaking.now == 199_999 and liters(game.soaking.now) == 199
   expect game.is_talking()
 }
 
@@ -419,7 +432,7 @@ test "a bark every five seconds lands over 400 liters, but never stops anyone" (
     }
 
     expect game.water.landed.speaker > 400_000 and game.soaking.highest < 100_000
-    expect game.outcome() == :unstopped
+    expect game.outcome() == :unstopped and game.rosette() is none
   }
 }
 
@@ -436,5 +449,38 @@ test "after the toast there's no towel, and what lands in the pose adds to the s
     hit(edit game, venue.bride, on_bride)
     finish(edit game)
     expect game.soaking.now == 150_000 + on_speaker and game.outcome() == ending
+    expect game.rosette() == if ending == :silenced { some(Rosette.bronze) } else { none }
   }
+}
+
+test "a win's rosette goes by its soaking, and waits for the photograph" (speech: Speech) {
+  for (milliliters, earned) in [
+    (269_999, Rosette.bronze),
+    (270_000, Rosette.silver),
+    (319_999, Rosette.silver),
+    (320_000, Rosette.gold),
+  ] {
+    var game = soaked(speech, milliliters)
+    while game.phase != :photographed {
+      expect game.rosette() is none
+      game.tick()
+    }
+
+    expect game.rosette() == earned
+  }
+}
+
+fn prospect_of(soaking: Size, pooled: Size) -> Rosette? {
+  var game = soaked(:best_man, soaking)
+  game.water.rain(pooled - game.water.pooled)
+  game.prospect()
+}
+
+test prospect_of {
+  30_000, 169_000 => none
+  30_999, 169_999 => none
+  30_000, 170_000 => :bronze
+  30_000, 239_000 => :bronze
+  30_000, 240_000 => :silver
+  30_000, 290_000 => :gold
 }

@@ -29,6 +29,16 @@ dd { margin: 0; font-size: 1.6rem; font-weight: 800; line-height: 1.15; }
 dd small { font-size: 0.9rem; }
 .enough dd { color: var(--green); text-shadow: 0 0 0.6em #12c984; }
 
+/* It hangs over the plate's edge, so that nothing moves when it appears. */
+#prospect {
+  position: absolute;
+  padding: 0.1rem 0.55rem;
+  border-radius: 1rem;
+  color: var(--ink);
+  font-size: 0.85rem;
+  text-shadow: none;
+}
+
 #caption {
   max-width: 46rem;
   margin: 0;

@@ -2,6 +2,7 @@
 import icons { Icon }
 import ../controls
 import ../game
+import ../paint/ribbon
 import ../rules/verdict { liters }
 import ../sound
 import ./gauge { Gauge }
@@ -11,6 +12,7 @@ pub view Hud() {
   live is_speaking = game.round.phase == :speaking
   live pooled = liters(game.round.water.pooled)
   live soaking = liters(game.round.soaking.now)
+  live prospect = game.round.prospect()
 
   <header>
     <div class="plate">
@@ -21,9 +23,12 @@ pub view Hud() {
       <h2>{@speech.speaker}</h2>
     </div>
     <dl class="plate">
-      <div class.enough={@pooled + @soaking >= @speech.liters}>
+      <div class.enough={@prospect is not none}>
         <dt>"In the awning"</dt>
         <dd id="pooled">"{@pooled} L"</dd>
+        if @prospect is some(rosette) {
+          <dd id="prospect" style.background-color={ribbon.color(rosette)}>{rosette.name}</dd>
+        }
       </div>
       <div class.enough={@soaking >= @speech.liters}>
         <dt>"Soaking"</dt>

@@ -1,5 +1,5 @@
 import test_tabs { css, wait }
-import ../helpers { click_here, gauge, number_in, point_to, start, text_of }
+import ../helpers { click_here, gauge, hold_and_tip, number_in, point_to, start, text_of }
 import ../paint/camera { Camera }
 import ../rules/vector { Vector }
 import ../rules/venue
@@ -85,4 +85,27 @@ test "the caption warns of a line that will move the guests, even while they're 
   wait(5s)
   expect text_of(tab, "#caption q").contains("the rash")
   expect text_of(tab, "#caption small") == "The guests edge away."
+}
+
+test "the awning's figure turns green, and names the rosette that it and the soaking add up to" {
+  set_time_limit(6m)
+  tab = start()
+  always(
+    () => {
+      figures = tab.texts(css("#pooled, #soaking"))
+        .map(it => it.cut(' ').0.to_int() else panic("there's no number"))
+      expected = match figures.sum() {
+        0..=199 => ""
+        200..=269 => "bronze"
+        270..=319 => "silver"
+        else => "gold"
+      }
+
+      green = if expected == "" { "" } else { "{figures[0]} L | " }
+      text_of(tab, ".enough #pooled, #prospect") == green + expected
+    },
+    () => hold_and_tip(tab, -70.0, 330),
+  )
+
+  expect text_of(tab, "#prospect") == "gold"
 }

@@ -74,7 +74,13 @@ pub view Polaroid(round: Round) {
     width={polaroid.width}
     height={polaroid.height}
     role="img"
-    aria-label={@caption}
+    aria-label={
+      if round.rosette() is some(earned) {
+        "{@caption} It wears a {earned.name} rosette."
+      } else {
+        @caption
+      }
+    }
     on.mount={
       if element.get_context("2d") is some(pen) { polaroid.paint(Brush { pen }, round, @caption) }
     }

@@ -1,7 +1,7 @@
 import test_tabs { becomes_true, css, wait }
 import ../helpers {
-  click_here, expect_pictures_to_survive_stray_presses, hold_and_tip, number_in, point_to, start,
-  text_of, tip_toward, wait_for_photograph,
+  click_here, expect_pictures_to_survive_stray_presses, hold_and_tip, number_in, point_to,
+  rosette_on, start, text_of, tip_toward, wait_for_photograph,
 }
 
 with test_tabs
@@ -23,7 +23,8 @@ test "soak the best man, sit on the mark, and keep the picture" {
   expect tab.is_visible("Good dog. Stay.")
   wait_for_photograph(tab)
   tab.press("space")
-  expect tab.name_of(css(".polaroid")) == "Nobody suspects a thing."
+  expect tab.name_of(css(".polaroid")) == "Nobody suspects a thing. It wears a bronze rosette."
+  expect rosette_on(tab, ".polaroid") == "bronze"
 
   // That's the 40 liters that it began with, and 5.7 a second for 35 to 38 seconds. The towel had
   // two to four of those.
@@ -50,6 +51,7 @@ test "soaking the couple scores nothing, and the speech has to be tried again" {
   wait_for_photograph(tab)
   expect tab.is_visible("You got the couple.")
   expect tab.name_of(css(".polaroid")) == "The dog declined to pose. Suspicious."
+  expect rosette_on(tab, ".polaroid") == "none"
   expect text_of(tab, "#tally div:first-child") == "The speaker 0 L"
   expect number_in(tab, "#tally div:nth-child(2) dd") > 50
   expect_pictures_to_survive_stray_presses(tab)
@@ -80,7 +82,7 @@ test "dribbling lands 400 liters and loses, and the photograph shows why" {
 
   expect becomes_true(10s, () => tab.is_visible("Sit!"))
   wait_for_photograph(tab)
-  expect tab.is_visible("They got to the toast.")
+  expect tab.is_visible("They got to the toast.") and rosette_on(tab, ".polaroid") == "none"
   scored = number_in(tab, "#tally div:first-child dd")
   expect scored > 400 and 20 < number_in(tab, "#towel div:first-child dd") < 100
   expect scored - 100 < number_in(tab, "#towel div:last-child dd") <= scored
