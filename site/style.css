@@ -152,6 +152,30 @@ dialog.banner::backdrop {
   margin: 0;
 }
 
+#rosettes { display: flex; flex: 1 1 70%; flex-wrap: wrap; align-items: center; gap: 0.3rem 1rem; }
+#rosettes ul { display: flex; flex: 0 1 26rem; gap: 0.2rem; margin: 0; padding: 0; }
+
+#rosettes li {
+  display: grid;
+  flex: 1;
+  justify-items: center;
+  margin: 0;
+  padding: 0.1rem;
+  border: 1px dashed #ffffff50;
+  border-radius: 0.5rem;
+  color: var(--lilac);
+  font-size: 0.75rem;
+  line-height: 1.25;
+}
+
+#rosettes li.won { border-color: transparent; color: var(--ink); font-weight: 700; }
+#rosettes li small { color: inherit; font-size: inherit; font-weight: 400; }
+#rosettes li span { display: flex; align-items: center; }
+
+@media (max-width: 600px), (max-height: 500px) {
+  .panel { row-gap: 0.6rem; padding: 0.7rem; }
+}
+
 @media (max-width: 600px) {
   .panel p,
   .panel button { flex-basis: 100%; }

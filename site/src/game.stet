@@ -2,6 +2,7 @@
 import json { Json }
 import storage
 import ./rules/album { Album }
+import ./rules/honors { Honors }
 import ./rules/round { Round }
 import ./rules/speeches { Speech }
 import ./rules/vector { Vector }
@@ -22,6 +23,11 @@ pub var album = Album()
 
 live record = storage.slot("record", Record {})
 pub live best_score = @record.value.liters
+
+// These have their own slot, since a tab that's been open from before there were rosettes would
+// drop them from the record's.
+live rosettes = storage.slot("rosettes", Honors())
+pub live honors = @rosettes.value
 
 fn new_round(speech: Speech) -> Round { Round(speech, Random.below(1_000_000)) }
 
@@ -64,6 +70,8 @@ fn take_photograph() {
   @screen = :photograph
   score = @album.score()
   if score > @best_score { @record.change(it => it.liters = max(it.liters, score)) }
+  attempt = @round
+  if attempt.rosette() is not none { @rosettes.change(it => it.offer(attempt)) }
 }
 
 pub fn lead_dog(place: Vector, is_firm: Bool = false) { @round.lead_dog(place, is_firm: is_firm) }

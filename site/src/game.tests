@@ -1,7 +1,7 @@
 import test_tabs { BrowserTab, TestColor, css, open_tab, wait }
 import ./helpers {
-  expect_pictures_to_survive_stray_presses, hold_and_tip, number_in, start, text_of, tip_toward,
-  wait_for_photograph,
+  expect_pictures_to_survive_stray_presses, hold_and_tip, number_in, rosette_on, start, text_of,
+  tip_toward, wait_for_photograph,
 }
 
 with test_tabs
@@ -15,6 +15,8 @@ fn win(tab: BrowserTab, degrees: F64, liters: Int) -> Int {
   number_in(tab, "#tally div:first-child dd")
 }
 
+fn places(tab: BrowserTab) -> Text { text_of(tab, "#rosettes li span") }
+
 test "a whole wedding ends in an album, whose total is kept as the record" {
   set_time_limit(15m)
   tab = start()
@@ -27,6 +29,8 @@ test "a whole wedding ends in an album, whose total is kept as the record" {
   ] {
     tab.click("Next speech")
     expect text_of(tab, "h1") == speaker
+    expect text_of(tab, ".panel p").contains("a soaking of {liters - 10} L to stop")
+    expect text_of(tab, ".panel p").contains("Silver takes a soaking of 270 L, and gold 320 L.")
     tab.click("Pray silence")
     scores.push(win(tab, degrees, liters))
   }
@@ -37,7 +41,9 @@ test "a whole wedding ends in an album, whose total is kept as the record" {
   expect text_of(tab, "#total") == total and tab.count(css(".polaroid")) == 5
   expect tab.texts(css("figcaption"))[3] == "The Groom’s Boss: {scores[3]} L"
 
+  pinned = List.filled_by(5, i => rosette_on(tab, "figure:nth-of-type({i + 1}) canvas")).join(" | ")
   tab.click("Crash another wedding")
+  expect places(tab) == pinned and not pinned.contains("none")
   tab.click("Slip the leash")
   expect text_of(tab, "#progress, dd") == "Speech 1 of 5 · 70 s left | 40 L | 0 of 200 L"
 
@@ -45,7 +51,7 @@ test "a whole wedding ends in an album, whose total is kept as the record" {
   first = win(tab, -70.0, 210)
   expect text_of(tab, "#kept") == "Best try: {first} L · Tonight: {first} L"
   tab.reload()
-  expect text_of(tab, "#record") == "Your wettest wedding: {total}"
+  expect text_of(tab, "#record") == "Your wettest wedding: {total}" and places(tab) == pinned
 }
 
 test "a photograph raises the record if tonight's total beats it, and otherwise leaves it" {
@@ -55,12 +61,14 @@ test "a photograph raises the record if tonight's total beats it, and otherwise 
     tab.store(:local, "record", "\{\"liters\":{before}}")
     tab.reload()
     expect text_of(tab, "#record") == "Your wettest wedding: {before} L"
+    expect places(tab) == "none | none | none | none | none"
     tab.set_frame_rate(4)
     tab.click("Slip the leash")
     tonight = win(tab, -70.0, 210)
     expect 100 < tonight < 900
     tab.reload()
     expect text_of(tab, "#record") == "Your wettest wedding: {max(before, tonight)} L"
+    expect places(tab) == "bronze | none | none | none | none"
     tab.close()
   }
 }
@@ -69,9 +77,16 @@ test "a record that another tab sets during the speech survives, even if this on
   set_time_limit(6m)
   tab = start()
   tab.store(:local, "record", `{"liters":900}`, is_heard: false)
+  tab.store(
+    :local,
+    "rosettes",
+    `{"best":[["best_man","gold"],["father","silver"]]}`,
+    is_heard: false,
+  )
   expect win(tab, -70.0, 210) < 900
   tab.reload()
   expect text_of(tab, "#record") == "Your wettest wedding: 900 L"
+  expect places(tab) == "gold | silver | none | none | none"
 }
 
 test "trying for more plays the same speech again, and only the best try counts" {
@@ -102,7 +117,7 @@ test "a win that's restarted during its pose counts for nothing" {
   expect tip_toward(tab, 12.0, 10s)
   wait_for_photograph(tab)
   expect text_of(tab, "dialog button") == "Try again | Save the photograph"
-  expect tab.count(css("#kept")) == 0 and tab.stored(:local, "record") is none
+  expect tab.count(css("#kept")) == 0 and tab.stored_keys(:local).is_empty()
 }
 
 // All that the photograph's card says, and a row of pixels across its picture.
@@ -117,7 +132,7 @@ test "keeping the best try drops a better one that's still posing, and brings th
   first = win(tab, -70.0, 210)
   photograph = read_photograph(tab)
   tab.click("Try for more")
-  expect pause_in_winning_pose(tab, 330) > first
+  expect pause_in_winning_pose(tab, 330) >= max(320, first + 1)
   tab.click("Keep my best try")
   expect_pictures_to_survive_stray_presses(tab)
 
@@ -132,6 +147,24 @@ test "keeping the best try drops a better one that's still posing, and brings th
   tab.click("Pray silence")
   tab.click("Pause")
   expect text_of(tab, "dialog .row button") == "Carry on | Restart this speech"
+  tab.reload()
+  expect places(tab) == "bronze | none | none | none | none"
+}
+
+test "a gold is saved, even though the album keeps a bronze that landed more" {
+  set_time_limit(8m)
+  tab = start()
+  expect not tip_toward(tab, -70.0, 16s)
+  dribbled = win(tab, -70.0, 205)
+  expect rosette_on(tab, ".polaroid") == "bronze"
+  tab.click("Try for more")
+  expect win(tab, -70.0, 330) < dribbled and rosette_on(tab, ".polaroid") == "gold"
+  expect text_of(tab, "#kept") == "Best try: {dribbled} L · Tonight: {dribbled} L"
+  for label in ["Try for more", "Pause", "Keep my best try"] { tab.click(label) }
+  wait(2s)
+  expect rosette_on(tab, ".polaroid") == "bronze"
+  tab.reload()
+  expect places(tab) == "gold | none | none | none | none"
 }
 
 test "the way back outlasts a lost try and a restart, and leads to the same speech's best try" {

@@ -86,7 +86,7 @@ pub fn wait_for_photograph(tab: BrowserTab) {
 }
 
 // Names the color of the ribbon in either top corner of a picture, which is also what's saved.
-pub fn rosette_on(tab: BrowserTab, picture: Str) -> Str {
+pub fn rosette_on(tab: BrowserTab, picture: Str) -> Text {
   width = tab.bounding_box(css(picture)).width
   for across in [0.12, 0.87] {
     color = tab.color_at(css(picture), width * across, width * 0.075)

@@ -388,6 +388,15 @@ fn finish(edit game: Round) {
   while game.phase != :photographed { game.tick() }
 }
 
+// A whole try, in which the speaker towels off one splash and then gets another.
+pub fn photographed(speech: Speech, milliliters: Size, toweled: Size = 0) -> Round {
+  var game = soaked(speech, toweled)
+  while game.soaking.now > 0 { bot.herd(edit game, 1) }
+  hit(edit game, speech.position(), milliliters)
+  finish(edit game)
+  game
+}
+
 test "a speaker towels off 12 liters a second, which still count as theirs" {
   var game = soaked(:best_man, 60_000)
   expect game.soaking.now == 60_000

@@ -1,7 +1,9 @@
 // The cards that come before a speech, interrupt it, and end the evening.
+import icons { Icon }
 import widgets/dialog
 import ../controls
 import ../game
+import ../paint/ribbon
 import ../rules/speeches { Speech }
 import ./photograph { PatientButton, Polaroid }
 import ./words
@@ -15,9 +17,10 @@ pub view Welcome() {
       </p>
       <p>
         <b>"2. Bark"</b>
-        "With {Speech.best_man.liters} L or as much as you dare, stand opposite the best man and bark. The couple must stay dry."
+        "Stand opposite the best man and bark. It takes a soaking of {Speech.best_man.liters} L, and he towels off 12 L a second, so tip a big pool. The couple must stay dry."
       </p>
       <p><b>"3. Sit"</b>"Look innocent for the photograph."</p>
+      <Rosettes/>
       <button class="primary" autofocus on.click={game.play()}>"Slip the leash"</button>
       <footer><Controls/><Record/></footer>
     </div>
@@ -58,7 +61,7 @@ pub view Briefing(speech: Speech) {
     <div class="panel">
       <p>
         <b>"Speech {speech.number()} of 5"</b>
-        "It will take {speech.liters} L to stop this one, who stands nearer the couple."
+        "It will take a soaking of {speech.liters} L to stop this one, who stands nearer the couple. {words.rosette_terms}"
       </p>
       <p><b>"New: {@newcomer.0}"</b>{@newcomer.1}</p>
       <button class="primary" autofocus on.click={game.play()}>"Pray silence"</button>
@@ -82,6 +85,21 @@ pub view Finale() {
       </figure>
     }
   </dialog.AlertDialog>
+}
+
+view Rosettes() {
+  <div id="rosettes">
+    <ul aria-label="Your best rosettes">
+      for speech in Speech.all {
+        best = game.honors.best.get(speech)
+        <li class.won={best is not none} style.background-color={best.map(it => ribbon.color(it))}>
+          <small>{words.short_name(speech)}</small>
+          <span><Icon name={icons.award}/>{best?.name else "none"}</span>
+        </li>
+      }
+    </ul>
+    <small>"A win earns bronze. {words.rosette_terms}"</small>
+  </div>
 }
 
 view Record() {

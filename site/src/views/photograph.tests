@@ -86,7 +86,7 @@ test "dribbling lands 400 liters and loses, and the photograph shows why" {
   scored = number_in(tab, "#tally div:first-child dd")
   expect scored > 400 and 20 < number_in(tab, "#towel div:first-child dd") < 100
   expect scored - 100 < number_in(tab, "#towel div:last-child dd") <= scored
-  expect tab.count(css("#kept")) == 0 and tab.stored(:local, "record") is none
+  expect tab.count(css("#kept")) == 0 and tab.stored_keys(:local).is_empty()
 }
 
 test "a press of Sit that comes just too late doesn't throw the photograph away" {

@@ -1,4 +1,5 @@
 // What the page has to say about a speech, before and after.
+import ../rules/rosette { gold_liters, silver_liters }
 import ../rules/speeches { Speech }
 import ../rules/verdict { Outcome, Pose, Verdict, liters }
 import ../rules/water { Place }
@@ -40,6 +41,16 @@ pub fn explanation(result: Verdict) -> Text {
     :unstopped => "You delivered {scored}, and the soaking never reached its target."
     :couple_wet => "They took {amount(result.landed.couple)}, and they must stay dry. Let the pool settle before you bark, and aim a little wide of them."
   }
+}
+
+pub const rosette_terms: Text = "Silver takes a soaking of {silver_liters} L, and gold {gold_liters} L."
+
+pub table short_name(speech: Speech) -> Str {
+  :best_man => "Best man"
+  :father   => "Father"
+  :maid     => "Maid"
+  :boss     => "Boss"
+  :encore   => "Encore"
 }
 
 // Who has joined the dance floor for this speech, and how to herd them.
