@@ -260,8 +260,11 @@ dialog.album {
 }
 
 .album :is(figure, .stack) { --gap: 0.6rem; margin: 0; text-align: center; }
+.album figure { display: grid; grid-template-columns: 1fr auto; align-items: center; gap: 0.9rem 0.6rem; }
+.album .polaroid { grid-column: span 2; }
+.album figure button { min-height: 2.4rem; padding-inline: 0.9rem; font-size: 0.9rem; }
 .album figure:nth-child(odd) .polaroid { rotate: 1.8deg; }
-.album figcaption { margin-top: 0.7rem; color: var(--cream); font-size: 1rem; }
+.album figcaption { margin: 0; color: var(--cream); font-size: 1rem; text-align: start; }
 
 #total {
   color: var(--green);

@@ -37,8 +37,10 @@ pub fn pause() {
   if @screen == :playing { @screen = :paused }
 }
 
-pub fn retry() {
-  @round = new_round(@round.speech)
+pub fn retry() { replay(@round.speech) }
+
+pub fn replay(speech: Speech) {
+  @round = new_round(speech)
   play()
 }
 

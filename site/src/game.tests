@@ -15,10 +15,21 @@ fn win(tab: BrowserTab, degrees: F64, liters: Int) -> Int {
   number_in(tab, "#tally div:first-child dd")
 }
 
+fn picture(index: Int) -> Text { "figure:nth-of-type({index + 1}) canvas" }
+
+// Each picture's caption, and a row of pixels across it.
+fn read_album(tab: BrowserTab) -> List<(Text, List<TestColor>)> {
+  captions = tab.texts(css("figcaption"))
+  List.filled_by(5, page => {
+    pixels = List.filled_by(10, i => tab.color_at(css(picture(page)), 30.0 + 30.0 * F64(i), 150.0))
+    (captions[page], pixels)
+  })
+}
+
 fn places(tab: BrowserTab) -> Text { text_of(tab, "#rosettes li span") }
 
-test "a whole wedding ends in an album, whose total is kept as the record" {
-  set_time_limit(15m)
+test "a whole wedding ends in an album, whose speeches can be replayed, and whose total is kept" {
+  set_time_limit(20m)
   tab = start()
   var scores: List<Int> = [win(tab, -70.0, 210)]
   for (speaker, degrees, liters) in [
@@ -37,11 +48,34 @@ test "a whole wedding ends in an album, whose total is kept as the record" {
 
   tab.click("Open the album")
   expect_pictures_to_survive_stray_presses(tab)
-  total = "{scores.sum().with_commas()} L"
+  var total = "{scores.sum().with_commas()} L"
   expect text_of(tab, "#total") == total and tab.count(css(".polaroid")) == 5
   expect tab.texts(css("figcaption"))[3] == "The Groom’s Boss: {scores[3]} L"
 
-  pinned = List.filled_by(5, i => rosette_on(tab, "figure:nth-of-type({i + 1}) canvas")).join(" | ")
+  // Going back to the father and losing leaves the album as it was.
+  before = read_album(tab)
+  tab.click("Try for more: The Father of the Bride")
+  expect text_of(tab, "#progress, dd") == "Speech 2 of 5 · 70 s left | 40 L | 0 of 210 L"
+  expect tip_toward(tab, 0.0, 8s)
+  wait_for_photograph(tab)
+  expect tab.is_visible("You got the couple.")
+  wait(2s)
+  tab.click("Open the album")
+  wait(2s)
+  expect read_album(tab) == before and text_of(tab, "#total") == total
+
+  // A better win changes just his picture, and raises the total and the record.
+  tab.click("Try for more: The Father of the Bride")
+  scores[1] = win(tab, 52.0, 330)
+  tab.click("Open the album")
+  wait(2s)
+  total = "{scores.sum().with_commas()} L"
+  expect text_of(tab, "#total, #record") == "{total} | Your wettest wedding: {total}"
+  expect tab.texts(css("figcaption"))[1] == "The Father of the Bride: {scores[1]} L"
+  expect rosette_on(tab, picture(1)) == "gold"
+  for i, page in read_album(tab) { expect (page == before[i]) == (i != 1) }
+
+  pinned = List.filled_by(5, i => rosette_on(tab, picture(i))).join(" | ")
   tab.click("Crash another wedding")
   expect places(tab) == pinned and not pinned.contains("none")
   tab.click("Slip the leash")

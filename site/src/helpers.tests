@@ -46,9 +46,9 @@ pub fn tip_toward(tab: BrowserTab, degrees: F64, after: Duration) -> Bool {
   becomes_true(10s, () => tab.is_visible("Sit!"))
 }
 
-// Holds the pool until it has this many liters, and then tips it toward `degrees`, which has to bring
-// the photographer. The gauge doesn't show the guests, so this player keeps them near the middle by
-// barking them to and fro.
+// Holds the pool until it has this many liters, and then tips it toward `degrees`, which has to
+// bring the photographer. The gauge doesn't show the guests, so this player keeps them near the
+// middle by barking them to and fro.
 pub fn hold_and_tip(tab: BrowserTab, degrees: F64, liters: Int) {
   target = bearing(degrees)
   point_to(tab, target.x * -2.0, target.y * -2.0)

@@ -104,7 +104,12 @@ fn head(brush: Brush, look: Look, stance: Stance) {
   brush.pen.translate(stance.gaze.x * 5.0, head_y)
   brush.pen.rotate(stance.gaze.x * 0.14)
   brush.disc(look.skin, 0.0, 0.0, 23.0)
-  if stance.face == :drenched or stance.wetness >= 0.5 { wet_hair(brush, look) } else { hair_on_top(brush, look) }
+  if stance.face == :drenched or stance.wetness >= 0.5 {
+    wet_hair(brush, look)
+  } else {
+    hair_on_top(brush, look)
+  }
+
   brush.pen.translate(stance.gaze.x * 7.0, stance.gaze.y * 4.0)
   for side in [-1.0, 1.0] { eye(brush, look, stance, side * 8.5) }
   mouth(brush, stance.face)

@@ -12,9 +12,9 @@ pub table color(rosette: Rosette) -> Literal {
 
 pub fn paint(brush: Brush, rosette: Rosette) {
   cloth = color(rosette)
+  tail = [(0.0, 40.0), (34.0, 190.0), (55.0, 156.0), (92.0, 172.0), (50.0, 30.0)]
   for side in [-1.0, 1.0] {
-    tail = [0.0, 40.0, side * 34.0, 190.0, side * 55.0, 156.0, side * 92.0, 172.0, side * 50.0, 30.0]
-    brush.shape(cloth, tail)
+    brush.shape(cloth, tail.flat_map(((x, y)) => [side * x, y]))
     brush.stroke(ink, 3.0)
   }
 

@@ -82,6 +82,12 @@ pub view Finale() {
       <figure>
         <Polaroid round={page}/>
         <figcaption>"{page.speech.speaker}: {words.amount(page.verdict().score())}"</figcaption>
+        <PatientButton
+          aria-label="Try for more: {page.speech.speaker}"
+          on.click={game.replay(page.speech)}
+        >
+          "Try for more"
+        </PatientButton>
       </figure>
     }
   </dialog.AlertDialog>

@@ -43,7 +43,8 @@ pub fn explanation(result: Verdict) -> Text {
   }
 }
 
-pub const rosette_terms: Text = "Silver takes a soaking of {silver_liters} L, and gold {gold_liters} L."
+pub const rosette_terms: Text =
+  "Silver takes a soaking of {silver_liters} L, and gold {gold_liters} L."
 
 pub table short_name(speech: Speech) -> Str {
   :best_man => "Best man"
