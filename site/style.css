@@ -77,6 +77,12 @@ dialog button.primary {
   color: var(--ink);
 }
 
+/* The focus ring stands outside its button. */
+dialog.paused .row {
+  gap: 0.75rem;
+  margin-top: 1rem;
+}
+
 /* A banner keeps to the top and the bottom of the window, and leaves the reception in view. */
 dialog.banner {
   display: flex;
@@ -152,8 +158,8 @@ dialog.banner::backdrop {
   margin: 0;
 }
 
-#rosettes { display: flex; flex: 1 1 70%; flex-wrap: wrap; align-items: center; gap: 0.3rem 1rem; }
-#rosettes ul { display: flex; flex: 0 1 26rem; gap: 0.2rem; margin: 0; padding: 0; }
+#rosettes { display: flex; flex: 1 1 60%; flex-wrap: wrap; align-items: center; gap: 0.3rem 1rem; }
+#rosettes ul { display: flex; flex: 0 1 22rem; gap: 0.2rem; margin: 0; padding: 0; }
 
 #rosettes li {
   display: grid;
@@ -220,8 +226,13 @@ dialog.photograph .stack { --gap: 0.6rem; flex: 1 1 0; margin: 0; }
 #tally :is(dt, dd) { margin: 0; color: inherit; font: inherit; }
 
 @media (max-width: 600px) {
-  dialog.photograph { flex-direction: column; align-items: stretch; gap: 1.2rem; }
+  dialog.photograph { flex-direction: column; align-items: stretch; gap: 0.6rem; padding-block: 0.6rem; }
   dialog.photograph :is(.polaroid, .stack) { flex: none; }
+  dialog.photograph .polaroid { align-self: center; max-width: max(14rem, 120dvh - 28rem); }
+  dialog.photograph .stack { display: flex; flex-flow: row wrap; }
+  dialog.photograph .stack > * { flex: 1 1 100%; margin: 0; }
+  dialog.photograph .stack > .primary { margin-block: 0.15rem; }
+  dialog.photograph .stack > button:not(.primary) { flex-basis: content; padding-inline: 0.6rem; }
 }
 
 /* A small screen leaves out the places that stayed dry, to keep the buttons in view. */

@@ -26,5 +26,5 @@ pub fn paint(brush: Brush, rosette: Rosette) {
 
   brush.disc(cloth, 0.0, 0.0, 90.0)
   brush.ring(ink, 3.0, Vector {}, 77.0)
-  brush.write(ink, "italic bold 42px Georgia, 'Liberation Serif', serif", rosette.name, 0.0, 0.0)
+  brush.write(ink, "italic bold 48px Georgia, 'Liberation Serif', serif", rosette.name, 0.0, 0.0)
 }

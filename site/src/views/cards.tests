@@ -1,5 +1,5 @@
 import test_tabs { css, open_tab }
-import ../helpers { text_of }
+import ../helpers { start, text_of }
 
 with test_tabs
 
@@ -20,4 +20,13 @@ test "the welcome explains the towel and the rosettes, and all fits on a small p
   for box in tab.bounding_boxes(css("h1, .panel, li")) {
     expect box.x >= 0.0 and box.x + box.width <= 375.0 and box.y + box.height <= 553.0
   }
+}
+
+// The ring reaches four pixels from the button.
+test "on a small phone, the ring round Carry on is well clear of the text above it" {
+  tab = start()
+  tab.resize(375, 553)
+  tab.press("p")
+  text = tab.bounding_box(css("dialog .for-mouse"))
+  expect tab.bounding_box("Carry on").y >= text.y + text.height + 12.0
 }

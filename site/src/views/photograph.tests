@@ -39,7 +39,14 @@ test "soak the best man, sit on the mark, and keep the picture" {
 
   expect text_of(tab, "#kept") == "Best try: {scored} L · Tonight: {scored} L"
 
+  // On a small phone, the picture and all its buttons show at once.
+  tab.resize(375, 553)
   wait(1500ms)
+  card = tab.bounding_box(css("dialog"))
+  for box in tab.bounding_boxes(css(".polaroid, dialog button")) {
+    expect box.y >= card.y and box.y + box.height <= card.y + card.height
+  }
+
   tab.click("Save the photograph")
   expect becomes_true(5s, () => tab.downloads().size == 1)
 }
