@@ -1,4 +1,5 @@
 import ./bot
+import ./round { photographed }
 
 fn attempt(speech: Speech, seconds: Int) -> Round {
   var game = Round(speech, 1)
@@ -19,4 +20,17 @@ test "the album keeps the best attempt at each speech, in order" {
   for each in [fair, daring, fair, timid, second] { album.offer(each) }
   expect album.score() == daring.water.landed.speaker / 1000 + second.water.landed.speaker / 1000
   expect album.next_speech() == :maid and album.score_for(:maid) is none
+}
+
+test "going back to the father changes just his page of a full album, and only for a win" {
+  var album = Album()
+  for speech in Speech.all { album.offer(photographed(speech, 300_000)) }
+  album.offer(photographed(:father, 200_000, toweled: 140_000))
+  expect album.score() == 1500
+
+  album.offer(photographed(:father, 340_000))
+  expect album.pages.map(it => it.verdict().score())
+    == [300_000, 340_000, 300_000, 300_000, 300_000]
+  expect album.score() == 1540 and album.next_speech() is none
+  expect album.pages[1].crowd.guests.size == 8
 }
