@@ -87,8 +87,8 @@ them each time.
 
 **You score only what hits the speaker, and the couple must stay dry.**
 - Proved: the speaker's count and the couple's grow by exactly the drops that hit them in each tick,
-  and a round never changes after its photograph. A speech is won just when the speaker's count
-  reaches its target and the couple's is zero.
+  and a round never changes after its photograph. A speech is won just when the soaking has
+  reached its target and the couple's count is zero.
 - Proved: the total adds up the whole liters of won speeches, once each. The best try counts, and a
   retry never lowers it.
 - Proved: a drop hits someone just when it's inside an upright cylinder where they stand. Its radius
@@ -97,6 +97,23 @@ them each time.
   dog, never reaches them.
 - Only tested: the sums that give a distance and a drop's height, and that the page puts each
   photographed round in the album.
+
+**The soaking and what was toweled off add up to what has hit the speaker.**
+- Proved: that always holds, to the milliliter, and neither is negative. Both start at zero.
+- Proved: in just the ticks when it rains, the towel takes 200 mL, or all that was there before the
+  tick if that's less. The highest soaking is the most that any tick ended with, and a soaking that
+  has reached its target never falls.
+- Only tested: the mopping and the wet look, the figures at the top and beside the photograph, and
+  that barking every five seconds from the dog's starting place never wins.
+
+**Only a photographed win earns a rosette, and a saved one is never lost or lowered.**
+- Proved: a try has a rosette just when it's a photographed win. That's gold from a soaking of 320
+  liters, bronze under 270, and silver between.
+- Proved: offering a try to the best rosettes leaves its speech with the better of the two, and the
+  other speeches as they were.
+- Only tested: that each photograph makes that offer to what's saved, even if another tab changed it
+  meanwhile, and that the pictures and the welcome card show the right rosettes. Browsers don't lock
+  this storage, so if two tabs save within a few milliseconds, one save can still be lost.
 
 **Guests glance before they move.** The uncle never looks round, so he raises his hands instead.
 The vicar stops swaying for a glance, so that his lean can be read.
@@ -139,9 +156,9 @@ rule out a panic. Indexes and overflow are checked at run time wherever they are
 about the page, on arrowheads, the album and saving, also rely on Stet's experimental model of one.
 
 That the page runs 60 ticks a second is only tested, as are the controls, the figures and the
-caption's warnings. A dog that plays by itself shows that every speech can be won. A few pixels of
-the scene are tested, and the rest was checked by eye. The sounds run in the tests, but nobody has
-listened to them.
+caption's warnings. A dog that plays by itself shows that every speech, and its gold, can be won by
+herding. A few pixels of the scene are tested, and the rest was checked by eye. The sounds run in the
+tests, but nobody has listened to them.
 
 That the deck shows above the caption is tested with one long line, in windows from 320 pixels wide.
 One that's both under about 560 wide and under 500 high is too small, and on the smallest phones the
