@@ -17,6 +17,7 @@ only been run in Chromium.
 |-|-|-|-|
 | Run | Point | Arrows or WASD | Drag |
 | Bark, and later sit | Click | Space | The big button |
+| Snap, once sitting in the gold circle | Click in the circle | Space | The big button, or tap in the circle |
 | Pause or restart | The pause button | P or Escape | The pause button |
 
 - **Herd.** Aunts move as a flock, children chase you, and the uncle backs away. Each later speech
@@ -31,9 +32,14 @@ only been run in Chromium.
   color promises a dry couple: a pool that's off center swings wide, and can still reach them from a
   green line.
 - **Sit** in the gold circle. It earns a halo and a kinder caption, but no points.
+- **Snap.** Once you're sitting there, the big button reads "Snap!", and another press takes the
+  photograph without the rest of the countdown, win or lose. A click or a tap outside the circle
+  leads you there to sit instead. Being quick earns no points, and whatever is left in the awning
+  stays there, so wait if you're hoping for a late spill.
 
-A click or a tap doesn't bark or sit in the first half second after a card, and the buttons beside a
-photograph or the album wait for a second and a half. That's so a stray press can't cost you.
+A click or a tap doesn't bark, sit or snap in the first half second after a card, and a held key is
+only one press. The buttons beside a photograph or the album wait for a second and a half. That's so
+a stray press can't cost you.
 
 A speech lasts 70 seconds, and the speaker has a towel. Their **soaking** is what has hit them in
 this try, less what they've toweled off. Sixty times a second, for as long as the rain falls, the
@@ -64,6 +70,10 @@ no water in the air, the photographer calls and barking ends. But the pool goes 
 spilling for the five seconds of the pose, and the photograph waits for what's falling. Water that
 lands during the pose counts. It can still win a speech whose 70 seconds have run out, or wet the
 couple and lose one that was won.
+
+A snap waits for what's falling too, so it can't cut a pour short. If you press with water in the
+air, the countdown drops to 0, the dog holds its pose wherever you point, and the photograph comes
+as the last drop lands.
 
 ## The rules that it keeps
 
