@@ -82,7 +82,7 @@ pub fn lead_dog(place: Vector, is_firm: Bool = false) { @round.lead_dog(place, i
 pub fn bark_or_sit() {
   if @screen != :playing { return }
   if @round.bark() { sound.bark() }
-  @round.sit()
+  @round.sit_or_snap()
 }
 
 // The rules take equal ticks, so the game plays the same on every screen.

@@ -45,6 +45,7 @@ pub type Round {
   pub readonly soaking: Soaking = Soaking {},
   pub readonly traces: Traces = Traces {},
   pub readonly phase: Phase = :speaking,
+  pub readonly has_called_for_photograph: Bool = false,
   pub readonly ticks: Size = 0,
   barked_at: Int? = none,
   rng: random.Rng,
@@ -79,17 +80,25 @@ pub type Round {
       identical(@water, old @water) and identical(@pool, old @pool) and @soaking == old @soaking
     }
   }
-  // Nothing cuts a speech short, and the dog always has five seconds to reach its mark.
+  // Nothing cuts a speech short, and the dog has five seconds to pose unless it calls for the
+  // photograph.
   claim every method {
     if @phase != old @phase {
       match old @phase {
         :speaking => @phase == :posing(@ticks)
           and (@outcome() != :unstopped or @ticks >= 70 * ticks_per_second)
-        :posing(since) => @phase == :photographed and @ticks >= since + 5 * ticks_per_second
+        :posing(since) => @phase == :photographed
+          and (@ticks >= since + 5 * ticks_per_second or @has_called_for_photograph)
         :photographed => false
       }
     }
   }
+  // Only a press calls for the photograph, and nothing takes that back.
+  claim every method except [sit_or_snap] {
+    @has_called_for_photograph == old @has_called_for_photograph
+  }
+  // Calling for it never costs the dog its halo.
+  claim if @has_called_for_photograph { @phase != :speaking and @pose() == :innocent }
   // Every tick brings the photograph nearer, and nothing that the dog does can put it off.
   // `speak` is only part of a tick, so the rain that it adds is covered there.
   claim every method except [speak] {
@@ -103,6 +112,7 @@ pub fn Round.new(speech: Speech, seed: Int) -> Round {
 
   claim every each in result.crowd.guests { each.is_idle() }
   claim result.soaking == Soaking { now: 0, highest: 0, toweled: 0 }
+  claim result.phase == :speaking
 
   var rain = Water()
   rain.rain(opening_milliliters)
@@ -237,6 +247,7 @@ pub fn Round.cue(self) -> Cue? {
 }
 
 pub fn Round.seconds_left(self) -> Int {
+  if @has_called_for_photograph { return 0 }
   end = match @phase {
     :speaking => speech_ticks
     :posing(since) => since + pose_ticks
@@ -251,10 +262,15 @@ pub fn Round.mark(self) -> Vector {
   bearing(if @speech.degrees < 0 { 19.0 } else { -19.0 }) * 4.6
 }
 
+pub fn Round.is_on_mark(self, place: Vector) -> Bool { place.distance_to(@mark()) <= mark_radius }
+
 pub fn Round.pose(self) -> Pose {
-  if @dog.position.distance_to(@mark()) > mark_radius { return :absent }
+  if not @is_on_mark(@dog.position) { return :absent }
   if @dog.is_sitting() { :innocent } else { :shifty }
 }
+
+// Whether a press now would call for the photograph.
+pub fn Round.can_snap(self) -> Bool { @phase is :posing(_) and @pose() == :innocent }
 
 pub fn Round.verdict(self) -> Verdict {
   claim result.score() == @water.landed.speaker
@@ -296,8 +312,10 @@ pub fn Round.aim(self) -> Aim {
 
 pub fn Round.ticks_since_bark(self) -> Int? { @barked_at.map(then => @ticks - then) }
 
+// A dog that has called for the photograph holds its pose until the last drop has landed.
 pub fn Round.lead_dog(edit self, place: Vector, is_firm: Bool = false) {
-  if @phase != :photographed { @dog.lead_to(place, is_firm: is_firm) }
+  if @phase == :photographed or @has_called_for_photograph { return }
+  @dog.lead_to(place, is_firm: is_firm)
 }
 
 // Returns false if this is no time for barking, or the dog is still out of breath.
@@ -309,8 +327,26 @@ pub fn Round.bark(edit self) -> Bool {
   true
 }
 
-pub fn Round.sit(edit self) {
-  if @phase is :posing(_) { @dog.is_told_to_sit = true }
+// One press tells the dog to sit, and it takes another to call for the photograph.
+pub fn Round.sit_or_snap(edit self) {
+  // This is spelled out, so that a slip in `can_snap` or `pose` can't change both.
+  spec was = old self
+  spec is_call = was.phase is :posing(_)
+    and was.dog.is_told_to_sit
+    and was.dog.position == was.dog.goal
+    and was.dog.position.distance_to(was.mark()) <= 0.9
+  claim @has_called_for_photograph == (was.has_called_for_photograph or is_call)
+  claim if is_call and was.water.falling.is_empty() { @phase == :photographed }
+
+  // Being quick neither earns nor loses anything.
+  claim identical(@water, was.water) and @soaking == was.soaking
+
+  if @can_snap() {
+    @has_called_for_photograph = true
+    @phase = @next_phase()
+  } else if @phase is :posing(_) {
+    @dog.is_told_to_sit = true
+  }
 }
 
 pub fn Round.tick(edit self) {
@@ -337,6 +373,9 @@ pub fn Round.tick(edit self) {
   claim @soaking.toweled
     == was.soaking.toweled + (if is_raining { min(200, was.soaking.now) } else { 0 })
   claim @soaking.highest == max(was.soaking.highest, @soaking.now)
+
+  // A photograph that's been called for waits only for the water in the air.
+  claim if was.has_called_for_photograph and @water.falling.is_empty() { @phase == :photographed }
 
   if @phase == :photographed { return }
   @ticks += 1
@@ -401,7 +440,7 @@ fn Round.next_phase(self) -> Phase {
   if not @water.falling.is_empty() { return @phase }
   match @phase {
     :speaking if not @is_talking() => :posing(@ticks)
-    :posing(since) if @ticks >= since + pose_ticks => :photographed
+    :posing(since) if @has_called_for_photograph or @ticks >= since + pose_ticks => :photographed
     else => @phase
   }
 }

@@ -125,7 +125,7 @@ test "the photograph flatters only a dog that's sitting on its mark" {
     var game = just_silenced()
     expect not game.bark()
     if goes { game.lead_dog(game.mark()) }
-    if sits { game.sit() }
+    if sits { game.sit_or_snap() }
     bot.wait(edit game, 5)
     expect game.phase == :photographed and game.verdict().pose == pose
   }
@@ -492,4 +492,115 @@ test prospect_of {
   30_000, 239_000 => :bronze
   30_000, 240_000 => :silver
   30_000, 290_000 => :gold
+}
+
+// The photographer has just called, with 340 liters on the best man and 15 of them toweled off.
+fn just_poured() -> Round {
+  var game = soaked(:best_man, 15_000)
+  bot.herd(edit game, 2)
+  hit(edit game, game.speech.position(), 325_000)
+  game
+}
+
+// Runs to `place`, and only then presses.
+fn sit_at(edit game: Round, place: Vector) {
+  game.lead_dog(place, is_firm: true)
+  while game.dog.is_running() { game.tick() }
+  game.sit_or_snap()
+}
+
+test "a second press brings the photograph forward, with the same figures as waiting for it" {
+  var patient = just_poured()
+  since = patient.ticks
+  sit_at(edit patient, patient.mark())
+  while patient.ticks < since + 120 { patient.tick() }
+  expect patient.can_snap() and patient.seconds_left() == 3
+
+  var quick = copy patient
+  quick.sit_or_snap()
+  expect quick.phase == :photographed and quick.ticks == since + 120
+  expect quick.verdict().score() == 340_000 and quick.soaking.toweled == 15_000
+  expect quick.pose() == :innocent and quick.rosette() == :gold
+
+  finish(edit patient)
+  expect patient.ticks == since + 300
+  expect patient.verdict() == quick.verdict() and patient.rosette() == :gold
+}
+
+test "a dog that's sitting outside the gold circle has its five seconds, however often it's told" {
+  for (meters, ticks, pose) in [
+    (0.89, 120, Pose.innocent),
+    (0.91, 300, :absent),
+    (2.0, 300, :absent),
+  ] {
+    var game = just_poured()
+    since = game.ticks
+    sit_at(edit game, game.mark() - Vector { y: meters })
+    while game.ticks < since + 120 { game.tick() }
+    for _ in 0..3 { game.sit_or_snap() }
+    finish(edit game)
+    expect game.ticks == since + ticks and game.pose() == pose
+  }
+}
+
+test "no press on the way calls for the photograph, even inside the circle" {
+  var game = just_poured()
+  since = game.ticks
+  game.lead_dog(game.mark())
+  while game.dog.is_running() {
+    game.sit_or_snap()
+    game.tick()
+  }
+
+  finish(edit game)
+  expect game.ticks == since + 300 and game.pose() == :innocent
+}
+
+test "pressing on the mark during the speech neither sits nor snaps" {
+  var game = Round(:best_man, 1)
+  sit_at(edit game, game.mark())
+  game.sit_or_snap()
+  expect game.phase == :speaking and game.pose() == :shifty
+}
+
+test "a snap leaves a whole speech's rain in the awning" {
+  var game = Round(:best_man, 1)
+  bot.herd(edit game, 70)
+  sit_at(edit game, game.mark())
+  game.sit_or_snap()
+  expect game.phase == :photographed and game.outcome() == :unstopped
+  expect liters(game.water.pooled) == 438 and game.water.landed.total() == 0
+}
+
+test "a snap can't cut a pour short, and the dog holds its pose until the last drop lands" {
+  for (degrees, ending) in [(-70.0, Outcome.silenced), (12.0, Outcome.couple_wet)] {
+    var patient = barked_at_the_toast(bearing(degrees) * 4.45)
+    sit_at(edit patient, patient.mark())
+    while patient.water.falling.is_empty() { patient.tick() }
+    expect patient.seconds_left() > 0 and patient.water.landed.total() == 0
+
+    var quick = copy patient
+    quick.sit_or_snap()
+    while not quick.water.falling.is_empty() {
+      expect quick.phase is :posing(_) and quick.seconds_left() == 0
+      quick.lead_dog(Vector {}, is_firm: true)
+      quick.tick()
+    }
+
+    finish(edit patient)
+    expect quick.phase == :photographed and quick.pose() == :innocent
+    expect quick.verdict() == patient.verdict() and quick.outcome() == ending
+  }
+}
+
+test "a snap with a drop in the air is taken as that lands, and not at the end of the countdown" {
+  var game = just_poured()
+  since = game.ticks
+  sit_at(edit game, game.mark())
+  game.water.spill(1000, venue.bride, Vector {})
+  game.sit_or_snap()
+  expect game.phase is :posing(_) and game.outcome() == :silenced
+  while not game.water.falling.is_empty() { game.tick() }
+  expect game.phase == :photographed and game.ticks < since + 180
+  expect game.outcome() == :couple_wet and game.rosette() is none
 }
