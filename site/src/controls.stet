@@ -4,10 +4,10 @@ import ./game
 import ./paint/camera { Camera }
 import ./rules/vector { Vector }
 
-type Order = bark_or_sit | pause
+type Order = press | pause
 
 const commands: List<Command<Order>> = [
-  Command { id: Order.bark_or_sit, label: "Bark, or sit", keys: "space" },
+  Command { id: Order.press, label: "Bark, sit or snap", keys: "space" },
   Command { id: Order.pause, label: "Pause", keys: "p" },
   Command { id: Order.pause, label: "Pause", keys: "escape" },
 ]
@@ -53,10 +53,10 @@ pub fn ignore_repeat(event: KeyEvent) {
 fn obey(order: Order) {
   match order {
     :pause => game.pause()
-    :bark_or_sit => {
+    :press => {
       // An arrow that's still held would pull the dog straight up again.
       if game.round.phase != :speaking { release_all() }
-      game.bark_or_sit()
+      game.press()
     }
   }
 }
@@ -111,9 +111,9 @@ task outwait_double_click {
 pub fn press_pointer(event: PointerEvent) {
   game.lead_dog(place_under(event), is_firm: true)
   is_only_leading = (event.touch or event.pen) and game.round.phase == :speaking
-  if not is_only_leading { press_to_bark_or_sit(event) }
+  if not is_only_leading { click_or_tap(event) }
 }
 
-pub fn press_to_bark_or_sit(event: PointerEvent) {
-  if event.button == 0 and not @has_just_started { game.bark_or_sit() }
+pub fn click_or_tap(event: PointerEvent) {
+  if event.button == 0 and not @has_just_started { game.press() }
 }

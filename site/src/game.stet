@@ -78,11 +78,12 @@ fn take_photograph() {
 
 pub fn lead_dog(place: Vector, is_firm: Bool = false) { @round.lead_dog(place, is_firm: is_firm) }
 
-// The one button barks during the speech, and sits for the photograph.
-pub fn bark_or_sit() {
+// The one button barks during the speech, then sits, and then calls for the photograph.
+pub fn press() {
   if @screen != :playing { return }
   if @round.bark() { sound.bark() }
   @round.sit_or_snap()
+  if @round.phase == :photographed { take_photograph() }
 }
 
 // The rules take equal ticks, so the game plays the same on every screen.

@@ -85,6 +85,15 @@ pub fn wait_for_photograph(tab: BrowserTab) {
   expect becomes_true(8s, () => tab.count(css(".polaroid")) == 1)
 }
 
+// The pose has to reach its last second, and the photograph has to come at the end of that.
+pub fn expect_countdown_to_run_out(tab: BrowserTab) {
+  expect becomes_true(5s, () => text_of(tab, "#caption q") == "Photograph in 1…")
+  wait(500ms)
+  expect tab.count(css(".polaroid")) == 0
+  wait(750ms)
+  expect tab.count(css(".polaroid")) == 1
+}
+
 // Names the color of the ribbon in either top corner of a picture, which is also what's saved.
 pub fn rosette_on(tab: BrowserTab, picture: Str) -> Text {
   width = tab.bounding_box(css(picture)).width

@@ -50,10 +50,10 @@ pub view Hud() {
       <button
         class="bark"
         class.sit={not @is_speaking}
-        on.pointerdown={controls.press_to_bark_or_sit(event)}
-        on.click={if event.click_count == 0 { game.bark_or_sit() }}
+        on.pointerdown={controls.click_or_tap(event)}
+        on.click={if event.click_count == 0 { game.press() }}
       >
-        if @is_speaking { "Bark!" } else { "Sit!" }
+        if @is_speaking { "Bark!" } else if game.round.can_snap() { "Snap!" } else { "Sit!" }
       </button>
     </div>
   </footer>
@@ -66,8 +66,10 @@ view Caption() {
     if game.round.phase != :speaking {
       <q>"Photograph in {game.round.seconds_left()}…"</q>
       <small>
-        if game.round.pose() == :innocent {
+        if game.round.has_called_for_photograph {
           "Good dog. Stay."
+        } else if game.round.can_snap() {
+          "Good dog. Press again for the photograph."
         } else {
           "Run to the gold circle, and sit!"
         }

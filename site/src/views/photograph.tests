@@ -1,10 +1,12 @@
 import test_tabs { becomes_true, css, wait }
 import ../helpers {
-  click_here, expect_pictures_to_survive_stray_presses, hold_and_tip, number_in, point_to,
-  rosette_on, start, text_of, tip_toward, wait_for_photograph,
+  click_here, expect_countdown_to_run_out, expect_pictures_to_survive_stray_presses, hold_and_tip,
+  number_in, point_to, rosette_on, start, text_of, tip_toward, wait_for_photograph,
 }
 
 with test_tabs
+
+const snap_hint = "Good dog. Press again for the photograph."
 
 test "soak the best man, sit on the mark, and keep the picture" {
   set_time_limit(4m)
@@ -20,7 +22,7 @@ test "soak the best man, sit on the mark, and keep the picture" {
   point_to(tab, 2.0, 4.2)
   click_here(tab)
   wait(1s)
-  expect tab.is_visible("Good dog. Stay.")
+  expect tab.is_visible(snap_hint)
   wait_for_photograph(tab)
   tab.press("space")
   expect tab.name_of(css(".polaroid")) == "Nobody suspects a thing. It wears a bronze rosette."
@@ -114,8 +116,77 @@ test "a dog that's sitting at the edge gets up for any arrow, even one that poin
   point_to(tab, 2.0, 5.9)
   click_here(tab)
   wait(2s)
-  expect tab.is_visible("Good dog. Stay.")
+  expect tab.is_visible(snap_hint)
   tab.key_down("down")
   wait(250ms)
   expect tab.is_visible("Run to the gold circle, and sit!")
+}
+
+test "a second press of Space takes the usual photograph at once, and it counts once" {
+  set_time_limit(4m)
+  tab = start()
+  hold_and_tip(tab, -70.0, 330)
+  point_to(tab, 1.5, 4.35)
+  wait(1250ms)
+  expect text_of(tab, ".bark") == "Sit!"
+  tab.press("space")
+  wait(750ms)
+  expect text_of(tab, "#caption *, .bark") == "Photograph in 3… | {snap_hint} | Snap!"
+
+  tab.press("space")
+  expect tab.name_of(css(".polaroid")) == "Nobody suspects a thing. It wears a gold rosette."
+  scored = number_in(tab, "#tally div:first-child dd")
+  expect_pictures_to_survive_stray_presses(tab)
+
+  // By now, the countdown would have run out.
+  wait(3s)
+  expect scored >= 330 and text_of(tab, "#kept") == "Best try: {scored} L · Tonight: {scored} L"
+  tab.reload()
+  expect text_of(tab, "#record") == "Your wettest wedding: {scored} L"
+  expect text_of(tab, "#rosettes li span") == "gold | none | none | none | none"
+}
+
+test "two meters from the gold circle, no number of presses hurries the photographer" {
+  set_time_limit(4m)
+  tab = start()
+  hold_and_tip(tab, -70.0, 210)
+  point_to(tab, 1.5, 1.45)
+  wait(1s)
+  for _ in 0..4 {
+    tab.press("space")
+    expect text_of(tab, ".bark") == "Sit!"
+  }
+
+  expect_countdown_to_run_out(tab)
+  expect tab.name_of(css(".polaroid")).starts_with("The dog declined to pose. Suspicious.")
+}
+
+test "on a small phone, three quick taps on Snap! take one photograph of a lost try" {
+  set_time_limit(4m)
+  tab = start()
+  expect tip_toward(tab, 12.0, 10s)
+  point_to(tab, 1.5, 4.35)
+  wait(1500ms)
+  tab.resize(375, 553)
+  tab.tap("Sit!")
+  expect text_of(tab, "#caption small") == snap_hint
+  (caption, hint) = (tab.bounding_box(css("#caption")), tab.bounding_box(css("#caption small")))
+  expect caption.x >= 0.0 and caption.x + caption.width <= 375.0 and hint.height < 24.0
+  expect not tab.overflows_horizontally(css("#caption"))
+
+  // The card comes up under the finger.
+  button = tab.bounding_box("Snap!")
+  tab.tap("Snap!")
+  for _ in 0..2 {
+    expect tab.count(css(".polaroid")) == 1
+    wait(150ms)
+    card = tab.bounding_box(css("dialog"))
+    tab.finger_down(css("dialog"), button.x - card.x + 45.0, button.y - card.y + 20.0)
+    tab.finger_up()
+  }
+
+  wait(5s)
+  expect tab.name_of(css(".polaroid")) == "Must have been some other dog."
+  expect rosette_on(tab, ".polaroid") == "none"
+  expect tab.count(css("#kept")) == 0 and tab.stored_keys(:local).is_empty()
 }
