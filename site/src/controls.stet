@@ -109,7 +109,11 @@ task outwait_double_click {
 
 // A finger has to come down just to lead the dog, so it barks by the button instead.
 pub fn press_pointer(event: PointerEvent) {
-  game.lead_dog(place_under(event), is_firm: true)
+  place = place_under(event)
+
+  // Leading stands the dog up, after which a press can only sit it down again.
+  is_snap = event.button == 0 and game.round.can_snap() and game.round.is_on_mark(place)
+  if not is_snap { game.lead_dog(place, is_firm: true) }
   is_only_leading = (event.touch or event.pen) and game.round.phase == :speaking
   if not is_only_leading { click_or_tap(event) }
 }

@@ -1,5 +1,8 @@
 import test_tabs { BrowserTab, css, open_tab, wait }
-import ./helpers { click_here, gauge, point_to, start }
+import ./helpers {
+  click_here, expect_countdown_to_run_out, gauge, hold_and_tip, pixel_of, point_to, start, text_of,
+  tip_toward,
+}
 
 with test_tabs
 
@@ -167,4 +170,118 @@ test "only a fresh press of a plain key pauses or carries on" {
     tab.press(shortcut)
     expect tab.is_visible("Stay.")
   }
+}
+
+fn is_photographed(tab: BrowserTab) -> Bool { tab.count(css(".polaroid")) == 1 }
+
+// Wets the couple, which is the quickest way to a pose, and stands in the gold circle.
+fn stand_on_mark() -> BrowserTab {
+  tab = start()
+  expect tip_toward(tab, 12.0, 10s)
+  point_to(tab, 1.5, 4.35)
+  wait(1500ms)
+  expect text_of(tab, ".bark") == "Sit!"
+  tab
+}
+
+test "a click in the gold circle snaps only once the dog has got there and sat" {
+  set_time_limit(4m)
+  tab = start()
+  hold_and_tip(tab, -70.0, 210)
+  point_to(tab, -3.0, -2.0)
+  wait(750ms)
+  point_to(tab, 1.5, 4.35)
+  for _ in 0..2 {
+    click_here(tab)
+    wait(250ms)
+    expect text_of(tab, ".bark") == "Sit!"
+  }
+
+  wait(1s)
+  expect text_of(tab, ".bark") == "Snap!"
+
+  // A click two meters away leads the dog there, and one in the circle brings it back.
+  for (y, label) in [(2.35, "Sit!"), (4.35, "Snap!")] {
+    point_to(tab, 1.5, y)
+    click_here(tab)
+    wait(500ms)
+    expect gauge(tab, "dog", "cy").is_near(y, 0.4) and text_of(tab, ".bark") == label
+  }
+
+  point_to(tab, 1.8, 4.35)
+  click_here(tab)
+  expect tab.name_of(css(".polaroid")) == "Nobody suspects a thing. It wears a bronze rosette."
+}
+
+test "a click beyond the edge of the deck is no snap, though it leaves the dog in the circle" {
+  set_time_limit(4m)
+  tab = stand_on_mark()
+  point_to(tab, 2.0, 5.9)
+  for _ in 0..3 {
+    click_here(tab)
+    wait(500ms)
+    expect text_of(tab, ".bark") == "Snap!"
+  }
+
+  expect_countdown_to_run_out(tab)
+}
+
+test "a tap just outside the gold circle leads a sitting dog, and one just inside it snaps" {
+  set_time_limit(4m)
+  tab = stand_on_mark()
+  for (x, label) in [(1.5, "Snap!"), (0.5, "Sit!"), (2.2, "Snap!"), (0.7, "")] {
+    pixel = pixel_of(tab, x, 4.35)
+    tab.finger_down(css("#stage"), pixel.x, pixel.y)
+    tab.finger_up()
+    wait(500ms)
+    expect text_of(tab, ".bark") == label and is_photographed(tab) == (label == "")
+  }
+}
+
+test "a right click in the gold circle is no press" {
+  set_time_limit(4m)
+  tab = stand_on_mark()
+  click_here(tab)
+  wait(250ms)
+  expect text_of(tab, ".bark") == "Snap!"
+  point_to(tab, 1.5, 4.35)
+  tab.right_click(css("#stage"))
+  expect_countdown_to_run_out(tab)
+}
+
+test "a held key only sits the dog, even on the big button, and it takes a fresh press to snap" {
+  set_time_limit(4m)
+  for (key, focused) in [("space", "Sound"), ("space", "Sit!"), ("enter", "Sit!")] {
+    tab = stand_on_mark()
+    tab.focus(focused)
+    tab.key_down(key)
+    for _ in 0..3 {
+      wait(250ms)
+      tab.key_repeat(key)
+    }
+
+    tab.key_up(key)
+    expect text_of(tab, ".bark") == "Snap!"
+    tab.press(key)
+    expect is_photographed(tab)
+    tab.close()
+  }
+}
+
+test "a click or a tap just after Carry on doesn't snap, even in the circle or on the button" {
+  set_time_limit(4m)
+  tab = stand_on_mark()
+  tab.press("space")
+  tab.press("p")
+  tab.click("Carry on")
+  wait(250ms)
+  point_to(tab, 1.5, 4.35)
+  click_here(tab)
+  tab.tap("Snap!")
+  expect text_of(tab, "#caption small") == "Good dog. Press again for the photograph."
+
+  // In this window, that button isn't over the circle.
+  tab.press("p")
+  tab.double_click("Carry on")
+  expect_countdown_to_run_out(tab)
 }

@@ -10,11 +10,16 @@ pub fn start() -> BrowserTab {
   tab
 }
 
-// Points at a place on the deck, in meters. A meter is 81.6 pixels across, and 35.1 deep, and the
+// Finds a place on the deck, in meters. A meter is 81.6 pixels across, and 35.1 deep, and the
 // gauge says how far the tilt has lowered that place.
-pub fn point_to(tab: BrowserTab, x: F64, y: F64) {
+pub fn pixel_of(tab: BrowserTab, x: F64, y: F64) -> Vector {
   dip = (gauge(tab, "weight", "cx") * x + gauge(tab, "weight", "cy") * y / 2.0) / 60.0
-  tab.point_at(css("#stage"), 640.0 + 81.6 * x, 502.0 + 35.1 * y + 81.6 * dip)
+  Vector { x: 640.0 + 81.6 * x, y: 502.0 + 35.1 * y + 81.6 * dip }
+}
+
+pub fn point_to(tab: BrowserTab, x: F64, y: F64) {
+  pixel = pixel_of(tab, x, y)
+  tab.point_at(css("#stage"), pixel.x, pixel.y)
 }
 
 pub fn click_here(tab: BrowserTab) {
