@@ -52,9 +52,17 @@ pub fn tip_toward(tab: BrowserTab, degrees: F64, after: Duration) -> Bool {
 }
 
 // Holds the pool until it has this many liters, and then tips it toward `degrees`, which has to
-// bring the photographer. The gauge doesn't show the guests, so this player keeps them near the
-// middle by barking them to and fro.
+// bring the photographer.
 pub fn hold_and_tip(tab: BrowserTab, degrees: F64, liters: Int) {
+  small = hold(tab, degrees, liters)
+  bark_from(tab, small, -bearing(degrees))
+  expect becomes_true(10s, () => tab.is_visible("Sit!"))
+  tab.resize(1280, 800)
+}
+
+// The gauge doesn't show the guests, so this player keeps them near the middle by barking them to
+// and fro. It leaves the window small, and returns the camera for that.
+pub fn hold(tab: BrowserTab, degrees: F64, liters: Int) -> camera.Camera {
   target = bearing(degrees)
   point_to(tab, target.x * -2.0, target.y * -2.0)
   wait(750ms)
@@ -70,9 +78,7 @@ pub fn hold_and_tip(tab: BrowserTab, degrees: F64, liters: Int) {
     }
   }
 
-  bark_from(tab, small, -target)
-  expect becomes_true(10s, () => tab.is_visible("Sit!"))
-  tab.resize(1280, 800)
+  small
 }
 
 fn low_side(tab: BrowserTab) -> Vector {

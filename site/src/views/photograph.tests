@@ -1,7 +1,7 @@
 import test_tabs { becomes_true, css, wait }
 import ../helpers {
-  click_here, expect_countdown_to_run_out, expect_pictures_to_survive_stray_presses, hold_and_tip,
-  number_in, point_to, rosette_on, start, text_of, tip_toward, wait_for_photograph,
+  click_here, expect_countdown_to_run_out, expect_pictures_to_survive_stray_presses, hold,
+  hold_and_tip, number_in, point_to, rosette_on, start, text_of, tip_toward, wait_for_photograph,
 }
 
 with test_tabs
@@ -189,4 +189,41 @@ test "on a small phone, three quick taps on Snap! take one photograph of a lost 
   expect tab.name_of(css(".polaroid")) == "Must have been some other dog."
   expect rosette_on(tab, ".polaroid") == "none"
   expect tab.count(css("#kept")) == 0 and tab.stored_keys(:local).is_empty()
+}
+
+test "a snap after the toast leaves all the rain in the awning" {
+  set_time_limit(6m)
+  tab = start()
+  _ = hold(tab, -70.0, 428)
+  tab.resize(1280, 800)
+  point_to(tab, 1.5, 4.35)
+  expect becomes_true(3s, () => tab.is_visible("Sit!"))
+  tab.press("space")
+  expect becomes_true(2s, () => tab.is_visible("Snap!")) and number_in(tab, "#pooled") == 438
+  tab.press("space")
+  expect tab.is_visible("They got to the toast.")
+  wait(5s)
+  expect text_of(tab, "#tally dd") == "0 L | 0 L | 0 L | 0 L | 0 L | 0 L"
+}
+
+test "a snap during a pour waits for the water, even through a pause, and keeps its halo" {
+  set_time_limit(6m)
+  tab = start()
+  tab.resize(600, 300)
+  wait(69s)
+  tab.resize(1280, 800)
+  tab.press("space")
+  point_to(tab, 1.5, 4.35)
+  expect becomes_true(2s, () => tab.is_visible("Sit!"))
+  tab.press("space")
+  expect becomes_true(4s, () => text_of(tab, "figcaption, .bark") == "Pouring! | Snap!")
+  tab.press("space")
+  expect text_of(tab, "#caption *") == "Photograph in 0… | Good dog. Stay."
+
+  tab.press("p")
+  tab.click("Carry on")
+  point_to(tab, -3.0, 0.0)
+  wait_for_photograph(tab)
+  expect tab.name_of(css(".polaroid")) == "A good dog, unfortunately."
+  expect number_in(tab, "#tally div:first-child dd") > 0
 }
