@@ -1,7 +1,7 @@
 import test_tabs { BrowserTab, css, open_tab, wait }
 import ./helpers {
-  click_here, expect_countdown_to_run_out, gauge, hold_and_tip, pixel_of, point_to, start, text_of,
-  tip_toward,
+  click_here, expect_countdown_to_run_out, expect_pictures_to_survive_stray_presses, gauge,
+  hold_and_tip, pixel_of, point_to, start, text_of, tip_toward,
 }
 
 with test_tabs
@@ -211,6 +211,7 @@ test "a click in the gold circle snaps only once the dog has got there and sat" 
   point_to(tab, 1.8, 4.35)
   click_here(tab)
   expect tab.name_of(css(".polaroid")) == "Nobody suspects a thing. It wears a bronze rosette."
+  expect_pictures_to_survive_stray_presses(tab)
 }
 
 test "a click beyond the edge of the deck is no snap, though it leaves the dog in the circle" {

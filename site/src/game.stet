@@ -67,6 +67,9 @@ pub fn start_over() {
 fn take_photograph() {
   proved require @round.phase == :photographed
 
+  // Taking it ends play, so no later press or frame can take it again.
+  if @screen != :playing { panic("this try has already been photographed") }
+
   @album.offer(@round)
   sound.shutter()
   @screen = :photograph

@@ -174,14 +174,14 @@ test "on a small phone, three quick taps on Snap! take one photograph of a lost 
   expect caption.x >= 0.0 and caption.x + caption.width <= 375.0 and hint.height < 24.0
   expect not tab.overflows_horizontally(css("#caption"))
 
-  // The card comes up under the finger.
+  // "Try again" comes up under the finger.
   button = tab.bounding_box("Snap!")
   tab.tap("Snap!")
   for _ in 0..2 {
     expect tab.count(css(".polaroid")) == 1
     wait(150ms)
     card = tab.bounding_box(css("dialog"))
-    tab.finger_down(css("dialog"), button.x - card.x + 45.0, button.y - card.y + 20.0)
+    tab.finger_down(css("dialog"), button.x - card.x + 45.0, button.y - card.y + 45.0)
     tab.finger_up()
   }
 
