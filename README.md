@@ -67,7 +67,7 @@ a new wedding. A rosette is saved even if the album keeps another try.
 
 Nothing is won until the photograph. The rain and the towel stop with the talking, and once there's
 no water in the air, the photographer calls and barking ends. But the pool goes on sloshing and
-spilling for the five seconds of the pose, and the photograph waits for what's falling. Water that
+spilling for as long as the pose lasts, and the photograph waits for what's falling. Water that
 lands during the pose counts. It can still win a speech whose 70 seconds have run out, or wet the
 couple and lose one that was won.
 
@@ -84,16 +84,30 @@ them each time.
   the band, the couple, the speaker, the dog and the pool, where they are now. Water that has left
   the awning doesn't count.
 - Proved: in every tick up to the photograph, the pool is sloshed by that slope, gains the rain, and
-  loses exactly what goes over the hem. Running, barking and sitting move no water by themselves.
+  loses exactly what goes over the hem. Running, barking, sitting and snapping move no water by
+  themselves.
 - Only tested: the sloshing itself, and that the deck, the pool and the gauge are drawn to match.
 
 **Every drop that leaves the awning lands somewhere.**
 - Proved: to the milliliter, all the rain is in the awning, in the air or counted where it landed.
   No drop in the air is older than a fall takes, and the photograph is never taken with one there.
 - Proved: whatever the dog does, a speech that keeps ticking reaches its photograph in the end. The
-  photographer never calls until it's won, lost or 70 seconds old, and then allows five seconds.
+  photographer never calls until it's won, lost or 70 seconds old.
 - Only tested: how soon the photograph comes, where drops leave the hem, how they fall, and whether one that hits
   nobody is on the deck or in the harbor.
+
+**Only a press made while sitting in the gold circle brings the photograph forward.**
+- Proved: the dog has five seconds to pose unless it calls for the photograph. A press calls for it
+  just when it's made during the pose, by a dog that was already told to sit and has arrived within
+  90 cm of the circle's middle. Nothing else does.
+- Proved: that photograph is taken at the press if there's no water in the air, and otherwise in the
+  first tick that ends with none. The dog is still sitting in the circle for it.
+- Only tested: which keys, clicks and taps count as a press, and the words on the button and the hint.
+
+**A try is photographed once and counted once.**
+- Proved: no press changes a round after its photograph, and the album has one page for a speech.
+- Checked on every call: the page only takes a photograph during play.
+- Only tested: that taking it ends play, and that further presses leave the picture up.
 
 **You score only what hits the speaker, and the couple must stay dry.**
 - Proved: the speaker's count and the couple's grow by exactly the drops that hit them in each tick,
