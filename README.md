@@ -77,6 +77,8 @@ as the last drop lands.
 
 ## The rules that it keeps
 
+A round is one try at a speech, and a tick is one step of it, a sixtieth of a second.
+
 **The tilt follows from where the people and the water are.** It's never stored, but worked out from
 them each time.
 - Proved: a round's slope is in proportion to the sum of each weight times its distance from the
@@ -86,23 +88,25 @@ them each time.
 - Proved: in every tick up to the photograph, the pool is sloshed by that slope, gains the rain, and
   loses exactly what goes over the hem. Running, barking, sitting and snapping move no water by
   themselves.
-- Only tested: the sloshing itself, and that the deck, the pool and the gauge are drawn to match.
+- Only tested: how the pool sloshes, when and how fast it spills, and that the deck, the pool and
+  the gauge are drawn to match.
 
 **Every drop that leaves the awning lands somewhere.**
 - Proved: to the milliliter, all the rain is in the awning, in the air or counted where it landed.
   No drop in the air is older than a fall takes, and the photograph is never taken with one there.
 - Proved: whatever the dog does, a speech that keeps ticking reaches its photograph in the end. The
-  photographer never calls until it's won, lost or 70 seconds old.
-- Only tested: how soon the photograph comes, where drops leave the hem, how they fall, and whether one that hits
-  nobody is on the deck or in the harbor.
+  pose never begins until the speaker is stopped, the couple are wet or 70 seconds have passed.
+- Only tested: how soon the photograph comes, where drops leave the hem, how they fall, and whether
+  one that hits nobody is on the deck or in the harbor.
 
 **Only a press made while sitting in the gold circle brings the photograph forward.**
-- Proved: the dog has five seconds to pose unless it calls for the photograph. A press calls for it
-  just when it's made during the pose, by a dog that was already told to sit and has arrived within
-  90 cm of the circle's middle. Nothing else does.
-- Proved: that photograph is taken at the press if there's no water in the air, and otherwise in the
-  first tick that ends with none. The dog is still sitting in the circle for it.
-- Only tested: which keys, clicks and taps count as a press, and the words on the button and the hint.
+- Proved: the dog has at least five seconds to pose, unless you snap. A press during the pose snaps
+  just when the dog is already sitting within 90 cm of the circle's middle. Nothing else snaps.
+- Proved: a snap takes the photograph at once if there's no water in the air, and otherwise as soon
+  as there's none. The dog is still sitting in the circle for it.
+- Only tested: what sits the dog down and gets it up again, which keys, clicks and taps count as a
+  press, and the words on the button and the hint. Moving the mouse over a meter gets the dog up,
+  even inside the circle or on the way to "Snap!", so the click that follows doesn't snap.
 
 **A try is photographed once and counted once.**
 - Proved: no press changes a round after its photograph, and the album has one page for a speech.
@@ -119,25 +123,23 @@ them each time.
   is 0.6 m for the speaker, and 0.36 m for the bride and the groom. A drop that's inside several
   is the couple's first, and then the speaker's. One that hits someone else on its way, such as the
   dog, never reaches them.
-- Only tested: the sums that give a distance and a drop's height, and that the page puts each
-  photographed round in the album.
+- Only tested: that the page offers each photographed try to the album.
 
 **The soaking and what was toweled off add up to what has hit the speaker.**
 - Proved: that always holds, to the milliliter, and neither is negative. Both start at zero.
-- Proved: in just the ticks when it rains, the towel takes 200 mL, or all that was there before the
-  tick if that's less. The highest soaking is the most that any tick ended with, and a soaking that
-  has reached its target never falls.
+- Proved: the towel works for just as long as it rains. In each tick it takes 200 mL, or all that's
+  there if that's less, before any more lands. The highest soaking is the most that any tick ended
+  with, and a soaking that has reached its target never falls.
 - Only tested: the mopping and the wet look, the figures at the top and beside the photograph, and
   that barking every five seconds from the dog's starting place never wins.
 
 **Only a photographed win earns a rosette, and a saved one is never lost or lowered.**
 - Proved: a try has a rosette just when it's a photographed win. That's gold from a soaking of 320
   liters, bronze under 270, and silver between.
-- Proved: offering a try to the best rosettes leaves its speech with the better of the two, and the
-  other speeches as they were.
-- Only tested: that each photograph makes that offer to what's saved, even if another tab changed it
-  meanwhile, and that the pictures and the welcome card show the right rosettes. Browsers don't lock
-  this storage, so if two tabs save within a few milliseconds, one save can still be lost.
+- Proved: when a try's rosette is added to your best ones, its speech keeps the better of the old and
+  the new, and the other speeches keep theirs.
+- Only tested: that each photograph adds its rosette to what's saved, even if another tab changed
+  that meanwhile, and that the pictures and the welcome card show the right rosettes.
 
 **Guests glance before they move.** The uncle never looks round, so he raises his hands instead.
 The vicar stops swaying for a glance, so that his lean can be read.
@@ -145,10 +147,10 @@ The vicar stops swaying for a glance, so that his lean can be read.
   speech leaves the same guests aboard, moved only by their own steps, one in each tick.
 - Proved: a guest only steps toward their goal, and only gets a goal from a glance that has lasted
   half a second. Herding and whims never cut a glance short, though a bark or a line can.
-- Proved: no tick, bark or line has a guest who's neither walking nor glancing start a glance at a
-  place less than 25 cm away. They stay put.
-- Proved: until the photograph, painting the deck's markings draws an arrowhead for every glance.
-  Its size isn't proved. A bark or a line still gets a glance from a guest who's about to arrive.
+- Proved: a guest who's neither walking nor glancing never starts a glance at a place less than
+  25 cm away. One who's about to arrive somewhere still can, for a bark or a line.
+- Proved: until the photograph, an arrowhead is painted for every glance. Its place, its size and
+  the way that it points aren't proved.
 - Only tested: the geometry of a step, who reacts to what, that cornered guests come to rest, that
   heads turn and hands go up, that a glancing guest leans the way they'll go, and that arrows show
   on the page, with or without a bark.
@@ -156,14 +158,14 @@ The vicar stops swaying for a glance, so that his lean can be read.
 **A line of a speech never sends a guest against its caption,** from the end of its glance until
 their next. That's only tested, on generated guests and on whole speeches.
 
-**The line is never green when it points within 21 degrees of the couple.**
-- Proved: an aim counts as at the couple just when it's less than 21 degrees from them, and so it
-  can't count as at the speaker there.
-- Only tested: the sum that gives that angle, where the aim counts as at the speaker, and the
-  painting of the colors and the cross.
+**The dotted line is never green when it points within 21 degrees of the couple.**
+- Proved: an aim counts as at the couple, and not at the speaker, whenever it's less than 21 degrees
+  from the front of the deck. No other aim counts as at the couple.
+- Only tested: that the couple stand on either side of that point, that a bark sends the guests
+  along the line, where an aim counts as at the speaker, and the painting of the colors and the cross.
 
-**Each speaker stands nearer the couple.** That's proved of their angles round the deck, and tested
-in meters.
+**Each speaker stands nearer the couple.** That's proved of their angles from the front of the deck,
+and tested in meters from the couple.
 
 **A try that's abandoned before its photograph changes neither the album nor the saved record.**
 - Proved: the album only holds photographed tries, and the page only takes the photograph of a round
@@ -174,10 +176,14 @@ in meters.
 **Your saved record never goes down.**
 - Checked by the compiler: only a photograph and the sound button save anything.
 - Only tested: that a photograph keeps the higher total, even if another tab saved it meanwhile.
+  Browsers don't lock this storage, so if two tabs save within a few milliseconds, one's record or
+  rosette can still be lost.
 
 **Where the proofs stop.** They count time in ticks, and only cover calls that return, so they don't
 rule out a panic. Indexes and overflow are checked at run time wherever they aren't proved. The rules
 about the page, on arrowheads, the album and saving, also rely on Stet's experimental model of one.
+The sums that give a distance, an angle or a drop's height are only tested, and no proof says that
+anything is painted where the rules have it, whether a person or the gold circle.
 
 That the page runs 60 ticks a second is only tested, as are the controls, the figures and the
 caption's warnings. A dog that plays by itself shows that every speech, and its gold, can be won by
