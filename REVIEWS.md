@@ -65,3 +65,66 @@ These are known gaps, and look deliberate, but each can hurt a player.
 - **Should a small phone show all of the photograph's buttons?** At 375 by 553, a lost try's "Save the
   photograph" is half below the fold. At 320 by 480, none of a win's three buttons shows in full
   without a scroll.
+
+## 2027-01-08, a second look, at be131af
+
+I found two more bugs. Neither changes a score, a rosette or the record. The code is as it was for
+the review above, so I didn't try its four bugs again.
+
+### What I tried
+
+- The built page in Chromium, with the browser changing under it: a graphics reset, large text,
+  forced colors, windows from 1 by 1 to 5120 by 2880, and going Back to a speech in progress.
+- Several whole weddings, with the speeches' frames stepped by hand and the cards in real time. I
+  tried double presses on Pause and "Next speech", repeated Escapes, scrolling the album, Space after
+  clicking a button, Caps Lock, and a Russian keyboard.
+- Posing at the gold circle's edge in all five speeches, where the dog was always in the picture.
+  Nothing covered the circle in the first, second or last speech, at 14 sizes that README.md allows.
+- The guests' rules and the tilt, in every tick of 300 tries with a random dog, on the rules alone.
+  Nobody set off without a full glance, left the floor or stepped against a caption. The slope
+  matched my own sum of the weights, and the soaking and the towel added up.
+
+I didn't try another browser, a real phone or two tabs saving at the same instant, and didn't listen
+to the sounds.
+
+### Bugs, worst first
+
+1. **After the browser resets its graphics, the scene stays broken, and a photograph saves blank.**
+   A browser can do this when a graphics driver restarts or memory runs short. I forced it with the
+   DevTools protocol's `Browser.crashGpuProcess`, and don't know how often a player would meet it.
+   - Input: at 1280 by 800, with two device pixels to a pixel, pause a speech, reset the graphics and
+     carry on. Separately, stop the best man, reset the graphics while his photograph is up, and
+     choose "Save the photograph".
+   - Right: the same scene and the same picture as before. The game itself survives the reset, and
+     the obvious remedy, a reload, throws the wedding away.
+   - Seen: the scene was painted at half size in the window's top left quarter, so it no longer lined
+     up with the pointer. The town, its neon and the dance floor were gone, as they also were with
+     one device pixel to a pixel, and the rain smeared over a black sky. "Restart this speech" didn't
+     mend it, though resizing the window did. The photograph vanished from its card, and the saved
+     file was 960 by 800 transparent pixels, with no warning.
+2. **The album jumps back to its top while you're looking through it.**
+   - Input: on a phone, 375 by 553, stop all five speeches. Tap "Open the album", and swipe up at
+     once to see the pictures.
+   - Right: the album stays where you scrolled it. On a phone, scrolling is the only way to the later
+     pictures and their "Try for more".
+   - Seen: it scrolled 415 pixels, and then jumped back to the top about a second and a half after it
+     had opened. That brings back "Crash another wedding", which discards the album without asking.
+     It also jumped at 390 by 664.
+
+### For the owner to decide
+
+- **Should the first three speeches be won without herding?** Leave the dog where it starts, and bark
+  once, at 32 seconds. On the rules alone, that won 28, 21, 36, 4 and 0 of 40 tries at the five
+  speeches. On the page it won the first speech in three tries of four, with bronze. The towels
+  stopped wins by dribbling, but a winning pool still gathers by itself.
+- **Should "Crash another wedding" ask first?** It takes the focus by itself, so Space on "Open the
+  album", and Space again two seconds later, discards all five pictures for good. The album has no
+  way to save them. The record and the rosettes stay.
+- **Should the caption give way in a small window, or with large text?** README.md calls a window
+  under 560 by 500 too small, but the page gives no warning. At 480 by 320 the caption hides most of
+  the couple and the whole gold circle, while telling you to run to it. At 1280 by 720, with the
+  browser's text at 24 pixels, the best man's fourth line hides the front of the deck.
+- **Should an arrow that's held through a pause still run?** Hold Left, and press P twice. The dog
+  stands still, with the speech going on, until you let go and press Left again.
+- **Should P pause on any keyboard?** The running keys go by their places, but with a Russian layout
+  the P key neither pauses nor carries on. Escape does both.
