@@ -172,6 +172,10 @@ test "only a fresh press of a plain key pauses or carries on" {
   }
 }
 
+fn dog_place(tab: BrowserTab) -> Vector {
+  Vector { x: gauge(tab, "dog", "cx"), y: gauge(tab, "dog", "cy") }
+}
+
 fn is_photographed(tab: BrowserTab) -> Bool { tab.count(css(".polaroid")) == 1 }
 
 // Wets the couple, which is the quickest way to a pose, and stands in the gold circle.
@@ -285,4 +289,60 @@ test "a click or a tap just after Carry on doesn't snap, even in the circle or o
   tab.press("p")
   tab.double_click("Carry on")
   expect_countdown_to_run_out(tab)
+}
+
+test "the mouse can cross the deck to Snap!, whether or not the dog has reached its seat" {
+  set_time_limit(6m)
+  for (head_start, label) in [(1750ms, "Snap!"), (250ms, "Sit!")] {
+    tab = start()
+    hold_and_tip(tab, -70.0, 210)
+    point_to(tab, 1.5, 4.35)
+    click_here(tab)
+    wait(head_start)
+    expect text_of(tab, ".bark") == label
+
+    (from, button) = (pixel_of(tab, 1.5, 4.35), tab.bounding_box(css(".bark")))
+    to = Vector { x: button.x + 45.0, y: button.y + 20.0 }
+    for step in 1..=10 {
+      pixel = from + (to - from) * (F64(step) / 10.0)
+      tab.point_at(css("main"), pixel.x, pixel.y)
+      wait(100ms)
+      if label == "Snap!" { expect text_of(tab, ".bark") == label }
+    }
+
+    expect text_of(tab, ".bark") == "Snap!"
+    click_here(tab)
+    expect tab.name_of(css(".polaroid")).starts_with("Nobody suspects a thing.")
+    tab.close()
+  }
+}
+
+test "the mouse can cross the gold circle, and a click there snaps" {
+  set_time_limit(4m)
+  tab = start()
+  hold_and_tip(tab, -70.0, 210)
+  point_to(tab, 0.9, 4.35)
+  click_here(tab)
+  wait(1500ms)
+  point_to(tab, 2.1, 4.35)
+  wait(250ms)
+  click_here(tab)
+  expect tab.name_of(css(".polaroid")).starts_with("Nobody suspects a thing.")
+}
+
+test "a click behind the gold circle sits the dog there, and then it follows the mouse again" {
+  set_time_limit(4m)
+  tab = stand_on_mark()
+  click_here(tab)
+  point_to(tab, 1.5, 2.35)
+  click_here(tab)
+  wait(500ms)
+  seat = dog_place(tab)
+  expect seat.distance_to(Vector { x: 1.5, y: 2.35 }) < 0.4 and text_of(tab, ".bark") == "Sit!"
+  point_to(tab, 1.0, 2.35)
+  wait(250ms)
+  expect dog_place(tab) == seat
+  point_to(tab, -0.5, 2.35)
+  wait(500ms)
+  expect dog_place(tab).x.is_near(-0.5, 0.05)
 }
