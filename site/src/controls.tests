@@ -346,3 +346,25 @@ test "a click behind the gold circle sits the dog there, and then it follows the
   wait(500ms)
   expect dog_place(tab).x.is_near(-0.5, 0.05)
 }
+
+// Sits the dog in the middle of the gold circle, with about three seconds of the pose to go.
+fn sit_on_mark() -> BrowserTab {
+  tab = stand_on_mark()
+  click_here(tab)
+  wait(250ms)
+  expect text_of(tab, ".bark") == "Snap!"
+  tab
+}
+
+test "wherever the mouse goes, and whatever its other button does, a seated dog stays" {
+  set_time_limit(4m)
+  tab = sit_on_mark()
+  for x in [-6.0, -1.0, 0.7, 1.5, 2.3, 6.0] {
+    for y in [-6.0, 0.0, 3.0, 4.35, 5.5] {
+      point_to(tab, x, y)
+      expect text_of(tab, ".bark") == "Snap!"
+      tab.right_click(css("#stage"))
+      expect text_of(tab, ".bark") == "Snap!"
+    }
+  }
+}

@@ -99,6 +99,10 @@ pub type Round {
   }
   // Calling for it never costs the dog its halo.
   claim if @has_called_for_photograph { @phase != :speaking and @pose() == :innocent }
+  // A dog that's been told to sit in the gold circle keeps that seat until it's led away.
+  claim every method except [lead_dog] {
+    if is_seated(old @dog, @mark()) { @dog.is_told_to_sit and identical(@dog.goal, old @dog.goal) }
+  }
   // Every tick brings the photograph nearer, and nothing that the dog does can put it off.
   // `speak` is only part of a tick, so the rain that it adds is covered there.
   claim every method except [speak] {
@@ -264,6 +268,11 @@ pub fn Round.mark(self) -> Vector {
 
 pub fn Round.is_on_mark(self, place: Vector) -> Bool { place.distance_to(@mark()) <= mark_radius }
 
+// This is kept apart from the code that it checks.
+spec fn is_seated(collie: Dog, mark: Vector) -> Bool {
+  collie.is_told_to_sit and collie.goal.distance_to(mark) <= 0.9
+}
+
 pub fn Round.pose(self) -> Pose {
   if not @is_on_mark(@dog.position) { return :absent }
   if @dog.is_sitting() { :innocent } else { :shifty }
@@ -314,6 +323,9 @@ pub fn Round.ticks_since_bark(self) -> Int? { @barked_at.map(then => @ticks - th
 
 // A dog that has called for the photograph holds its pose until the last drop has landed.
 pub fn Round.lead_dog(edit self, place: Vector, is_firm: Bool = false) {
+  // It takes a deliberate call to get the dog out of the gold circle.
+  claim if is_seated(old @dog, @mark()) and not is_firm { identical(@dog, old @dog) }
+
   if @phase == :photographed or @has_called_for_photograph { return }
   @dog.lead_to(place, is_firm: is_firm)
 }
