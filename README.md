@@ -31,7 +31,10 @@ only been run in Chromium.
   Elsewhere it turns green when it points at the speaker. Barking works whatever the color, and no
   color promises a dry couple: a pool that's off center swings wide, and can still reach them from a
   green line.
-- **Sit** in the gold circle. It earns a halo and a kinder caption, but no points.
+- **Sit** in the gold circle. It earns a halo and a kinder caption, but no points. Once you've been
+  told to sit there, even if you're still on your way, moving the mouse doesn't call you off, and
+  nor does a right click. An arrow does, and so does a finger that's dragged out of the circle and a
+  meter from your seat. Anywhere else, moving the mouse a meter gets you up.
 - **Snap.** Once you're sitting there, the big button reads "Snap!", and another press takes the
   photograph without the rest of the countdown, win or lose. A click or a tap outside the circle
   leads you there to sit instead. Being quick earns no points, and whatever is left in the awning
@@ -104,9 +107,15 @@ them each time.
   just when the dog is already sitting within 90 cm of the circle's middle. Nothing else snaps.
 - Proved: a snap takes the photograph at once if there's no water in the air, and otherwise as soon
   as there's none. The dog is still sitting in the circle for it.
-- Only tested: what sits the dog down and gets it up again, which keys, clicks and taps count as a
-  press, and the words on the button and the hint. Moving the mouse over a meter gets the dog up,
-  even inside the circle or on the way to "Snap!", so the click that follows doesn't snap.
+- Only tested: what sits the dog down, which keys, clicks and taps count as a press, and the words on
+  the button and the hint.
+
+**A dog that you've sat in the gold circle stays there until you deliberately lead it away.**
+- Proved: once it's been told to sit within 90 cm of the circle's middle, it keeps that order and
+  that seat through every tick, bark and press, and any passing pointer or drag inside the circle.
+  A firm call always gets it up, unless you've snapped or the photograph has been taken.
+- Only tested: which moves, clicks, taps and keys the page counts as passing, dragging or firm, that
+  the dog runs to its seat, and what gets up a dog that's sitting elsewhere.
 
 **A try is photographed once and counted once.**
 - Proved: no press changes a round after its photograph, and the album has one page for a speech.

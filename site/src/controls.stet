@@ -75,7 +75,8 @@ fn release_all() {
 fn follow_keys() {
   var heading = Vector {}
   for code in @held_keys { heading += direction_of(code) else Vector {} }
-  game.lead_dog(game.round.dog.position + heading.unit() * 1.2, is_firm: not @held_keys.is_empty())
+  place = game.round.dog.position + heading.unit() * 1.2
+  game.lead_dog(place, if @held_keys.is_empty() { :passing } else { :firm })
 }
 
 task steer {
@@ -96,7 +97,11 @@ fn place_under(event: PointerEvent) -> Vector {
   tilted.place_at(Vector { x: event.x, y: event.y })
 }
 
-pub fn move_pointer(event: PointerEvent) { game.lead_dog(place_under(event)) }
+pub fn move_pointer(event: PointerEvent) {
+  // A pen can hover, as a mouse does.
+  is_dragging = event.touch or (event.pen and event.pressure > 0.0)
+  game.lead_dog(place_under(event), if is_dragging { :dragging } else { :passing })
+}
 
 // The second half of a double click on a card lands in the game, and mustn't be taken for a bark.
 task outwait_double_click {
@@ -109,11 +114,12 @@ task outwait_double_click {
 
 // A finger has to come down just to lead the dog, so it barks by the button instead.
 pub fn press_pointer(event: PointerEvent) {
+  if event.button != 0 and game.round.has_seat() { return }
   place = place_under(event)
 
   // Leading stands the dog up, after which a press can only sit it down again.
-  is_snap = event.button == 0 and game.round.can_snap() and game.round.is_on_mark(place)
-  if not is_snap { game.lead_dog(place, is_firm: true) }
+  is_snap = game.round.can_snap() and game.round.is_on_mark(place)
+  if not is_snap { game.lead_dog(place, :firm) }
   is_only_leading = (event.touch or event.pen) and game.round.phase == :speaking
   if not is_only_leading { click_or_tap(event) }
 }

@@ -368,3 +368,17 @@ test "wherever the mouse goes, and whatever its other button does, a seated dog 
     }
   }
 }
+
+test "a finger that sat the dog can slide about the gold circle, and then drag it away" {
+  set_time_limit(4m)
+  tab = stand_on_mark()
+  (left, right, away) =
+    (pixel_of(tab, 0.9, 4.35), pixel_of(tab, 2.1, 4.35), pixel_of(tab, -1.0, 3.0))
+  tab.finger_down(css("#stage"), left.x, left.y)
+  tab.finger_move(css("#stage"), right.x, right.y)
+  wait(500ms)
+  expect text_of(tab, ".bark") == "Snap!"
+  tab.finger_move(css("#stage"), away.x, away.y)
+  wait(750ms)
+  expect text_of(tab, ".bark") == "Sit!" and dog_place(tab).x.is_near(-1.0, 0.05)
+}

@@ -3,7 +3,7 @@ import json { Json }
 import storage
 import ./rules/album { Album }
 import ./rules/honors { Honors }
-import ./rules/round { Round }
+import ./rules/round { Lead, Round }
 import ./rules/speeches { Speech }
 import ./rules/vector { Vector }
 import ./rules/venue { tick_seconds }
@@ -79,7 +79,7 @@ fn take_photograph() {
   if attempt.rosette() is not none { @rosettes.change(it => it.offer(attempt)) }
 }
 
-pub fn lead_dog(place: Vector, is_firm: Bool = false) { @round.lead_dog(place, is_firm: is_firm) }
+pub fn lead_dog(place: Vector, lead: Lead) { @round.lead_dog(place, lead: lead) }
 
 // The one button barks during the speech, then sits, and then calls for the photograph.
 pub fn press() {

@@ -34,6 +34,10 @@ const drops_per_tick = 4
 pub type Phase = speaking | posing(since: Int) | photographed
 pub type Aim = at_couple | at_speaker | elsewhere
 
+// What leads the dog: a pointer that's only passing over the deck, a finger that's dragged across
+// it, or a firm call by a click, a tap or an arrow.
+pub type Lead = passing | dragging | firm
+
 // There's no field for the tilt. It's worked out from these whenever it's needed, so it can't get
 // out of step with them.
 pub type Round {
@@ -268,7 +272,10 @@ pub fn Round.mark(self) -> Vector {
 
 pub fn Round.is_on_mark(self, place: Vector) -> Bool { place.distance_to(@mark()) <= mark_radius }
 
-// This is kept apart from the code that it checks.
+// Whether the dog has been told to sit in the gold circle, even if it's still running there.
+pub fn Round.has_seat(self) -> Bool { @dog.is_told_to_sit and @is_on_mark(@dog.goal) }
+
+// The claims use this, so that a slip in `has_seat` can't change both.
 spec fn is_seated(collie: Dog, mark: Vector) -> Bool {
   collie.is_told_to_sit and collie.goal.distance_to(mark) <= 0.9
 }
@@ -322,12 +329,20 @@ pub fn Round.aim(self) -> Aim {
 pub fn Round.ticks_since_bark(self) -> Int? { @barked_at.map(then => @ticks - then) }
 
 // A dog that has called for the photograph holds its pose until the last drop has landed.
-pub fn Round.lead_dog(edit self, place: Vector, is_firm: Bool = false) {
+pub fn Round.lead_dog(edit self, place: Vector, lead: Lead = :passing) {
   // It takes a deliberate call to get the dog out of the gold circle.
-  claim if is_seated(old @dog, @mark()) and not is_firm { identical(@dog, old @dog) }
+  spec is_inside = place.distance_to(old @mark()) <= 0.9
+  spec is_deliberate = lead == :firm or (lead == :dragging and not is_inside)
+  claim if is_seated(old @dog, @mark()) and not is_deliberate { identical(@dog, old @dog) }
+
+  // A firm one always gets it up.
+  claim if lead == :firm and @phase != :photographed and not @has_called_for_photograph {
+    not @dog.is_told_to_sit
+  }
 
   if @phase == :photographed or @has_called_for_photograph { return }
-  @dog.lead_to(place, is_firm: is_firm)
+  if @has_seat() and (lead == :passing or (lead == :dragging and @is_on_mark(place))) { return }
+  @dog.lead_to(place, is_firm: lead == :firm)
 }
 
 // Returns false if this is no time for barking, or the dog is still out of breath.

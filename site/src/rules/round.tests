@@ -504,7 +504,7 @@ fn just_poured() -> Round {
 
 // Runs to `place`, and only then presses.
 fn sit_at(edit game: Round, place: Vector) {
-  game.lead_dog(place, is_firm: true)
+  game.lead_dog(place, lead: :firm)
   while game.dog.is_running() { game.tick() }
   game.sit_or_snap()
 }
@@ -583,7 +583,7 @@ test "a snap can't cut a pour short, and the dog holds its pose until the last d
     quick.sit_or_snap()
     while not quick.water.falling.is_empty() {
       expect quick.phase is :posing(_) and quick.seconds_left() == 0
-      quick.lead_dog(Vector {}, is_firm: true)
+      quick.lead_dog(Vector {}, lead: :firm)
       quick.tick()
     }
 
@@ -603,4 +603,27 @@ test "a snap with a drop in the air is taken as that lands, and not at the end o
   while not game.water.falling.is_empty() { game.tick() }
   expect game.phase == :photographed and game.ticks < since + 180
   expect game.outcome() == :couple_wet and game.rosette() is none
+}
+
+test "a dog keeps its seat in the gold circle, on the way or there, but follows from any other" {
+  for ticks in [0, 120] {
+    for (seat, pointer, lead, stays) in [
+      (0.89, 3.0, Lead.passing, true),
+      (0.91, 3.0, Lead.passing, false),
+      (0.91, 1.9, Lead.passing, true),
+      (-0.6, 0.6, Lead.dragging, true),
+      (0.6, 1.5, Lead.dragging, true),
+      (0.0, 1.1, Lead.dragging, false),
+      (0.0, 0.0, Lead.firm, false),
+    ] {
+      var game = just_poured()
+      game.lead_dog(game.mark() - Vector { x: seat })
+      game.sit_or_snap()
+      for _ in 0..ticks { game.tick() }
+      game.lead_dog(game.mark() - Vector { x: pointer }, lead: lead)
+      expect game.dog.is_told_to_sit == stays
+      finish(edit game)
+      expect game.dog.position == game.mark() - Vector { x: if stays { seat } else { pointer } }
+    }
+  }
 }
