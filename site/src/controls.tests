@@ -382,3 +382,27 @@ test "a finger that sat the dog can slide about the gold circle, and then drag i
   wait(750ms)
   expect text_of(tab, ".bark") == "Sit!" and dog_place(tab).x.is_near(-1.0, 0.05)
 }
+
+test "on a phone, a double tap on Carry on leaves the dog sitting, but a later tap leads it" {
+  set_time_limit(6m)
+  for (gap, caption) in [(100ms, "Nobody suspects a thing."), (1s, "The dog declined to pose.")] {
+    tab = start()
+    hold_and_tip(tab, -70.0, 210)
+    point_to(tab, 1.5, 4.35)
+    click_here(tab)
+    wait(1750ms)
+    tab.resize(375, 553)
+    tab.tap("Pause")
+    wait(1s)
+    button = tab.bounding_box("Carry on")
+    (x, y) = (button.x + button.width / 2.0, button.y + button.height / 2.0)
+    tab.tap("Carry on")
+    wait(gap)
+    tab.finger_down(css("#stage"), x, y)
+    tab.finger_move(css("#stage"), x + 5.0, y)
+    tab.finger_up()
+    expect_countdown_to_run_out(tab)
+    expect tab.name_of(css(".polaroid")).starts_with(caption)
+    tab.close()
+  }
+}
