@@ -406,3 +406,79 @@ test "on a phone, a double tap on Carry on leaves the dog sitting, but a later t
     tab.close()
   }
 }
+
+test "just after a card, no click or tap unseats the dog, wherever it lands and however it slides" {
+  set_time_limit(6m)
+  for is_there_yet in [true, false] {
+    tab = stand_on_mark()
+    if not is_there_yet {
+      point_to(tab, -4.0, -1.0)
+      wait(1s)
+      point_to(tab, 1.5, 4.35)
+    }
+
+    tab.press("space")
+    for (x, y) in [(1.5, 4.35), (2.2, 4.35), (1.5, 2.35), (-4.0, 0.0)] {
+      for slide in [0.0, 5.0, 200.0] {
+        for _ in 0..2 { tab.press("p") }
+        point_to(tab, x, y)
+        click_here(tab)
+        pixel = pixel_of(tab, x, y)
+        tab.finger_down(css("#stage"), pixel.x, pixel.y)
+        tab.finger_move(css("#stage"), pixel.x, pixel.y - slide)
+        tab.finger_up()
+        expect (text_of(tab, ".bark") == "Snap!") == is_there_yet and not is_photographed(tab)
+      }
+    }
+
+    expect_countdown_to_run_out(tab)
+    expect tab.name_of(css(".polaroid")) == "Must have been some other dog."
+    tab.close()
+  }
+}
+
+// Each finger here is on the deck by accident, or for some earlier purpose.
+test "a finger that's left on the deck doesn't unseat the dog when it slides" {
+  set_time_limit(4m)
+  tab = stand_on_mark()
+  (seat, away) = (pixel_of(tab, 1.5, 4.35), pixel_of(tab, -2.0, 2.0))
+
+  // One is resting while another sits the dog.
+  tab.finger_down(css("#stage"), away.x, away.y)
+  tab.finger_down(css("#stage"), seat.x, seat.y, finger: 2)
+  wait(250ms)
+  tab.finger_move(css("#stage"), away.x + 5.0, away.y)
+  tab.finger_up()
+  expect text_of(tab, ".bark") == "Snap!"
+
+  // That other one slides away during a pause, and twitches after it.
+  tab.press("p")
+  tab.finger_move(css("#stage"), away.x, away.y, finger: 2)
+  tab.press("p")
+  wait(750ms)
+  tab.finger_move(css("#stage"), away.x + 5.0, away.y, finger: 2)
+  tab.finger_up(finger: 2)
+  expect text_of(tab, ".bark") == "Snap!"
+
+  // A third lands at the very end of the half second after a card, and slides once that's over.
+  for _ in 0..2 { tab.press("p") }
+  wait(450ms)
+  tab.finger_down(css("#stage"), away.x, away.y)
+  wait(100ms)
+  tab.finger_move(css("#stage"), away.x + 5.0, away.y)
+  tab.finger_up()
+  expect text_of(tab, ".bark") == "Snap!"
+}
+
+test "during a speech, a finger leads the dog straight after a card" {
+  tab = start()
+  tab.press("p")
+  tab.tap("Carry on")
+  wait(100ms)
+  tab.finger_down(css("#stage"), 640.0, 502.0)
+  wait(400ms)
+  expect gauge(tab, "dog", "cx") < 3.0
+  tab.finger_move(css("#stage"), 558.4, 502.0)
+  wait(1s)
+  expect gauge(tab, "dog", "cx").is_near(-1.0, 0.05)
+}
