@@ -40,8 +40,10 @@ only been run in Chromium.
   leads you there to sit instead. Being quick earns no points, and whatever is left in the awning
   stays there, so wait if you're hoping for a late spill.
 
-A click or a tap doesn't bark, sit or snap in the first half second after a card, and a held key is
-only one press. The buttons beside a photograph or the album wait for a second and a half. That's so
+A click or a tap doesn't bark, sit or snap in the first half second after a card, or call you from
+your seat in the gold circle, however the finger slides. Nor can a finger drag you from that seat if
+it has been on the deck since before a card, or since before another finger. A held key is only one
+press, and the buttons beside a photograph or the album wait for a second and a half. That's all so
 a stray press can't cost you.
 
 A speech lasts 70 seconds, and the speaker has a towel. Their **soaking** is what has hit them in

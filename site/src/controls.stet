@@ -16,6 +16,9 @@ var listener = Listener()
 var held_keys = Set<Text>()
 var has_just_started = false
 
+// The last pointer to be put down on purpose since a card. Any other finger is only resting.
+var leading_pointer: Int? = none
+
 // These are the keys' places and not their letters, so they suit any layout.
 fn direction_of(code: Str) -> Vector? {
   match code {
@@ -99,22 +102,26 @@ fn place_under(event: PointerEvent) -> Vector {
 
 pub fn move_pointer(event: PointerEvent) {
   // A pen can hover, as a mouse does.
-  is_dragging = event.touch or (event.pen and event.pressure > 0.0)
+  is_touching = event.touch or (event.pen and event.pressure > 0.0)
+  is_dragging = is_touching and @leading_pointer == event.id and game.screen == :playing
   game.lead_dog(place_under(event), if is_dragging { :dragging } else { :passing })
 }
 
-// The second half of a double click on a card lands in the game, and mustn't be taken for a bark.
+// The second half of a double click on a card lands in the game, where it mustn't bark or unseat
+// the dog.
 task outwait_double_click {
   run while game.screen == :playing
 
   @has_just_started = true
+  @leading_pointer = none
   await sleep(500ms)
   @has_just_started = false
 }
 
 // A finger has to come down just to lead the dog, so it barks by the button instead.
 pub fn press_pointer(event: PointerEvent) {
-  if event.button != 0 and game.round.has_seat() { return }
+  if game.round.has_seat() and not is_deliberate(event) { return }
+  @leading_pointer = event.id
   place = place_under(event)
 
   // Leading stands the dog up, after which a press can only sit it down again.
@@ -125,5 +132,7 @@ pub fn press_pointer(event: PointerEvent) {
 }
 
 pub fn click_or_tap(event: PointerEvent) {
-  if event.button == 0 and not @has_just_started { game.press() }
+  if is_deliberate(event) { game.press() }
 }
+
+fn is_deliberate(press: PointerEvent) -> Bool { press.button == 0 and not @has_just_started }

@@ -387,6 +387,7 @@ test "on a phone, a double tap on Carry on leaves the dog sitting, but a later t
   set_time_limit(6m)
   for (gap, caption) in [(100ms, "Nobody suspects a thing."), (1s, "The dog declined to pose.")] {
     tab = start()
+    tab.resize(1280, 800)
     hold_and_tip(tab, -70.0, 210)
     point_to(tab, 1.5, 4.35)
     click_here(tab)
@@ -453,7 +454,8 @@ test "a finger that's left on the deck doesn't unseat the dog when it slides" {
 
   // That other one slides away during a pause, and twitches after it.
   tab.press("p")
-  tab.finger_move(css("#stage"), away.x, away.y, finger: 2)
+  card = tab.bounding_box(css("dialog"))
+  tab.finger_move(css("dialog"), away.x - card.x, away.y - card.y, finger: 2)
   tab.press("p")
   wait(750ms)
   tab.finger_move(css("#stage"), away.x + 5.0, away.y, finger: 2)
