@@ -224,3 +224,57 @@ test "the way back outlasts a lost try and a restart, and leads to the same spee
   tab.key_up("enter")
   expect read_photograph(tab) == photograph
 }
+
+// A card's heading goes up by as much as the card is scrolled.
+fn heading_top(tab: BrowserTab) -> F64 { tab.bounding_box(css("dialog :is(h1, h2)")).y }
+
+// Abandons a replay, which brings back its speech's photograph as a new card.
+fn reopen_photograph(tab: BrowserTab, replay: Str) {
+  for label in [replay, "Pause", "Keep my best try"] { tab.click(label) }
+}
+
+test "the album stays where it's scrolled, and only a choice of its button throws it away" {
+  set_time_limit(20m)
+  tab = start()
+  for (degrees, liters) in [(-70.0, 210), (52.0, 220), (-38.0, 230), (29.0, 240)] {
+    _ = win(tab, degrees, liters)
+    for label in ["Next speech", "Pray silence"] { tab.click(label) }
+  }
+
+  _ = win(tab, -22.0, 250)
+  tab.resize(375, 553)
+  tab.tap("Open the album")
+  wait(250ms)
+  top = heading_top(tab)
+  tab.scroll_by(css("dialog"), 0.0, 400.0)
+  wait(3s)
+  expect heading_top(tab) == top - 400.0
+  reopen_photograph(tab, "Try for more: The Father of the Bride")
+
+  tab.resize(1280, 800)
+  wait(2s)
+  tab.press("space")
+  total = text_of(tab, "#total")
+  wait(2s)
+  for key in ["space", "enter"] { tab.press(key) }
+  expect tab.count(css(".polaroid")) == 5 and text_of(tab, "#total") == total
+
+  pinned = List.filled_by(5, i => rosette_on(tab, picture(i))).join(" | ")
+  for key in ["tab", "space"] { tab.press(key) }
+  expect text_of(tab, "#record") == "Your wettest wedding: {total}" and places(tab) == pinned
+}
+
+test "a photograph's main button takes the focus without moving a card that's been scrolled" {
+  set_time_limit(6m)
+  tab = start()
+  hold_and_tip(tab, -70.0, 210)
+  tab.resize(320, 480)
+  wait_for_photograph(tab)
+  top = heading_top(tab)
+  tab.scroll_by(css("dialog"), 0.0, 1000.0)
+  bottom = heading_top(tab)
+  wait(3s)
+  expect bottom < top and heading_top(tab) == bottom
+  tab.press("space")
+  expect tab.is_visible("Pray silence")
+}
