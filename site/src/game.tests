@@ -1,7 +1,7 @@
 import test_tabs { BrowserTab, TestColor, css, open_tab, wait }
 import ./helpers {
-  expect_pictures_to_survive_stray_presses, hold_and_tip, number_in, rosette_on, start, text_of,
-  tip_toward, wait_for_photograph,
+  expect_card_to_stay_scrolled, expect_pictures_to_survive_stray_presses, heading_top, hold_and_tip,
+  number_in, rosette_on, start, text_of, tip_toward, wait_for_photograph,
 }
 
 with test_tabs
@@ -225,9 +225,6 @@ test "the way back outlasts a lost try and a restart, and leads to the same spee
   expect read_photograph(tab) == photograph
 }
 
-// A card's heading goes up by as much as the card is scrolled.
-fn heading_top(tab: BrowserTab) -> F64 { tab.bounding_box(css("dialog :is(h1, h2)")).y }
-
 // Abandons a replay, which brings back its speech's photograph as a new card.
 fn reopen_photograph(tab: BrowserTab, replay: Str) {
   for label in [replay, "Pause", "Keep my best try"] { tab.click(label) }
@@ -249,8 +246,15 @@ test "the album stays where it's scrolled, and only a choice of its button throw
   tab.scroll_by(css("dialog"), 0.0, 400.0)
   wait(3s)
   expect heading_top(tab) == top - 400.0
-  reopen_photograph(tab, "Try for more: The Father of the Bride")
+  for pixels in [5.0, 5000.0] {
+    reopen_photograph(tab, "Try for more: The Father of the Bride")
+    wait(2s)
+    tab.tap("Open the album")
+    expect_card_to_stay_scrolled(tab, pixels)
+    expect tab.is_focused(css("dialog h2"))
+  }
 
+  reopen_photograph(tab, "Try for more: The Father of the Bride")
   tab.resize(1280, 800)
   wait(2s)
   tab.press("space")
@@ -275,6 +279,25 @@ test "a photograph's main button takes the focus without moving a card that's be
   bottom = heading_top(tab)
   wait(3s)
   expect bottom < top and heading_top(tab) == bottom
+
+  for (width, height) in [(320, 480), (640, 320)] {
+    for pixels in [5.0, 1000.0] {
+      tab.resize(width, height)
+      reopen_photograph(tab, "Try for more")
+      expect_card_to_stay_scrolled(tab, pixels)
+      expect tab.is_focused("Next speech")
+    }
+  }
+
+  // A card that's been left alone brings the button into view.
+  tab.resize(320, 480)
+  reopen_photograph(tab, "Try for more")
+  wait(2s)
+  (card, button) = (tab.bounding_box(css("dialog")), tab.bounding_box("Next speech"))
+  expect heading_top(tab) < top and button.y + button.height <= card.y + card.height
+
+  tab.resize(320, 200)
   tab.press("space")
   expect tab.is_visible("Pray silence")
+  expect_card_to_stay_scrolled(tab, -1000.0)
 }

@@ -146,3 +146,21 @@ pub fn expect_pictures_to_survive_stray_presses(tab: BrowserTab) {
   tab.key_up("space")
   expect tab.count(css(".polaroid")) == pictures and tab.is_focused(css("button.primary"))
 }
+
+// A card's heading goes up by as much as the card is scrolled.
+pub fn heading_top(tab: BrowserTab) -> F64 { tab.bounding_box(css("dialog :is(h1, h2)")).y }
+
+// Scrolls a card that has just appeared. Neither time nor Escape may move it from there.
+pub fn expect_card_to_stay_scrolled(tab: BrowserTab, pixels: F64) {
+  before = heading_top(tab)
+  tab.scroll_by(css("dialog"), 0.0, pixels)
+  scrolled = heading_top(tab)
+  expect scrolled != before
+  wait(3s)
+  expect heading_top(tab) == scrolled
+  for _ in 0..3 {
+    tab.press("escape")
+    wait(250ms)
+    expect heading_top(tab) == scrolled
+  }
+}

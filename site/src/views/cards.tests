@@ -1,5 +1,5 @@
 import test_tabs { css, open_tab }
-import ../helpers { start, text_of }
+import ../helpers { expect_card_to_stay_scrolled, start, text_of }
 
 with test_tabs
 
@@ -29,4 +29,12 @@ test "on a small phone, the ring round Carry on is well clear of the text above 
   tab.press("p")
   text = tab.bounding_box(css("dialog .for-mouse"))
   expect tab.bounding_box("Carry on").y >= text.y + text.height + 12.0
+}
+
+test "in a short window, the welcome stays where it's scrolled" {
+  tab = open_tab("/")
+  tab.resize(320, 300)
+  tab.reload()
+  tab.set_frame_rate(4)
+  expect_card_to_stay_scrolled(tab, -1000.0)
 }
