@@ -44,7 +44,8 @@ A click or a tap doesn't bark, sit or snap in the first half second after a card
 your seat in the gold circle, however the finger slides. Nor can a finger drag you from that seat if
 it has been on the deck since before a card, or since before another finger. A held key is only one
 press, and the buttons beside a photograph or the album wait for a second and a half. That's all so
-a stray press can't cost you.
+a stray press can't cost you. After that wait, a photograph's main button takes the focus, and comes
+into view unless you've scrolled the card. "Crash another wedding" never takes it.
 
 A speech lasts 70 seconds, and the speaker has a towel. Their **soaking** is what has hit them in
 this try, less what they've toweled off. Sixty times a second, for as long as the rain falls, the
@@ -183,6 +184,9 @@ and tested in meters from the couple.
   that has reached it.
 - Checked by the compiler: nothing else on the page offers a try to the album.
 - Only tested: that restarting and "Keep my best try" drop the try and leave the album as it was.
+
+**No card scrolls back on you, and only you can choose to throw the album away.** That's only
+tested, by scrolling the cards in small windows, and pressing keys on the album.
 
 **Your saved record never goes down.**
 - Checked by the compiler: only a photograph and the sound button save anything.

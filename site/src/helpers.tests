@@ -144,7 +144,10 @@ pub fn expect_pictures_to_survive_stray_presses(tab: BrowserTab) {
   wait(2s)
   tab.key_repeat("space")
   tab.key_up("space")
-  expect tab.count(css(".polaroid")) == pictures and tab.is_focused(css("button.primary"))
+  expect tab.count(css(".polaroid")) == pictures
+
+  // A photograph's main button takes the focus, and the album's never does.
+  expect tab.is_focused(css("button.primary")) == (pictures == 1)
 }
 
 // A card's heading goes up by as much as the card is scrolled.

@@ -5,11 +5,12 @@ import ../controls
 import ../game
 import ../paint/ribbon
 import ../rules/speeches { Speech }
+import ./card { Card }
 import ./photograph { PatientButton, Polaroid }
 import ./words
 
 pub view Welcome() {
-  <dialog.AlertDialog class="banner" aria-label="Welcome" on.close={}>
+  <Card class="banner" aria-label="Welcome">
     <h1>"Sheepdog " <span>"at the Wedding"</span></h1>
     <div class="panel">
       <p>
@@ -24,7 +25,7 @@ pub view Welcome() {
       <button class="primary" autofocus on.click={game.play()}>"Slip the leash"</button>
       <footer><Controls/><Record/></footer>
     </div>
-  </dialog.AlertDialog>
+  </Card>
 }
 
 pub view Paused() {
@@ -56,7 +57,7 @@ view Controls() {
 pub view Briefing(speech: Speech) {
   live newcomer = words.newcomer(speech)
 
-  <dialog.AlertDialog class="banner" aria-label="The next speech" on.close={}>
+  <Card class="banner" aria-label="The next speech">
     <h1>{speech.speaker}</h1>
     <div class="panel">
       <p>
@@ -66,17 +67,19 @@ pub view Briefing(speech: Speech) {
       <p><b>"New: {@newcomer.0}"</b>{@newcomer.1}</p>
       <button class="primary" autofocus on.click={game.play()}>"Pray silence"</button>
     </div>
-  </dialog.AlertDialog>
+  </Card>
 }
 
 pub view Finale() {
-  <dialog.AlertDialog class="album" aria-label="The wedding album" on.close={}>
+  <Card class="album" aria-label="The wedding album">
     <div class="stack">
       <h2 tabindex="-1" autofocus>"The wedding album"</h2>
       <p id="total">"{game.album.score().with_commas()} L"</p>
       <p>"Five speeches stopped, one dry couple, and one very good dog."</p>
       <Record/>
-      <PatientButton is_primary on.click={game.start_over()}>"Crash another wedding"</PatientButton>
+      <PatientButton class="primary" on.click={game.start_over()}>
+        "Crash another wedding"
+      </PatientButton>
     </div>
     for page in game.album.pages key page.speech {
       <figure>
@@ -90,7 +93,7 @@ pub view Finale() {
         </PatientButton>
       </figure>
     }
-  </dialog.AlertDialog>
+  </Card>
 }
 
 view Rosettes() {

@@ -1,18 +1,23 @@
 // The photograph that ends a speech, and the account of where the water went.
 import browser
-import widgets/dialog
 import ../controls
 import ../game
 import ../paint/brush { Brush }
 import ../paint/polaroid
 import ../rules/round { Round }
 import ../rules/water { Place }
+import ./card { Card }
 import ./words
 
 pub view Photograph() {
+  var has_been_scrolled = false
   live verdict = game.round.verdict()
 
-  <dialog.AlertDialog class="photograph" aria-label="The photograph" on.close={}>
+  fn focus_main_button() {
+    document.element("dialog .primary").focus(prevent_scroll: @has_been_scrolled)
+  }
+
+  <Card class="photograph" aria-label="The photograph" on.scroll={@has_been_scrolled = true}>
     <Polaroid round={game.round}/>
     <div class="stack">
       <h2 tabindex="-1" autofocus>{words.headline(@verdict.outcome())}</h2>
@@ -34,34 +39,32 @@ pub view Photograph() {
         <small id="kept">
           "Best try: {kept} L · Tonight: {game.album.score().with_commas()} L"
         </small>
-        <PatientButton is_primary on.click={game.move_on()}>
+        <PatientButton class="primary" on.ready={focus_main_button()} on.click={game.move_on()}>
           if game.album.next_speech() is none { "Open the album" } else { "Next speech" }
         </PatientButton>
         <PatientButton on.click={game.retry()}>"Try for more"</PatientButton>
       } else {
-        <PatientButton is_primary on.click={game.retry()}>"Try again"</PatientButton>
+        <PatientButton class="primary" on.ready={focus_main_button()} on.click={game.retry()}>
+          "Try again"
+        </PatientButton>
       }
       <PatientButton on.click={await save_picture()}>"Save the photograph"</PatientButton>
     </div>
-  </dialog.AlertDialog>
+  </Card>
 }
 
 // Waits for a picture to develop, so that a press meant for the last screen can't throw it away.
-pub view PatientButton(children: view(), is_primary: Bool = false, ...button) {
+pub view PatientButton(children: view(), on.ready, ...button) {
   var is_ready = false
 
   task develop {
     await sleep(1500ms)
     @is_ready = true
+    await next_draw()
+    await on.ready()
   }
 
-  <button
-    class.primary={is_primary}
-    disabled={not @is_ready}
-    autofocus={is_primary and @is_ready}
-    on.keydown={controls.ignore_repeat(event)}
-    ...
-  >
+  <button disabled={not @is_ready} on.keydown={controls.ignore_repeat(event)} ...>
     children()
   </button>
 }
