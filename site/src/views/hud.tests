@@ -1,4 +1,4 @@
-import test_tabs { css, wait }
+import test_tabs { BrowserTab, css, wait }
 import ../helpers { click_here, gauge, hold_and_tip, number_in, point_to, start, text_of }
 import ../paint/camera { Camera }
 import ../rules/vector { Vector }
@@ -108,4 +108,23 @@ test "the awning's figure turns green, and names the rosette that it and the soa
   )
 
   expect text_of(tab, "#prospect") == "gold"
+}
+
+fn is_sound_on(tab: BrowserTab) -> Bool { tab.attribute("Sound", "aria-pressed") == "true" }
+
+test "with one finger on the deck, another can switch the sound and pause" {
+  tab = start()
+  tab.resize(375, 553)
+  wait(1s)
+  tab.finger_down(css("#stage"), 100.0, 250.0)
+  for (label, is_on) in [("Sound", false), ("Sound", true), ("Pause", true)] {
+    tab.finger_down(label, 20.0, 20.0, finger: 2)
+    tab.finger_up(finger: 2)
+    expect is_sound_on(tab) == is_on and tab.is_visible("Stay.") == (label == "Pause")
+  }
+
+  before = text_of(tab, "#progress, dd")
+  tab.finger_up()
+  wait(3s)
+  expect tab.is_visible("Stay.") and text_of(tab, "#progress, dd") == before
 }
