@@ -40,6 +40,9 @@ only been run in Chromium.
   leads you there to sit instead. Being quick earns no points, and whatever is left in the awning
   stays there, so wait if you're hoping for a late spill.
 
+The big button, Pause and the sound button all work while another finger is on the deck. A card's
+buttons need that finger lifted.
+
 A click or a tap doesn't bark, sit or snap in the first half second after a card, or call you from
 your seat in the gold circle, however the finger slides. Nor can a finger drag you from that seat if
 it has been on the deck since before a card, or since before another finger. A held key is only one

@@ -18,6 +18,7 @@ view Page() {
     class="dark"
     on.keydown={controls.press_key(event)}
     on.keyup={controls.release_key(event.code)}
+    on.pointerdown={controls.note_pointer(event)}
   >
     <Stage/>
     if game.screen is :playing | :paused { <Hud/> }

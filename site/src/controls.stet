@@ -1,4 +1,5 @@
 // Turns keys and pointers into orders for the dog.
+import browser
 import widgets/shortcuts { Command, Listener }
 import ./game
 import ./paint/camera { Camera }
@@ -18,6 +19,9 @@ var has_just_started = false
 
 // The last pointer to be put down on purpose since a card. Any other finger is only resting.
 var leading_pointer: Int? = none
+
+// Whether the latest touch came down beside another. A browser makes no click for either of them.
+pub var is_multi_touch = false
 
 // These are the keys' places and not their letters, so they suit any layout.
 fn direction_of(code: Str) -> Vector? {
@@ -136,3 +140,13 @@ pub fn click_or_tap(event: PointerEvent) {
 }
 
 fn is_deliberate(press: PointerEvent) -> Bool { press.button == 0 and not @has_just_started }
+
+pub fn note_pointer(event: PointerEvent) {
+  original = browser.event_of(event.handle)?.as<browser.PointerEvent>()
+  @is_multi_touch = event.touch and original?.is_primary == false
+}
+
+// Whether this is one of several fingers, and has lifted without sliding off its button.
+pub fn is_multi_touch_tap(lift: PointerEvent) -> Bool {
+  lift.touch and @is_multi_touch and 0.0 <= lift.x <= lift.width and 0.0 <= lift.y <= lift.height
+}

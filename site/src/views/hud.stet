@@ -40,12 +40,10 @@ pub view Hud() {
     <Gauge/>
     <Caption/>
     <div class="buttons">
-      <button class="icon" aria-label="Sound" aria-pressed={sound.is_on} on.click={sound.toggle()}>
+      <IconButton aria-label="Sound" aria-pressed={sound.is_on} on.press={sound.toggle()}>
         <Icon name={if sound.is_on { icons.volume_2 } else { icons.volume_x }}/>
-      </button>
-      <button class="icon" aria-label="Pause" on.click={game.pause()}>
-        <Icon name={icons.pause}/>
-      </button>
+      </IconButton>
+      <IconButton aria-label="Pause" on.press={game.pause()}><Icon name={icons.pause}/></IconButton>
       // A second finger never makes a click, so only the keyboard's clicks are used.
       <button
         class="bark"
@@ -57,6 +55,19 @@ pub view Hud() {
       </button>
     </div>
   </footer>
+}
+
+// Works even while another finger is on the deck. Unlike the big button, it waits for the finger to
+// lift, or that would click whatever the press had brought up.
+view IconButton(children: view(), on.press, ...button) {
+  <button
+    class="icon"
+    on.pointerup={if controls.is_multi_touch_tap(event) { on.press() }}
+    on.click={if event.click_count == 0 or not controls.is_multi_touch { on.press() }}
+    ...
+  >
+    children()
+  </button>
 }
 
 view Caption() {

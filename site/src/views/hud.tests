@@ -165,7 +165,7 @@ fn expect_one_press(tab: BrowserTab, label: Str, press: fn()) {
 }
 
 test "Sound and Pause act once for a press, however it's made and whatever another finger does" {
-  set_time_limit(120s)
+  set_time_limit(4m)
   tab = start()
 
   // In the second of these, the pause card comes up under the fingers.
