@@ -1,0 +1,90 @@
+#!/usr/bin/env python3
+"""Plays the built page, and crashes Chromium's graphics process under it, which no page test can."""
+import hashlib
+import os
+import pathlib
+import sys
+import tempfile
+import time
+
+sys.dont_write_bytecode = True
+from support import chromium
+
+player = (pathlib.Path(__file__).parent / "support/player.js").read_text()
+
+
+def look(tab):
+    """All the page's words, and a digest of every pixel of each of its canvases."""
+    pictures = tab.run("frames(3).then(() => findAll('canvas').map(it => it.toDataURL()))")
+    return tab.run("document.body.innerText"), [digest(it.encode()) for it in pictures]
+
+
+def digest(picture):
+    return hashlib.sha256(picture).hexdigest()[:8]
+
+
+def crash_graphics(tab):
+    tab.run("""window.restored = Promise.all(findAll('canvas').map(canvas =>
+                 new Promise(done => canvas.addEventListener('contextrestored', done)))); 0""")
+    tab.send("Browser.crashGpuProcess")
+
+
+def expect_to_survive_reset(tab, screen):
+    before = look(tab)
+    crash_graphics(tab)
+    tab.run("restored")
+    after = look(tab)
+    assert after == before, f"a reset changed {screen} from {before[1]} to {after[1]}"
+
+
+def save_photograph(tab):
+    with tempfile.TemporaryDirectory() as folder:
+        tab.send("Browser.setDownloadBehavior", behavior="allow", downloadPath=folder)
+        tab.run("choose('Save the photograph')")
+        file, end = pathlib.Path(folder, "sheepdog-at-the-wedding.png"), time.time() + 30
+        while os.listdir(folder) != [file.name]:
+            assert time.time() < end, "nothing was saved"
+            time.sleep(0.05)
+        return digest(file.read_bytes())
+
+
+def win(tab, degrees, liters):
+    tab.resize(600, 300, 1)
+    tab.run(f"frames(3).then(() => holdAndTip({degrees}, {liters})).then(waitForPhotograph)")
+    assert tab.run("find('dialog h2').textContent") == "Speech over."
+
+
+def check_paused_speech(tab):
+    tab.resize(1280, 800, 2)
+    tab.run("choose('Slip the leash').then(() => wait(2)).then(() => choose('Pause'))")
+    expect_to_survive_reset(tab, "a paused speech")
+    tab.run("choose('Carry on').then(() => pointAt(640 - 81.6 * 2, 502)).then(() => wait(1.5))")
+    assert abs(tab.run("gauge('dog')[0]") + 2) < 0.05
+    figures = tab.run("findAll('#progress, #pooled').map(it => it.textContent)")
+    assert figures == ["Speech 1 of 5 · 67 s left", "59 L"], figures
+    tab.run("choose('Pause').then(() => choose('Restart this speech'))")
+
+
+def check_photograph(tab):
+    win(tab, -70, 210)
+    saved = save_photograph(tab)
+    expect_to_survive_reset(tab, "a photograph")
+    assert save_photograph(tab) == saved
+
+
+def check_album(tab):
+    for degrees, liters in [(52, 220), (-38, 230), (29, 240), (-22, 250)]:
+        tab.run("choose('Next speech').then(() => choose('Pray silence'))")
+        win(tab, degrees, liters)
+    tab.run("choose('Open the album')")
+    assert len(set(look(tab)[1])) == 6
+    expect_to_survive_reset(tab, "the album")
+
+
+if chromium.program is None:
+    pathlib.Path(os.environ["SKIP_FILE"]).write_text("Chromium isn't installed")
+else:
+    with chromium.open_site(os.environ["SITE"], player) as tab:
+        check_paused_speech(tab)
+        check_photograph(tab)
+        check_album(tab)
