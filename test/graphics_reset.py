@@ -54,9 +54,13 @@ def win(tab, degrees, liters):
     assert tab.run("find('dialog h2').textContent") == "Speech over."
 
 
-def check_paused_speech(tab):
+def check_first_speech(tab):
     tab.resize(1280, 800, 2)
-    tab.run("choose('Slip the leash').then(() => wait(2)).then(() => choose('Pause'))")
+    tab.run("until(() => button('Slip the leash'))")
+    expect_to_survive_reset(tab, "the welcome")
+    tab.run("choose('Slip the leash').then(() => wait(2))")
+    expect_to_survive_reset(tab, "a speech")
+    tab.run("choose('Pause')")
     expect_to_survive_reset(tab, "a paused speech")
     tab.run("choose('Carry on').then(() => pointAt(640 - 81.6 * 2, 502)).then(() => wait(1.5))")
     assert abs(tab.run("gauge('dog')[0]") + 2) < 0.05
@@ -71,10 +75,27 @@ def check_photograph(tab):
     expect_to_survive_reset(tab, "a photograph")
     assert save_photograph(tab) == saved
 
+    # Chromium takes a moment to notice a crash, and half a second more to restore its canvases.
+    for seconds in [0, 0.1, 0.4]:
+        crash_graphics(tab)
+        time.sleep(seconds)
+        assert save_photograph(tab) == saved, f"a save {seconds} s after a crash is different"
+        tab.run("restored")
+
+    # This brings the same photograph back on a new canvas, while the graphics are still down.
+    before = look(tab)
+    tab.run("choose('Try for more').then(() => choose('Pause'))")
+    crash_graphics(tab)
+    tab.run("choose('Keep my best try').then(() => restored)")
+    assert save_photograph(tab) == saved and look(tab) == before
+
 
 def check_album(tab):
     for degrees, liters in [(52, 220), (-38, 230), (29, 240), (-22, 250)]:
-        tab.run("choose('Next speech').then(() => choose('Pray silence'))")
+        tab.run("choose('Next speech')")
+        if degrees == 52:
+            expect_to_survive_reset(tab, "a briefing")
+        tab.run("choose('Pray silence')")
         win(tab, degrees, liters)
     tab.run("choose('Open the album')")
     assert len(set(look(tab)[1])) == 6
@@ -85,6 +106,6 @@ if chromium.program is None:
     pathlib.Path(os.environ["SKIP_FILE"]).write_text("Chromium isn't installed")
 else:
     with chromium.open_site(os.environ["SITE"], player) as tab:
-        check_paused_speech(tab)
+        check_first_speech(tab)
         check_photograph(tab)
         check_album(tab)
