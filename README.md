@@ -9,6 +9,7 @@ only been run in Chromium.
 
     stet run --watch    # serves it, and needs Node 22.15 or later
     stet test           # the page's tests need Chromium
+    stet test --scripts # also crashes Chromium's graphics under the page, and needs Python 3
     stet prove
 
 ## How to play
@@ -190,6 +191,14 @@ and tested in meters from the couple.
 
 **No card scrolls back on you, and only you can choose to throw the album away.** That's only
 tested, by scrolling the cards in small windows, and pressing keys on the album.
+
+**A graphics reset loses no picture and changes no figure.** The scene and the pictures are painted
+again as soon as the browser gives their canvases back. A save never gives a blank file, and waits
+for the graphics if it has to.
+- Checked on every save: that the picture's corner was still painted once its file had been made.
+- Only tested: the rest, by test/graphics_reset.py. It crashes Chromium's graphics process on each
+  screen and just before a save, and compares every pixel. That Chromium paints in software, and no
+  real graphics driver has been reset.
 
 **Your saved record never goes down.**
 - Checked by the compiler: only a photograph and the sound button save anything.

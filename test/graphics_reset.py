@@ -1,5 +1,6 @@
 #!/usr/bin/env python3
 """Plays the built page, and crashes Chromium's graphics process under it, which no page test can."""
+import base64
 import hashlib
 import os
 import pathlib
@@ -16,7 +17,8 @@ player = (pathlib.Path(__file__).parent / "support/player.js").read_text()
 def look(tab):
     """All the page's words, and a digest of every pixel of each of its canvases."""
     pictures = tab.run("frames(3).then(() => findAll('canvas').map(it => it.toDataURL()))")
-    return tab.run("document.body.innerText"), [digest(it.encode()) for it in pictures]
+    files = [base64.b64decode(it.split(",")[1]) for it in pictures]
+    return tab.run("document.body.innerText"), [digest(it) for it in files]
 
 
 def digest(picture):
@@ -72,6 +74,7 @@ def check_first_speech(tab):
 def check_photograph(tab):
     win(tab, -70, 210)
     saved = save_photograph(tab)
+    assert saved == look(tab)[1][1], "the file isn't the picture that's shown"
     expect_to_survive_reset(tab, "a photograph")
     assert save_photograph(tab) == saved
 

@@ -61,8 +61,9 @@ def open_site(folder, first_script):
     server = http.server.ThreadingHTTPServer(("127.0.0.1", 0), files)
     threading.Thread(target=server.serve_forever, daemon=True).start()
     with tempfile.TemporaryDirectory(ignore_cleanup_errors=True) as profile:
-        flags = ["--headless", "--remote-debugging-pipe", "--disable-gpu-process-crash-limit",
-                 f"--user-data-dir={profile}"]
+        # The graphics process paints in software, so that a picture's pixels repeat exactly.
+        flags = ["--headless", "--disable-gpu", "--disable-gpu-process-crash-limit",
+                 "--remote-debugging-pipe", f"--user-data-dir={profile}"]
         if os.getuid() == 0:
             flags.append("--no-sandbox")  # Chromium won't start as root otherwise.
 

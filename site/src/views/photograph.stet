@@ -2,9 +2,10 @@
 import browser
 import ../controls
 import ../game
-import ../paint/brush { Brush }
+import ../paint/brush { Brush, new_picture }
 import ../paint/polaroid
 import ../rules/round { Round }
+import ../rules/vector { Vector }
 import ../rules/water { Place }
 import ./card { Card }
 import ./words
@@ -48,7 +49,7 @@ pub view Photograph() {
           "Try again"
         </PatientButton>
       }
-      <PatientButton on.click={await save_picture()}>"Save the photograph"</PatientButton>
+      <PatientButton on.click={await save_picture(game.round)}>"Save the photograph"</PatientButton>
     </div>
   </Card>
 }
@@ -84,14 +85,37 @@ pub view Polaroid(round: Round) {
         @caption
       }
     }
-    on.mount={
-      if element.get_context("2d") is some(pen) { polaroid.paint(Brush { pen }, round, @caption) }
-    }
+    on.mount={await keep_painted(element, round, @caption)}
   ></canvas>
 }
 
-fn save_picture() {
-  canvas = document.element("canvas.polaroid")
-  picture = (await canvas.blob("image/png")) else return
-  Files.download(File([picture], "sheepdog-at-the-wedding.png", type: "image/png"))
+// A graphics reset wipes a canvas.
+fn keep_painted(canvas: HTMLCanvasElement, round: Round, caption: Str) {
+  pen = canvas.get_context("2d") else return
+  loop {
+    polaroid.paint(Brush { pen }, round, caption)
+    _ = await canvas.next_contextrestored()
+  }
+}
+
+// The graphics can be reset at any moment, so this paints a copy that nothing will paint again. If
+// that's still there once its file has been made, then the file isn't blank.
+fn save_picture(take round: Round) {
+  caption = words.caption(round.outcome(), round.pose())
+  size = Vector { x: polaroid.width, y: polaroid.height }
+  loop {
+    canvas = new_picture(size, 1.0, brush => polaroid.paint(brush, round, caption))
+    if await canvas.blob("image/png") is some(picture) and not is_blank(canvas) {
+      Files.download(File([picture], "sheepdog-at-the-wedding.png", type: "image/png"))
+      return
+    }
+
+    await sleep(250ms)
+  }
+}
+
+// A photograph is opaque right up to its corners.
+fn is_blank(canvas: HTMLCanvasElement) -> Bool {
+  pen = canvas.get_context("2d") else return true
+  pen.get_image_data(0, 0, 1, 1).data.list()[3] == 0
 }
