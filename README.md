@@ -7,9 +7,9 @@ looking innocent, for the photograph. There are five speeches, and the couple mu
 It's a web page on a 2D canvas, written in Stet. Stet's pages are experimental, and this one has
 only been run in Chromium.
 
-    stet run --watch    # serves it, and needs Node 22.15 or later
-    stet test           # the page's tests need Chromium
-    stet test --scripts # also crashes Chromium's graphics under the page, and needs Python 3
+    stet run --watch     # serves it, and needs Node 22.15 or later
+    stet test            # the page's tests need Chromium
+    stet test --scripts  # also crashes Chromium's graphics under the page, and needs Python 3
     stet prove
 
 ## How to play
@@ -119,10 +119,11 @@ them each time.
 
 **A dog that you've sat in the gold circle stays there until you deliberately lead it away.**
 - Proved: once it's been told to sit within 90 cm of the circle's middle, it keeps that order and
-  that seat through every tick, bark and press, and any passing pointer or drag inside the circle.
-  A firm call always gets it up, unless you've snapped or the photograph has been taken.
-- Only tested: which moves, clicks, taps and keys the page counts as passing, dragging or firm, that
-  the dog runs to its seat, and what gets up a dog that's sitting elsewhere.
+  that seat. Only a deliberate call, or a drag outside the circle, can change either. A deliberate
+  call always gets it up, unless you've snapped or the photograph has been taken.
+- Only tested: which clicks, taps and keys the page counts as deliberate calls, and which moves as
+  drags. So are how far a drag has to go, that the dog runs to its seat, and what gets up a dog
+  that's sitting elsewhere.
 
 **A try is photographed once and counted once.**
 - Proved: no press changes a round after its photograph, and the album has one page for a speech.
@@ -190,7 +191,8 @@ and tested in meters from the couple.
 - Only tested: that restarting and "Keep my best try" drop the try and leave the album as it was.
 
 **No card scrolls back on you, and only you can choose to throw the album away.** That's only
-tested, by scrolling the cards in small windows, and pressing keys on the album.
+tested, by pressing keys on the album, and by scrolling every card but the pause card in a small
+window.
 
 **A graphics reset loses no picture and changes no figure.** The scene and the pictures are painted
 again as soon as the browser gives their canvases back. A save never gives a blank file, and waits
@@ -225,7 +227,8 @@ figures overlap the back of the awning.
 
 In site/src, rules/ is the game, with no vars or views, and round.stet is the place to start.
 paint/ draws a round on a canvas, and views/ has what's around it. game.stet holds the state, and
-controls.stet and sound.stet are the input and the noise.
+controls.stet and sound.stet are the input and the noise. test/ has the one script, which drives the
+built page in Chromium.
 
 The cards use Stet's dialog, and the page uses its look, icons and shortcuts. The keys for running
 are handled by hand, since shortcuts has no held keys. So is P in the pause card, as keys don't

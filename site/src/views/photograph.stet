@@ -55,6 +55,7 @@ pub view Photograph() {
 }
 
 // Waits for a picture to develop, so that a press meant for the last screen can't throw it away.
+// `on.ready` is called once the button can take the focus.
 pub view PatientButton(children: view(), on.ready, ...button) {
   var is_ready = false
 
