@@ -484,3 +484,93 @@ test "during a speech, a finger leads the dog straight after a card" {
   wait(1s)
   expect gauge(tab, "dog", "cx").is_near(-1.0, 0.05)
 }
+
+// How far the dog runs from the middle of the deck, while these keys are held for 0.4 seconds.
+fn run_with(keys: [Str]) -> Vector {
+  tab = start()
+  point_to(tab, 0.0, 0.0)
+  wait(1500ms)
+  tab.set_frame_rate(20)
+  wait(500ms)
+  from = dog_place(tab)
+  for key in keys { tab.key_down(key) }
+  wait(400ms)
+  for key in keys { tab.key_up(key) }
+  wait(500ms)
+  to = dog_place(tab)
+  tab.close()
+  to - from
+}
+
+test "a second key adds no speed, even on a diagonal, and opposite keys cancel out" {
+  set_time_limit(120s)
+  expect run_with(["left"]).distance_to(Vector { x: -2.6 }) < 0.005
+  expect run_with(["left", "a"]).distance_to(Vector { x: -2.6 }) < 0.005
+  expect run_with(["left", "up"]).distance_to(Vector { x: -1.84, y: -1.84 }) < 0.005
+  expect run_with(["left", "right"]) == Vector {}
+}
+
+test "with Ctrl held, no key runs, pauses or barks" {
+  tab = start()
+  wait(1s)
+  from = dog_place(tab)
+  tab.key_down("ctrl")
+  for key in ["a", "p", "space"] {
+    tab.key_down(key)
+    wait(500ms)
+    tab.key_up(key)
+    expect dog_place(tab) == from and not tab.is_visible("Stay.")
+  }
+
+  tab.key_up("ctrl")
+  expect not tips_soon(tab)
+  tab.press("space")
+  expect tips_soon(tab)
+}
+
+test "a right click leads the dog, and doesn't bark" {
+  tab = start()
+  wait(1s)
+  tab.right_click(css("#stage"))
+  expect not tips_soon(tab)
+  expect dog_place(tab).distance_to(Vector { y: -3.0 }) < 0.2
+}
+
+test "Space sits a dog whose arrow is still held, and only a fresh arrow gets it up" {
+  set_time_limit(4m)
+  tab = start()
+  expect tip_toward(tab, 12.0, 10s)
+  point_to(tab, 1.5, 4.35)
+  wait(1500ms)
+  tab.key_down("down")
+  wait(250ms)
+  tab.press("space")
+  wait(250ms)
+  expect text_of(tab, ".bark") == "Snap!"
+  tab.key_repeat("down")
+  wait(250ms)
+  expect text_of(tab, ".bark") == "Snap!"
+  tab.key_up("down")
+  wait(250ms)
+  expect text_of(tab, ".bark") == "Snap!"
+  tab.key_down("up")
+  wait(250ms)
+  expect text_of(tab, ".bark") == "Sit!"
+}
+
+test "resizing the window during a pause changes no figure, and the pointer still lines up" {
+  tab = start()
+  wait(2s)
+  tab.press("p")
+  before = text_of(tab, "#progress, dd")
+  for (width, height) in [(375, 553), (1280, 800)] {
+    tab.resize(width, height)
+    wait(1s)
+    expect text_of(tab, "#progress, dd") == before
+  }
+
+  tab.click("Carry on")
+  point_to(tab, -3.0, 0.0)
+  wait(2s)
+  expect gauge(tab, "dog", "cx").is_near(-3.0, 0.05)
+}

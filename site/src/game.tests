@@ -301,3 +301,15 @@ test "a photograph's main button takes the focus without moving a card that's be
   expect tab.is_visible("Pray silence")
   expect_card_to_stay_scrolled(tab, -1000.0)
 }
+
+test "at one frame a second, the game slows down and doesn't leap ahead" {
+  set_time_limit(120s)
+  for (frames, seconds, liters) in [(1, 68, 51), (4, 62, 85), (20, 62, 85)] {
+    tab = open_tab("/")
+    tab.set_frame_rate(frames)
+    tab.click("Slip the leash")
+    wait(8s)
+    expect text_of(tab, "#progress, #pooled") == "Speech 1 of 5 · {seconds} s left | {liters} L"
+    tab.close()
+  }
+}

@@ -85,7 +85,7 @@ fn low_side(tab: BrowserTab) -> Vector {
   Vector { x: gauge(tab, "weight", "cx"), y: gauge(tab, "weight", "cy") }
 }
 
-fn bark_from(tab: BrowserTab, framing: camera.Camera, side: Vector) {
+pub fn bark_from(tab: BrowserTab, framing: camera.Camera, side: Vector) {
   pixel = camera.Camera { ..framing, slope: low_side(tab) / 60.0 }.at(side.unit() * 0.5)
   tab.point_at(css("#stage"), pixel.x, pixel.y)
   wait(250ms)

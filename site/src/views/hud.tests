@@ -1,7 +1,9 @@
-import test_tabs { BrowserTab, css, wait }
-import ../helpers { click_here, gauge, hold_and_tip, number_in, point_to, start, text_of }
+import test_tabs { BrowserTab, becomes_true, css, wait }
+import ../helpers {
+  bark_from, click_here, gauge, hold, hold_and_tip, number_in, point_to, start, text_of,
+}
 import ../paint/camera { Camera }
-import ../rules/vector { Vector }
+import ../rules/vector { Vector, bearing }
 import ../rules/venue
 
 with test_tabs
@@ -108,6 +110,34 @@ test "the awning's figure turns green, and names the rosette that it and the soa
   )
 
   expect text_of(tab, "#prospect") == "gold"
+}
+
+// The caption, the big button and the gauge have to say this for as long as water is in the air.
+fn expect_until_the_pose(tab: BrowserTab, caption: Str) {
+  var frames = 0
+  while text_of(tab, ".bark") == "Bark!" {
+    expect text_of(tab, "figcaption, #caption") == "Pouring! | {caption}"
+    frames += 1
+    wait(250ms)
+  }
+
+  expect frames > 0 and text_of(tab, "#caption q") == "Photograph in 5…"
+}
+
+test "a speaker who has been stopped splutters until the pose" {
+  set_time_limit(4m)
+  tab = start()
+  bark_from(tab, hold(tab, -70.0, 330), -bearing(-70.0))
+  expect becomes_true(10s, () => number_in(tab, "#soaking") >= 200)
+  expect_until_the_pose(tab, "And another thi—blblblblbl")
+}
+
+test "a couple who have been hit cry out until the pose" {
+  set_time_limit(4m)
+  tab = start()
+  bark_from(tab, hold(tab, 0.0, 100), -bearing(0.0))
+  expect becomes_true(10s, () => text_of(tab, "#caption") == "NOT THE DRESS!")
+  expect_until_the_pose(tab, "NOT THE DRESS!")
 }
 
 fn is_sound_on(tab: BrowserTab) -> Bool { tab.attribute("Sound", "aria-pressed") == "true" }

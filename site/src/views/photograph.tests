@@ -227,3 +227,14 @@ test "a snap during a pour waits for the water, even through a pause, and keeps 
   expect tab.name_of(css(".polaroid")) == "A good dog, unfortunately."
   expect number_in(tab, "#tally div:first-child dd") > 0
 }
+
+test "a dog that stands in the gold circle and never sits looks shifty, and keeps its rosette" {
+  set_time_limit(4m)
+  tab = start()
+  hold_and_tip(tab, -70.0, 210)
+  point_to(tab, 1.5, 4.35)
+  wait_for_photograph(tab)
+  expect tab.name_of(css(".polaroid"))
+    == "Why won’t that dog sit? What does it know? It wears a bronze rosette."
+  expect rosette_on(tab, ".polaroid") == "bronze"
+}
