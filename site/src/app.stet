@@ -1,5 +1,5 @@
-import ./controls
 import ./game
+import ./keys
 import ./rules/album { Album }
 import ./sound
 import ./views/cards
@@ -14,12 +14,7 @@ claim never uses Storage.set except [game.take_photograph, sound.toggle]
 claim never uses Album.offer except [game.take_photograph]
 
 view Page() {
-  <main
-    class="dark"
-    on.keydown={controls.press_key(event)}
-    on.keyup={controls.release_key(event.code)}
-    on.pointerdown={controls.note_pointer(event)}
-  >
+  <main class="dark" on.keydown={keys.press(event)} on.keyup={keys.release(event.code)}>
     <Stage/>
     if game.screen is :playing | :paused { <Hud/> }
     match game.screen {

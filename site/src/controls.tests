@@ -3,6 +3,7 @@ import ./helpers {
   click_here, expect_countdown_to_run_out, expect_pictures_to_survive_stray_presses, gauge,
   hold_and_tip, pixel_of, point_to, start, text_of, tip_toward,
 }
+import ./rules/vector { Vector }
 
 with test_tabs
 

@@ -1,8 +1,8 @@
 // The cards that come before a speech, interrupt it, and end the evening.
 import icons { Icon }
 import widgets/dialog
-import ../controls
 import ../game
+import ../keys
 import ../paint/ribbon
 import ../rules/speeches { Speech }
 import ./card { Card }
@@ -33,7 +33,7 @@ pub view Paused() {
     class="paused"
     aria-label="Paused"
     on.close={game.play()}
-    on.keydown={controls.press_key_while_paused(event)}
+    on.keydown={keys.press_while_paused(event)}
   >
     <h2>"Stay."</h2>
     <Controls/>

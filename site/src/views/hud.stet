@@ -1,8 +1,8 @@
 // The figures, the speech and the buttons round the edge of the window.
 import icons { Icon }
-import ../controls
 import ../game
 import ../paint/ribbon
+import ../pointer
 import ../rules/verdict { liters }
 import ../sound
 import ./gauge { Gauge }
@@ -44,12 +44,11 @@ pub view Hud() {
         <Icon name={if sound.is_on { icons.volume_2 } else { icons.volume_x }}/>
       </IconButton>
       <IconButton aria-label="Pause" on.press={game.pause()}><Icon name={icons.pause}/></IconButton>
-      // A second finger never makes a click, so only the keyboard's clicks are used.
       <button
         class="bark"
         class.sit={not @is_speaking}
-        on.pointerdown={controls.click_or_tap(event)}
-        on.click={if event.click_count == 0 { game.press() }}
+        on.pointerdown={pointer.down_on_big_button(event)}
+        on.click={pointer.click_big_button(event)}
       >
         if @is_speaking { "Bark!" } else if game.round.can_snap() { "Snap!" } else { "Sit!" }
       </button>
@@ -57,13 +56,12 @@ pub view Hud() {
   </footer>
 }
 
-// Works even while another finger is on the deck. Unlike the big button, it waits for the finger to
-// lift, or that would click whatever the press had brought up.
+// Works even while another finger is on the deck.
 view IconButton(children: view(), on.press, ...button) {
   <button
     class="icon"
-    on.pointerup={if controls.is_multi_touch_tap(event) { on.press() }}
-    on.click={if event.click_count == 0 or not controls.is_multi_touch { on.press() }}
+    on.pointerup={if pointer.does_lift_count(event) { on.press() }}
+    on.click={if pointer.does_click_count(event) { on.press() }}
     ...
   >
     children()

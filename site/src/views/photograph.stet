@@ -1,7 +1,7 @@
 // The photograph that ends a speech, and the account of where the water went.
 import browser
-import ../controls
 import ../game
+import ../keys
 import ../paint/brush { Brush, new_picture }
 import ../paint/polaroid
 import ../rules/round { Round }
@@ -66,9 +66,7 @@ pub view PatientButton(children: view(), on.ready, ...button) {
     await on.ready()
   }
 
-  <button disabled={not @is_ready} on.keydown={controls.ignore_repeat(event)} ...>
-    children()
-  </button>
+  <button disabled={not @is_ready} on.keydown={keys.ignore_repeat(event)} ...>children()</button>
 }
 
 pub view Polaroid(round: Round) {

@@ -1,10 +1,10 @@
 // The canvas that fills the window.
 import browser
-import ../controls
 import ../game
 import ../paint/brush { Brush }
 import ../paint/camera
 import ../paint/scene
+import ../pointer
 import ../rules/vector { Vector }
 
 // A graphics reset wipes the canvas and its scenery, and undoes the pen's scale.
@@ -15,8 +15,8 @@ pub view Stage() {
     id="stage"
     role="img"
     aria-label="A wedding on a pontoon, under an awning full of rain"
-    on.pointermove={controls.move_pointer(event)}
-    on.pointerdown={controls.press_pointer(event)}
+    on.pointermove={pointer.move_over_deck(event)}
+    on.pointerdown={pointer.down_on_deck(event)}
     on.mount={await animate(element)}
   ></canvas>
 }
