@@ -7,10 +7,6 @@ pub const grams = 8000
 const speed = 6.5
 const reach = deck_radius - 0.35
 
-// A hand on a mouse is never quite still, so a dog that's been told to sit ignores a small tug
-// unless it's a firm one.
-const stubbornness = 1.0
-
 pub data Dog {
   position: Vector,
   goal: Vector,
@@ -23,10 +19,11 @@ pub fn Dog.new(position: Vector) -> Dog { Dog { position, goal: position } }
 pub fn Dog.is_running(self) -> Bool { @position != @goal }
 pub fn Dog.is_sitting(self) -> Bool { @is_told_to_sit and not @is_running() }
 
-pub fn Dog.lead_to(edit self, place: Vector, is_firm: Bool = false) {
-  goal = place.at_most(reach)
-  if @is_told_to_sit and not is_firm and goal.distance_to(@goal) < stubbornness { return }
-  @goal = goal
+// The nearest that the dog can get to `place`, without leaving the deck.
+pub fn within_reach(place: Vector) -> Vector { place.at_most(reach) }
+
+pub fn Dog.run_to(edit self, place: Vector) {
+  @goal = within_reach(place)
   @is_told_to_sit = false
 }
 

@@ -25,6 +25,10 @@ const bark_rest_ticks = ticks_per_second
 const pose_ticks = 5 * ticks_per_second
 pub const mark_radius: F64 = 0.9
 
+// No hand is quite still, on a mouse or on a screen, so it takes a tug of this many meters to get a
+// sitting dog up, unless the lead is firm.
+const stubbornness = 1.0
+
 // A bark that's aimed within this of the couple is likely to wet them.
 const danger_degrees = 21.0
 
@@ -34,8 +38,8 @@ const drops_per_tick = 4
 pub type Phase = speaking | posing(since: Int) | photographed
 pub type Aim = at_couple | at_speaker | elsewhere
 
-// What leads the dog: a pointer that's only passing over the deck, a finger that's dragged across
-// it, or a firm call by a click, a tap or an arrow.
+// How the dog is led: by a pointer that's only passing over the deck, by a finger that's dragged
+// across it, or firmly, by a click, a tap or an arrow.
 pub type Lead = passing | dragging | firm
 
 // There's no field for the tilt. It's worked out from these whenever it's needed, so it can't get
@@ -330,19 +334,29 @@ pub fn Round.ticks_since_bark(self) -> Int? { @barked_at.map(then => @ticks - th
 
 // A dog that has called for the photograph holds its pose until the last drop has landed.
 pub fn Round.lead_dog(edit self, place: Vector, lead: Lead = :passing) {
-  // It takes a deliberate call to get the dog out of the gold circle.
+  // Only a firm lead, or a drag outside the gold circle, gets the dog out of its seat there.
   spec is_inside = place.distance_to(old @mark()) <= 0.9
-  spec is_deliberate = lead == :firm or (lead == :dragging and not is_inside)
-  claim if is_seated(old @dog, @mark()) and not is_deliberate { identical(@dog, old @dog) }
+  spec can_unseat = lead == :firm or (lead == :dragging and not is_inside)
+  claim if is_seated(old @dog, @mark()) and not can_unseat { identical(@dog, old @dog) }
 
-  // A firm one always gets it up.
+  // A firm lead always gets it up.
   claim if lead == :firm and @phase != :photographed and not @has_called_for_photograph {
     not @dog.is_told_to_sit
   }
 
   if @phase == :photographed or @has_called_for_photograph { return }
-  if @has_seat() and (lead == :passing or (lead == :dragging and @is_on_mark(place))) { return }
-  @dog.lead_to(place, is_firm: lead == :firm)
+  if not @stays_sitting(place, lead) { @dog.run_to(place) }
+}
+
+// Whether the dog has been told to sit, and takes no notice of this lead.
+fn Round.stays_sitting(self, place: Vector, lead: Lead) -> Bool {
+  if not @dog.is_told_to_sit { return false }
+  is_small_tug = dog.within_reach(place).distance_to(@dog.goal) < stubbornness
+  match lead {
+    :passing => is_small_tug or @has_seat()
+    :dragging => is_small_tug or (@has_seat() and @is_on_mark(place))
+    :firm => false
+  }
 }
 
 // Returns false if this is no time for barking, or the dog is still out of breath.

@@ -627,3 +627,43 @@ test "a dog keeps its seat in the gold circle, on the way or there, but follows 
     }
   }
 }
+
+// The pose has just begun, and the dog has been told to sit at `place`. The father's gold circle is
+// on the left, so a seat on the right is held by stubbornness alone.
+fn told_to_sit_at(place: Vector) -> Round {
+  var game = soaked(:father, 210_000)
+  game.lead_dog(place)
+  game.sit_or_snap()
+  game
+}
+
+test "a dog that's told to sit gets there first, and stays until it's really led away" {
+  var game = told_to_sit_at(Vector { x: 2.0 })
+  expect not game.dog.is_sitting()
+  bot.wait(edit game, 2)
+  game.lead_dog(Vector { x: 2.3 })
+  expect game.dog.is_sitting()
+  game.lead_dog(Vector {})
+  bot.wait(edit game, 2)
+  expect not game.dog.is_sitting()
+}
+
+test "a dog that was sat down by a click beyond the edge stays for a twitch of the mouse" {
+  var game = told_to_sit_at(Vector { x: 2.0, y: 5.9 })
+  bot.wait(edit game, 2)
+  game.lead_dog(Vector { x: 2.02, y: 5.9 })
+  expect game.dog.is_sitting() and not game.has_seat()
+}
+
+test "wherever the dog was told to sit, a small tug moves it only if it's firm" (
+  x: i8,
+  y: i8,
+  tug: (i8, i8),
+  lead: Lead,
+) {
+  pointer = Vector { x: F64(x), y: F64(y) } / 12.0
+  var game = told_to_sit_at(pointer)
+  bot.wait(edit game, 2)
+  game.lead_dog(pointer + Vector { x: F64(tug.0), y: F64(tug.1) } / 200.0, lead: lead)
+  expect game.dog.is_sitting() == (lead != :firm)
+}
