@@ -14,7 +14,7 @@ claim never uses Storage.set except [game.take_photograph, sound.toggle]
 claim never uses Album.offer except [game.take_photograph]
 
 view Page() {
-  <main class="dark" on.keydown={keys.press(event)} on.keyup={keys.release(event.code)}>
+  <main class="dark" on.keydown={keys.down(event)} on.keyup={keys.up(event.code)}>
     <Stage/>
     if game.screen is :playing | :paused { <Hud/> }
     match game.screen {

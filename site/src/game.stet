@@ -81,7 +81,7 @@ fn take_photograph() {
 
 pub fn lead_dog(place: Vector, lead: Lead) { @round.lead_dog(place, lead: lead) }
 
-// The one button barks during the speech, then sits, and then calls for the photograph.
+// The one button barks during the speech, then sits, and then snaps.
 pub fn press() {
   if @screen != :playing { return }
   if @round.bark() { sound.bark() }

@@ -42,7 +42,7 @@ pub fn gauge(tab: BrowserTab, part: Str, attribute: Str) -> F64 {
 }
 
 // Lets the awning fill, barks from straight across the floor from this many degrees, and returns
-// whether that brought the photographer.
+// whether that brought on the pose.
 pub fn tip_toward(tab: BrowserTab, degrees: F64, after: Duration) -> Bool {
   wait(after)
   point_to(tab, -3.0 * degrees.to_radians().sin(), -3.0 * degrees.to_radians().cos())
@@ -52,7 +52,7 @@ pub fn tip_toward(tab: BrowserTab, degrees: F64, after: Duration) -> Bool {
 }
 
 // Holds the pool until it has this many liters, and then tips it toward `degrees`, which has to
-// bring the photographer.
+// bring on the pose.
 pub fn hold_and_tip(tab: BrowserTab, degrees: F64, liters: Int) {
   small = hold(tab, degrees, liters)
   bark_from(tab, small, -bearing(degrees))

@@ -27,7 +27,7 @@ fn direction_of(code: Str) -> Vector? {
 
 fn is_for_browser(event: KeyEvent) -> Bool { event.ctrl or event.meta or event.alt }
 
-pub fn press(event: KeyEvent) {
+pub fn down(event: KeyEvent) {
   if game.screen != :playing or is_for_browser(event) { return }
   if direction_of(event.code) is not none {
     event.prevent_default()
@@ -38,7 +38,7 @@ pub fn press(event: KeyEvent) {
 }
 
 // Keys don't leave a dialog, so the pause card has to pass its own on.
-pub fn press_while_paused(event: KeyEvent) {
+pub fn down_while_paused(event: KeyEvent) {
   ignore_repeat(event)
   if event.key is "p" | "P" and not event.repeat and not is_for_browser(event) { game.play() }
 }
@@ -59,14 +59,14 @@ fn obey(order: Order) {
   }
 }
 
-pub fn release(code: Str) {
+pub fn up(code: Str) {
   if not @held_keys.has(code) { return }
   @held_keys.swap_remove(code)
   follow_keys()
 }
 
 fn release_all() {
-  for code in copy @held_keys { release(code) }
+  for code in copy @held_keys { up(code) }
 }
 
 // With no keys held, this stops the dog where it is.

@@ -53,7 +53,7 @@ pub type Round {
   pub readonly soaking: Soaking = Soaking {},
   pub readonly traces: Traces = Traces {},
   pub readonly phase: Phase = :speaking,
-  pub readonly has_called_for_photograph: Bool = false,
+  pub readonly has_snapped: Bool = false,
   pub readonly ticks: Size = 0,
   barked_at: Int? = none,
   rng: random.Rng,
@@ -88,25 +88,22 @@ pub type Round {
       identical(@water, old @water) and identical(@pool, old @pool) and @soaking == old @soaking
     }
   }
-  // Nothing cuts a speech short, and the dog has five seconds to pose unless it calls for the
-  // photograph.
+  // Nothing cuts a speech short, and the dog has five seconds to pose unless it snaps.
   claim every method {
     if @phase != old @phase {
       match old @phase {
         :speaking => @phase == :posing(@ticks)
           and (@outcome() != :unstopped or @ticks >= 70 * ticks_per_second)
-        :posing(since) => @phase == :photographed
-          and (@ticks >= since + 5 * ticks_per_second or @has_called_for_photograph)
+        :posing(since) =>
+          @phase == :photographed and (@ticks >= since + 5 * ticks_per_second or @has_snapped)
         :photographed => false
       }
     }
   }
-  // Only a press calls for the photograph, and nothing takes that back.
-  claim every method except [sit_or_snap] {
-    @has_called_for_photograph == old @has_called_for_photograph
-  }
-  // Calling for it never costs the dog its halo.
-  claim if @has_called_for_photograph { @phase != :speaking and @pose() == :innocent }
+  // Only a press snaps, and nothing takes that back.
+  claim every method except [sit_or_snap] { @has_snapped == old @has_snapped }
+  // A snap never costs the dog its halo.
+  claim if @has_snapped { @phase != :speaking and @pose() == :innocent }
   // A dog that's been told to sit in the gold circle keeps that seat until it's led away.
   claim every method except [lead_dog] {
     if is_seated(old @dog, @mark()) { @dog.is_told_to_sit and identical(@dog.goal, old @dog.goal) }
@@ -259,7 +256,7 @@ pub fn Round.cue(self) -> Cue? {
 }
 
 pub fn Round.seconds_left(self) -> Int {
-  if @has_called_for_photograph { return 0 }
+  if @has_snapped { return 0 }
   end = match @phase {
     :speaking => speech_ticks
     :posing(since) => since + pose_ticks
@@ -269,7 +266,7 @@ pub fn Round.seconds_left(self) -> Int {
   max(end - @ticks, 0).ceil_div(ticks_per_second)
 }
 
-// Where the photographer wants the dog, which is beside the couple and well away from the evidence.
+// The middle of the gold circle, which is beside the couple and well away from the evidence.
 pub fn Round.mark(self) -> Vector {
   bearing(if @speech.degrees < 0 { 19.0 } else { -19.0 }) * 4.6
 }
@@ -289,7 +286,7 @@ pub fn Round.pose(self) -> Pose {
   if @dog.is_sitting() { :innocent } else { :shifty }
 }
 
-// Whether a press now would call for the photograph.
+// Whether a press now would snap, which takes the photograph without the rest of the countdown.
 pub fn Round.can_snap(self) -> Bool { @phase is :posing(_) and @pose() == :innocent }
 
 pub fn Round.verdict(self) -> Verdict {
@@ -332,7 +329,7 @@ pub fn Round.aim(self) -> Aim {
 
 pub fn Round.ticks_since_bark(self) -> Int? { @barked_at.map(then => @ticks - then) }
 
-// A dog that has called for the photograph holds its pose until the last drop has landed.
+// A dog that has snapped holds its pose until the last drop has landed.
 pub fn Round.lead_dog(edit self, place: Vector, lead: Lead = :passing) {
   // Only a firm lead, or a drag outside the gold circle, gets the dog out of its seat there.
   spec is_inside = place.distance_to(old @mark()) <= 0.9
@@ -340,11 +337,11 @@ pub fn Round.lead_dog(edit self, place: Vector, lead: Lead = :passing) {
   claim if is_seated(old @dog, @mark()) and not can_unseat { identical(@dog, old @dog) }
 
   // A firm lead always gets it up.
-  claim if lead == :firm and @phase != :photographed and not @has_called_for_photograph {
+  claim if lead == :firm and @phase != :photographed and not @has_snapped {
     not @dog.is_told_to_sit
   }
 
-  if @phase == :photographed or @has_called_for_photograph { return }
+  if @phase == :photographed or @has_snapped { return }
   if not @stays_sitting(place, lead) { @dog.run_to(place) }
 }
 
@@ -368,22 +365,22 @@ pub fn Round.bark(edit self) -> Bool {
   true
 }
 
-// One press tells the dog to sit, and it takes another to call for the photograph.
+// One press tells the dog to sit, and it takes another to snap.
 pub fn Round.sit_or_snap(edit self) {
   // This is spelled out, so that a slip in `can_snap` or `pose` can't change both.
   spec was = old self
-  spec is_call = was.phase is :posing(_)
+  spec is_snap = was.phase is :posing(_)
     and was.dog.is_told_to_sit
     and was.dog.position == was.dog.goal
     and was.dog.position.distance_to(was.mark()) <= 0.9
-  claim @has_called_for_photograph == (was.has_called_for_photograph or is_call)
-  claim if is_call and was.water.falling.is_empty() { @phase == :photographed }
+  claim @has_snapped == (was.has_snapped or is_snap)
+  claim if is_snap and was.water.falling.is_empty() { @phase == :photographed }
 
   // Being quick neither earns nor loses anything.
   claim identical(@water, was.water) and @soaking == was.soaking
 
   if @can_snap() {
-    @has_called_for_photograph = true
+    @has_snapped = true
     @phase = @next_phase()
   } else if @phase is :posing(_) {
     @dog.is_told_to_sit = true
@@ -415,8 +412,8 @@ pub fn Round.tick(edit self) {
     == was.soaking.toweled + (if is_raining { min(200, was.soaking.now) } else { 0 })
   claim @soaking.highest == max(was.soaking.highest, @soaking.now)
 
-  // A photograph that's been called for waits only for the water in the air.
-  claim if was.has_called_for_photograph and @water.falling.is_empty() { @phase == :photographed }
+  // After a snap, the photograph waits only for the water in the air.
+  claim if was.has_snapped and @water.falling.is_empty() { @phase == :photographed }
 
   if @phase == :photographed { return }
   @ticks += 1
@@ -481,7 +478,7 @@ fn Round.next_phase(self) -> Phase {
   if not @water.falling.is_empty() { return @phase }
   match @phase {
     :speaking if not @is_talking() => :posing(@ticks)
-    :posing(since) if @has_called_for_photograph or @ticks >= since + pose_ticks => :photographed
+    :posing(since) if @has_snapped or @ticks >= since + pose_ticks => :photographed
     else => @phase
   }
 }

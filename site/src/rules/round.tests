@@ -1,7 +1,7 @@
 import ./bot
 import ./water { Place }
 
-// The best man has been soaked, and the photographer has just called for everyone.
+// The best man has been soaked, and the pose has just begun.
 fn just_silenced() -> Round {
   var game = Round(:best_man, 1)
   bot.herd(edit game, 34)
@@ -340,7 +340,7 @@ fn barked_at_the_toast(target: Vector) -> Round {
   game
 }
 
-test "water that's spilled after the photographer calls can still win a speech, or wet the couple" {
+test "water that's spilled during the pose can still win a speech, or wet the couple" {
   for (degrees, ending) in [(-70.0, Outcome.silenced), (12.0, Outcome.couple_wet)] {
     var game = barked_at_the_toast(bearing(degrees) * 4.45)
     expect game.phase is :posing(_) and game.water.pooled == game.water.rained
@@ -494,7 +494,7 @@ test prospect_of {
   30_000, 290_000 => :gold
 }
 
-// The photographer has just called, with 340 liters on the best man and 15 of them toweled off.
+// The pose has just begun, with 340 liters on the best man and 15 of them toweled off.
 fn just_poured() -> Round {
   var game = soaked(:best_man, 15_000)
   bot.herd(edit game, 2)
@@ -543,7 +543,7 @@ test "a dog that's sitting outside the gold circle has its five seconds, however
   }
 }
 
-test "no press on the way calls for the photograph, even inside the circle" {
+test "no press on the way snaps, even inside the circle" {
   var game = just_poured()
   since = game.ticks
   game.lead_dog(game.mark())

@@ -33,7 +33,7 @@ pub view Paused() {
     class="paused"
     aria-label="Paused"
     on.close={game.play()}
-    on.keydown={keys.press_while_paused(event)}
+    on.keydown={keys.down_while_paused(event)}
   >
     <h2>"Stay."</h2>
     <Controls/>

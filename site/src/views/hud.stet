@@ -75,7 +75,7 @@ view Caption() {
     if game.round.phase != :speaking {
       <q>"Photograph in {game.round.seconds_left()}…"</q>
       <small>
-        if game.round.has_called_for_photograph {
+        if game.round.has_snapped {
           "Good dog. Stay."
         } else if game.round.can_snap() {
           "Good dog. Press again for the photograph."
