@@ -1,6 +1,6 @@
 import test_tabs { BrowserTab, TestColor, css, open_tab, wait }
-import ./helpers { gauge, number_in, point_to, start, text_of }
-import ./paint/camera { Camera }
+import ./helpers { number_in, point_to, start, text_of, tilted }
+import ./paint/camera
 import ./rules/vector { Vector, bearing }
 
 with test_tabs
@@ -197,7 +197,7 @@ test "near the couple, the line is red and ends in a cross, and just beyond that
     way = bearing(degrees)
     point_to(tab, way.x * -4.5, way.y * -4.5)
     wait(1s)
-    seen = camera_of(tab)
+    seen = tilted(tab, camera.fitting(Vector { x: 1280.0, y: 800.0 }))
     dots = List.filled_by(12, i => way * (3.85 + 0.05 * F64(i)))
     expect dots.any(place => is_red(tab, seen.at(place))) == is_warned
 
@@ -207,12 +207,6 @@ test "near the couple, the line is red and ends in a cross, and just beyond that
       expect is_red(tab, seen.at(place)) == (is_warned and eighth % 2 == 1)
     }
   }
-}
-
-// The page's camera, with the tilt that the gauge shows. A bark's tilt is too steep for that.
-fn camera_of(tab: BrowserTab) -> Camera {
-  slope = Vector { x: gauge(tab, "weight", "cx"), y: gauge(tab, "weight", "cy") } / 60.0
-  Camera { ..camera.fitting(Vector { x: 1280.0, y: 800.0 }), slope }
 }
 
 fn is_red(tab: BrowserTab, pixel: Vector) -> Bool {

@@ -1,7 +1,8 @@
 import test_tabs { BrowserTab, css, open_tab, wait }
 import ./helpers {
-  click_here, expect_countdown_to_run_out, expect_pictures_to_survive_stray_presses, gauge,
-  hold_and_tip, pixel_of, point_to, start, text_of, tip_toward,
+  big_button, circle, click_here, dog_place, expect_countdown_to_run_out,
+  expect_pictures_to_survive_stray_presses, figures, is_photographed, low_side, picture_name,
+  pixel_of, point_to, point_to_circle, soak, start, text_of, tips_soon, wet_the_couple,
 }
 import ./rules/vector { Vector }
 
@@ -11,18 +12,18 @@ test "the dog runs to the pointer" {
   tab = start()
   point_to(tab, -3.0, -2.0)
   wait(2s)
-  expect gauge(tab, "dog", "cx").is_near(-3.0, 0.05) and gauge(tab, "dog", "cy").is_near(-2.0, 0.15)
+  expect dog_place(tab).x.is_near(-3.0, 0.05) and dog_place(tab).y.is_near(-2.0, 0.15)
 }
 
 test "the dog runs while a key is held, and stops when it's let go" {
   tab = start()
-  from = gauge(tab, "dog", "cx")
+  from = dog_place(tab).x
   tab.key_down("left")
   wait(1s)
   tab.key_up("left")
-  stopped_at = gauge(tab, "dog", "cx")
+  stopped_at = dog_place(tab).x
   wait(1s)
-  expect stopped_at < from - 2.0 and gauge(tab, "dog", "cx") == stopped_at
+  expect stopped_at < from - 2.0 and dog_place(tab).x == stopped_at
 }
 
 test "each arrow and each of WASD runs its own way" {
@@ -33,11 +34,11 @@ test "each arrow and each of WASD runs its own way" {
     ("left", -1.0, 0.0), ("right", 1.0, 0.0), ("up", 0.0, -1.0), ("down", 0.0, 1.0),
     ("a", -1.0, 0.0), ("d", 1.0, 0.0), ("w", 0.0, -1.0), ("s", 0.0, 1.0),
   ] {
-    from = Vector { x: gauge(tab, "dog", "cx"), y: gauge(tab, "dog", "cy") }
+    from = dog_place(tab)
     tab.key_down(key)
     wait(500ms)
     tab.key_up(key)
-    to = Vector { x: gauge(tab, "dog", "cx"), y: gauge(tab, "dog", "cy") }
+    to = dog_place(tab)
     expect (to - from).unit().distance_to(Vector { x: right, y: front }) < 0.01
   }
 }
@@ -49,10 +50,10 @@ test "a key that's let go during a pause doesn't stay held" {
   tab.press("p")
   wait(500ms)
   tab.key_up("a")
-  stopped_at = gauge(tab, "dog", "cx")
+  stopped_at = dog_place(tab).x
   tab.click("Carry on")
   wait(1s)
-  expect gauge(tab, "dog", "cx") == stopped_at
+  expect dog_place(tab).x == stopped_at
 }
 
 test "a finger leads the dog without barking, and the button barks" {
@@ -60,10 +61,10 @@ test "a finger leads the dog without barking, and the button barks" {
   tab.finger_down(css("#stage"), 1020.0, 502.0)
   tab.finger_up()
   wait(3s)
-  expect gauge(tab, "dog", "cx") > 4.5 and gauge(tab, "weight", "cx") > -1.5
+  expect dog_place(tab).x > 4.5 and low_side(tab).x > -1.5
   tab.tap("Bark!")
   wait(3s)
-  expect gauge(tab, "weight", "cx") < -3.5
+  expect low_side(tab).x < -3.5
 }
 
 test "one thumb can bark while the other is still leading the dog" {
@@ -73,14 +74,14 @@ test "one thumb can bark while the other is still leading the dog" {
   tab.finger_down("Bark!", 45.0, 45.0, finger: 2)
   tab.finger_up(finger: 2)
   wait(3s)
-  expect gauge(tab, "weight", "cx") < -3.5
+  expect low_side(tab).x < -3.5
 }
 
 test "the bark button works from the keyboard" {
   tab = start()
   tab.press_in("Bark!", "enter")
   wait(3s)
-  expect gauge(tab, "weight", "cx") < -3.0
+  expect low_side(tab).x < -3.0
 }
 
 test "the key that pauses also carries on" {
@@ -98,13 +99,7 @@ test "a double click on Carry on doesn't bark" {
   tab.press("p")
   tab.double_click("Carry on")
   wait(3s)
-  expect gauge(tab, "weight", "cx") > -1.5
-}
-
-// Only a bark gets the deck this steep, whichever way it was aimed.
-fn tips_soon(tab: BrowserTab) -> Bool {
-  wait(3s)
-  Vector { x: gauge(tab, "weight", "cx"), y: gauge(tab, "weight", "cy") }.length() > 3.0
+  expect low_side(tab).x > -1.5
 }
 
 test "however a card is double-clicked away, the dog barks only at the click after that" {
@@ -173,60 +168,54 @@ test "only a fresh press of a plain key pauses or carries on" {
   }
 }
 
-fn dog_place(tab: BrowserTab) -> Vector {
-  Vector { x: gauge(tab, "dog", "cx"), y: gauge(tab, "dog", "cy") }
-}
-
-fn is_photographed(tab: BrowserTab) -> Bool { tab.count(css(".polaroid")) == 1 }
-
-// Wets the couple, which is the quickest way to a pose, and stands in the gold circle.
-fn stand_on_mark() -> BrowserTab {
+// Wets the couple, and stands the dog in the middle of the gold circle.
+fn stand_in_circle() -> BrowserTab {
   tab = start()
-  expect tip_toward(tab, 12.0, 10s)
-  point_to(tab, 1.5, 4.35)
+  wet_the_couple(tab)
+  point_to_circle(tab)
   wait(1500ms)
-  expect text_of(tab, ".bark") == "Sit!"
+  expect big_button(tab) == "Sit!"
   tab
 }
 
 test "a click in the gold circle snaps only once the dog has got there and sat" {
   set_time_limit(4m)
   tab = start()
-  hold_and_tip(tab, -70.0, 210)
+  soak(tab, :best_man)
   point_to(tab, -3.0, -2.0)
   wait(750ms)
-  point_to(tab, 1.5, 4.35)
+  point_to_circle(tab)
   for _ in 0..2 {
     click_here(tab)
     wait(250ms)
-    expect text_of(tab, ".bark") == "Sit!"
+    expect big_button(tab) == "Sit!"
   }
 
   wait(1s)
-  expect text_of(tab, ".bark") == "Snap!"
+  expect big_button(tab) == "Snap!"
 
   // A click two meters away leads the dog there, and one in the circle brings it back.
-  for (y, label) in [(2.35, "Sit!"), (4.35, "Snap!")] {
-    point_to(tab, 1.5, y)
+  for (y, label) in [(circle.y - 2.0, "Sit!"), (circle.y, "Snap!")] {
+    point_to(tab, circle.x, y)
     click_here(tab)
     wait(500ms)
-    expect gauge(tab, "dog", "cy").is_near(y, 0.4) and text_of(tab, ".bark") == label
+    expect dog_place(tab).y.is_near(y, 0.4) and big_button(tab) == label
   }
 
-  point_to(tab, 1.8, 4.35)
+  point_to(tab, circle.x + 0.3, circle.y)
   click_here(tab)
-  expect tab.name_of(css(".polaroid")) == "Nobody suspects a thing. It wears a bronze rosette."
+  expect picture_name(tab) == "Nobody suspects a thing. It wears a bronze rosette."
   expect_pictures_to_survive_stray_presses(tab)
 }
 
 test "a click beyond the edge of the deck is no snap, though it leaves the dog in the circle" {
   set_time_limit(4m)
-  tab = stand_on_mark()
+  tab = stand_in_circle()
   point_to(tab, 2.0, 5.9)
   for _ in 0..3 {
     click_here(tab)
     wait(500ms)
-    expect text_of(tab, ".bark") == "Snap!"
+    expect big_button(tab) == "Snap!"
   }
 
   expect_countdown_to_run_out(tab)
@@ -234,23 +223,23 @@ test "a click beyond the edge of the deck is no snap, though it leaves the dog i
 
 test "a tap just outside the gold circle leads a sitting dog, and one just inside it snaps" {
   set_time_limit(4m)
-  tab = stand_on_mark()
-  for (x, label) in [(1.5, "Snap!"), (0.5, "Sit!"), (2.2, "Snap!"), (0.7, "")] {
-    pixel = pixel_of(tab, x, 4.35)
+  tab = stand_in_circle()
+  for (right, label) in [(0.0, "Snap!"), (-1.0, "Sit!"), (0.7, "Snap!"), (-0.8, "")] {
+    pixel = pixel_of(tab, circle.x + right, circle.y)
     tab.finger_down(css("#stage"), pixel.x, pixel.y)
     tab.finger_up()
     wait(500ms)
-    expect text_of(tab, ".bark") == label and is_photographed(tab) == (label == "")
+    expect big_button(tab) == label and is_photographed(tab) == (label == "")
   }
 }
 
 test "a right click in the gold circle is no press" {
   set_time_limit(4m)
-  tab = stand_on_mark()
+  tab = stand_in_circle()
   click_here(tab)
   wait(250ms)
-  expect text_of(tab, ".bark") == "Snap!"
-  point_to(tab, 1.5, 4.35)
+  expect big_button(tab) == "Snap!"
+  point_to_circle(tab)
   tab.right_click(css("#stage"))
   expect_countdown_to_run_out(tab)
 }
@@ -258,7 +247,7 @@ test "a right click in the gold circle is no press" {
 test "a held key only sits the dog, even on the big button, and it takes a fresh press to snap" {
   set_time_limit(4m)
   for (key, focused) in [("space", "Sound"), ("space", "Sit!"), ("enter", "Sit!")] {
-    tab = stand_on_mark()
+    tab = stand_in_circle()
     tab.focus(focused)
     tab.key_down(key)
     for _ in 0..3 {
@@ -267,7 +256,7 @@ test "a held key only sits the dog, even on the big button, and it takes a fresh
     }
 
     tab.key_up(key)
-    expect text_of(tab, ".bark") == "Snap!"
+    expect big_button(tab) == "Snap!"
     tab.press(key)
     expect is_photographed(tab)
     tab.close()
@@ -276,12 +265,12 @@ test "a held key only sits the dog, even on the big button, and it takes a fresh
 
 test "a click or a tap just after Carry on doesn't snap, even in the circle or on the button" {
   set_time_limit(4m)
-  tab = stand_on_mark()
+  tab = stand_in_circle()
   tab.press("space")
   tab.press("p")
   tab.click("Carry on")
   wait(250ms)
-  point_to(tab, 1.5, 4.35)
+  point_to_circle(tab)
   click_here(tab)
   tab.tap("Snap!")
   expect text_of(tab, "#caption small") == "Good dog. Press again for the photograph."
@@ -296,24 +285,24 @@ test "the mouse can cross the deck to Snap!, whether or not the dog has reached 
   set_time_limit(6m)
   for (head_start, label) in [(1750ms, "Snap!"), (250ms, "Sit!")] {
     tab = start()
-    hold_and_tip(tab, -70.0, 210)
-    point_to(tab, 1.5, 4.35)
+    soak(tab, :best_man)
+    point_to_circle(tab)
     click_here(tab)
     wait(head_start)
-    expect text_of(tab, ".bark") == label
+    expect big_button(tab) == label
 
-    (from, button) = (pixel_of(tab, 1.5, 4.35), tab.bounding_box(css(".bark")))
+    (from, button) = (pixel_of(tab, circle.x, circle.y), tab.bounding_box(css(".bark")))
     to = Vector { x: button.x + 45.0, y: button.y + 20.0 }
     for step in 1..=10 {
       pixel = from + (to - from) * (F64(step) / 10.0)
       tab.point_at(css("main"), pixel.x, pixel.y)
       wait(100ms)
-      if label == "Snap!" { expect text_of(tab, ".bark") == label }
+      if label == "Snap!" { expect big_button(tab) == label }
     }
 
-    expect text_of(tab, ".bark") == "Snap!"
+    expect big_button(tab) == "Snap!"
     click_here(tab)
-    expect tab.name_of(css(".polaroid")).starts_with("Nobody suspects a thing.")
+    expect picture_name(tab).starts_with("Nobody suspects a thing.")
     tab.close()
   }
 }
@@ -321,67 +310,71 @@ test "the mouse can cross the deck to Snap!, whether or not the dog has reached 
 test "the mouse can cross the gold circle, and a click there snaps" {
   set_time_limit(4m)
   tab = start()
-  hold_and_tip(tab, -70.0, 210)
-  point_to(tab, 0.9, 4.35)
+  soak(tab, :best_man)
+  point_to(tab, circle.x - 0.6, circle.y)
   click_here(tab)
   wait(1500ms)
-  point_to(tab, 2.1, 4.35)
+  point_to(tab, circle.x + 0.6, circle.y)
   wait(250ms)
   click_here(tab)
-  expect tab.name_of(css(".polaroid")).starts_with("Nobody suspects a thing.")
+  expect picture_name(tab).starts_with("Nobody suspects a thing.")
 }
 
 test "a click behind the gold circle sits the dog there, and then it follows the mouse again" {
   set_time_limit(4m)
-  tab = stand_on_mark()
+  tab = stand_in_circle()
   click_here(tab)
-  point_to(tab, 1.5, 2.35)
+  behind = circle - Vector { y: 2.0 }
+  point_to(tab, behind.x, behind.y)
   click_here(tab)
   wait(500ms)
   seat = dog_place(tab)
-  expect seat.distance_to(Vector { x: 1.5, y: 2.35 }) < 0.4 and text_of(tab, ".bark") == "Sit!"
-  point_to(tab, 1.0, 2.35)
+  expect seat.distance_to(behind) < 0.4 and big_button(tab) == "Sit!"
+  point_to(tab, behind.x - 0.5, behind.y)
   wait(250ms)
   expect dog_place(tab) == seat
-  point_to(tab, -0.5, 2.35)
+  point_to(tab, -0.5, behind.y)
   wait(500ms)
   expect dog_place(tab).x.is_near(-0.5, 0.05)
 }
 
 // Sits the dog in the middle of the gold circle, with about three seconds of the pose to go.
-fn sit_on_mark() -> BrowserTab {
-  tab = stand_on_mark()
+fn sit_in_circle() -> BrowserTab {
+  tab = stand_in_circle()
   click_here(tab)
   wait(250ms)
-  expect text_of(tab, ".bark") == "Snap!"
+  expect big_button(tab) == "Snap!"
   tab
 }
 
 test "wherever the mouse goes, and whatever its other button does, a seated dog stays" {
   set_time_limit(4m)
-  tab = sit_on_mark()
-  for x in [-6.0, -1.0, 0.7, 1.5, 2.3, 6.0] {
-    for y in [-6.0, 0.0, 3.0, 4.35, 5.5] {
+  tab = sit_in_circle()
+  for x in [-6.0, -1.0, circle.x - 0.8, circle.x, circle.x + 0.8, 6.0] {
+    for y in [-6.0, 0.0, 3.0, circle.y, 5.5] {
       point_to(tab, x, y)
-      expect text_of(tab, ".bark") == "Snap!"
+      expect big_button(tab) == "Snap!"
       tab.right_click(css("#stage"))
-      expect text_of(tab, ".bark") == "Snap!"
+      expect big_button(tab) == "Snap!"
     }
   }
 }
 
 test "a finger that sat the dog can slide about the gold circle, and then drag it away" {
   set_time_limit(4m)
-  tab = stand_on_mark()
-  (left, right, away) =
-    (pixel_of(tab, 0.9, 4.35), pixel_of(tab, 2.1, 4.35), pixel_of(tab, -1.0, 3.0))
+  tab = stand_in_circle()
+  (left, right, away) = (
+    pixel_of(tab, circle.x - 0.6, circle.y),
+    pixel_of(tab, circle.x + 0.6, circle.y),
+    pixel_of(tab, -1.0, 3.0),
+  )
   tab.finger_down(css("#stage"), left.x, left.y)
   tab.finger_move(css("#stage"), right.x, right.y)
   wait(500ms)
-  expect text_of(tab, ".bark") == "Snap!"
+  expect big_button(tab) == "Snap!"
   tab.finger_move(css("#stage"), away.x, away.y)
   wait(750ms)
-  expect text_of(tab, ".bark") == "Sit!" and dog_place(tab).x.is_near(-1.0, 0.05)
+  expect big_button(tab) == "Sit!" and dog_place(tab).x.is_near(-1.0, 0.05)
 }
 
 test "on a phone, a double tap on Carry on leaves the dog sitting, but a later tap leads it" {
@@ -389,8 +382,8 @@ test "on a phone, a double tap on Carry on leaves the dog sitting, but a later t
   for (gap, caption) in [(100ms, "Nobody suspects a thing."), (1s, "The dog declined to pose.")] {
     tab = start()
     tab.resize(1280, 800)
-    hold_and_tip(tab, -70.0, 210)
-    point_to(tab, 1.5, 4.35)
+    soak(tab, :best_man)
+    point_to_circle(tab)
     click_here(tab)
     wait(1750ms)
     tab.resize(375, 553)
@@ -404,7 +397,7 @@ test "on a phone, a double tap on Carry on leaves the dog sitting, but a later t
     tab.finger_move(css("#stage"), x + 5.0, y)
     tab.finger_up()
     expect_countdown_to_run_out(tab)
-    expect tab.name_of(css(".polaroid")).starts_with(caption)
+    expect picture_name(tab).starts_with(caption)
     tab.close()
   }
 }
@@ -412,15 +405,20 @@ test "on a phone, a double tap on Carry on leaves the dog sitting, but a later t
 test "just after a card, no click or tap unseats the dog, wherever it lands and however it slides" {
   set_time_limit(6m)
   for is_there_yet in [true, false] {
-    tab = stand_on_mark()
+    tab = stand_in_circle()
     if not is_there_yet {
       point_to(tab, -4.0, -1.0)
       wait(1s)
-      point_to(tab, 1.5, 4.35)
+      point_to_circle(tab)
     }
 
     tab.press("space")
-    for (x, y) in [(1.5, 4.35), (2.2, 4.35), (1.5, 2.35), (-4.0, 0.0)] {
+    for (x, y) in [
+      (circle.x, circle.y),
+      (circle.x + 0.7, circle.y),
+      (circle.x, circle.y - 2.0),
+      (-4.0, 0.0),
+    ] {
       for slide in [0.0, 5.0, 200.0] {
         for _ in 0..2 { tab.press("p") }
         point_to(tab, x, y)
@@ -429,12 +427,12 @@ test "just after a card, no click or tap unseats the dog, wherever it lands and 
         tab.finger_down(css("#stage"), pixel.x, pixel.y)
         tab.finger_move(css("#stage"), pixel.x, pixel.y - slide)
         tab.finger_up()
-        expect (text_of(tab, ".bark") == "Snap!") == is_there_yet and not is_photographed(tab)
+        expect (big_button(tab) == "Snap!") == is_there_yet and not is_photographed(tab)
       }
     }
 
     expect_countdown_to_run_out(tab)
-    expect tab.name_of(css(".polaroid")) == "Must have been some other dog."
+    expect picture_name(tab) == "Must have been some other dog."
     tab.close()
   }
 }
@@ -442,8 +440,8 @@ test "just after a card, no click or tap unseats the dog, wherever it lands and 
 // Each finger here is on the deck by accident, or for some earlier purpose.
 test "a finger that's left on the deck doesn't unseat the dog when it slides" {
   set_time_limit(4m)
-  tab = stand_on_mark()
-  (seat, away) = (pixel_of(tab, 1.5, 4.35), pixel_of(tab, -2.0, 2.0))
+  tab = stand_in_circle()
+  (seat, away) = (pixel_of(tab, circle.x, circle.y), pixel_of(tab, -2.0, 2.0))
 
   // One is resting while another sits the dog.
   tab.finger_down(css("#stage"), away.x, away.y)
@@ -451,7 +449,7 @@ test "a finger that's left on the deck doesn't unseat the dog when it slides" {
   wait(250ms)
   tab.finger_move(css("#stage"), away.x + 5.0, away.y)
   tab.finger_up()
-  expect text_of(tab, ".bark") == "Snap!"
+  expect big_button(tab) == "Snap!"
 
   // That other one slides away during a pause, and twitches after it.
   tab.press("p")
@@ -461,7 +459,7 @@ test "a finger that's left on the deck doesn't unseat the dog when it slides" {
   wait(750ms)
   tab.finger_move(css("#stage"), away.x + 5.0, away.y, finger: 2)
   tab.finger_up(finger: 2)
-  expect text_of(tab, ".bark") == "Snap!"
+  expect big_button(tab) == "Snap!"
 
   // A third lands at the very end of the half second after a card, and slides once that's over.
   for _ in 0..2 { tab.press("p") }
@@ -470,7 +468,7 @@ test "a finger that's left on the deck doesn't unseat the dog when it slides" {
   wait(100ms)
   tab.finger_move(css("#stage"), away.x + 5.0, away.y)
   tab.finger_up()
-  expect text_of(tab, ".bark") == "Snap!"
+  expect big_button(tab) == "Snap!"
 }
 
 test "during a speech, a finger leads the dog straight after a card" {
@@ -480,10 +478,10 @@ test "during a speech, a finger leads the dog straight after a card" {
   wait(100ms)
   tab.finger_down(css("#stage"), 640.0, 502.0)
   wait(400ms)
-  expect gauge(tab, "dog", "cx") < 3.0
+  expect dog_place(tab).x < 3.0
   tab.finger_move(css("#stage"), 558.4, 502.0)
   wait(1s)
-  expect gauge(tab, "dog", "cx").is_near(-1.0, 0.05)
+  expect dog_place(tab).x.is_near(-1.0, 0.05)
 }
 
 // How far the dog runs from the middle of the deck, while these keys are held for 0.4 seconds.
@@ -539,39 +537,36 @@ test "a right click leads the dog, and doesn't bark" {
 
 test "Space sits a dog whose arrow is still held, and only a fresh arrow gets it up" {
   set_time_limit(4m)
-  tab = start()
-  expect tip_toward(tab, 12.0, 10s)
-  point_to(tab, 1.5, 4.35)
-  wait(1500ms)
+  tab = stand_in_circle()
   tab.key_down("down")
   wait(250ms)
   tab.press("space")
   wait(250ms)
-  expect text_of(tab, ".bark") == "Snap!"
+  expect big_button(tab) == "Snap!"
   tab.key_repeat("down")
   wait(250ms)
-  expect text_of(tab, ".bark") == "Snap!"
+  expect big_button(tab) == "Snap!"
   tab.key_up("down")
   wait(250ms)
-  expect text_of(tab, ".bark") == "Snap!"
+  expect big_button(tab) == "Snap!"
   tab.key_down("up")
   wait(250ms)
-  expect text_of(tab, ".bark") == "Sit!"
+  expect big_button(tab) == "Sit!"
 }
 
 test "resizing the window during a pause changes no figure, and the pointer still lines up" {
   tab = start()
   wait(2s)
   tab.press("p")
-  before = text_of(tab, "#progress, dd")
+  before = figures(tab)
   for (width, height) in [(375, 553), (1280, 800)] {
     tab.resize(width, height)
     wait(1s)
-    expect text_of(tab, "#progress, dd") == before
+    expect figures(tab) == before
   }
 
   tab.click("Carry on")
   point_to(tab, -3.0, 0.0)
   wait(2s)
-  expect gauge(tab, "dog", "cx").is_near(-3.0, 0.05)
+  expect dog_place(tab).x.is_near(-3.0, 0.05)
 }

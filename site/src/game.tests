@@ -1,18 +1,19 @@
 import test_tabs { BrowserTab, TestColor, css, open_tab, wait }
 import ./helpers {
-  expect_card_to_stay_scrolled, expect_pictures_to_survive_stray_presses, heading_top, hold_and_tip,
-  number_in, rosette_on, start, text_of, tip_toward, wait_for_photograph,
+  Speaker, best_rosettes, expect_card_to_stay_scrolled, expect_pictures_to_survive_stray_presses,
+  figures, heading_top, liters_scored, number_in, rosette_on, soak, start, text_of, tip_toward,
+  wait_for_photograph, wet_the_couple,
 }
 
 with test_tabs
 
-// Wins with a pool of at least this many liters, and returns the liters that it scored.
-fn win(tab: BrowserTab, degrees: F64, liters: Int) -> Int {
-  hold_and_tip(tab, degrees, liters)
+// Wins, and returns the liters that it scored.
+fn win(tab: BrowserTab, speaker: Speaker, liters: Int? = none) -> Int {
+  soak(tab, speaker, liters: liters)
   wait_for_photograph(tab)
   expect_pictures_to_survive_stray_presses(tab)
   expect tab.is_visible("Speech over.")
-  number_in(tab, "#tally div:first-child dd")
+  liters_scored(tab)
 }
 
 fn picture(index: Int) -> Text { "figure:nth-of-type({index + 1}) canvas" }
@@ -26,24 +27,22 @@ fn read_album(tab: BrowserTab) -> List<(Text, List<TestColor>)> {
   })
 }
 
-fn places(tab: BrowserTab) -> Text { text_of(tab, "#rosettes li span") }
-
 test "a whole wedding ends in an album, whose speeches can be replayed, and whose total is kept" {
   set_time_limit(20m)
   tab = start()
-  var scores: List<Int> = [win(tab, -70.0, 210)]
-  for (speaker, degrees, liters) in [
-    ("The Father of the Bride", 52.0, 220),
-    ("The Maid of Honor", -38.0, 230),
-    ("The Groom’s Boss", 29.0, 240),
-    ("The Best Man, Again", -22.0, 250),
+  var scores: List<Int> = [win(tab, :best_man)]
+  for (speaker, title, target) in [
+    (Speaker.father, "The Father of the Bride", 210),
+    (Speaker.maid, "The Maid of Honor", 220),
+    (Speaker.boss, "The Groom’s Boss", 230),
+    (Speaker.encore, "The Best Man, Again", 240),
   ] {
     tab.click("Next speech")
-    expect text_of(tab, "h1") == speaker
-    expect text_of(tab, ".panel p").contains("a soaking of {liters - 10} L to stop")
+    expect text_of(tab, "h1") == title
+    expect text_of(tab, ".panel p").contains("a soaking of {target} L to stop")
     expect text_of(tab, ".panel p").contains("Silver takes a soaking of 270 L, and gold 320 L.")
     tab.click("Pray silence")
-    scores.push(win(tab, degrees, liters))
+    scores.push(win(tab, speaker))
   }
 
   tab.click("Open the album")
@@ -55,7 +54,7 @@ test "a whole wedding ends in an album, whose speeches can be replayed, and whos
   // Going back to the father and losing leaves the album as it was.
   before = read_album(tab)
   tab.click("Try for more: The Father of the Bride")
-  expect text_of(tab, "#progress, dd") == "Speech 2 of 5 · 70 s left | 40 L | 0 of 210 L"
+  expect figures(tab) == "Speech 2 of 5 · 70 s left | 40 L | 0 of 210 L"
   expect tip_toward(tab, 0.0, 8s)
   wait_for_photograph(tab)
   expect tab.is_visible("You got the couple.")
@@ -66,7 +65,7 @@ test "a whole wedding ends in an album, whose speeches can be replayed, and whos
 
   // A better win changes just his picture, and raises the total and the record.
   tab.click("Try for more: The Father of the Bride")
-  scores[1] = win(tab, 52.0, 330)
+  scores[1] = win(tab, :father, liters: 330)
   tab.click("Open the album")
   wait(2s)
   total = "{scores.sum().with_commas()} L"
@@ -77,15 +76,15 @@ test "a whole wedding ends in an album, whose speeches can be replayed, and whos
 
   pinned = List.filled_by(5, i => rosette_on(tab, picture(i))).join(" | ")
   tab.click("Crash another wedding")
-  expect places(tab) == pinned and not pinned.contains("none")
+  expect best_rosettes(tab) == pinned and not pinned.contains("none")
   tab.click("Slip the leash")
-  expect text_of(tab, "#progress, dd") == "Speech 1 of 5 · 70 s left | 40 L | 0 of 200 L"
+  expect figures(tab) == "Speech 1 of 5 · 70 s left | 40 L | 0 of 200 L"
 
   // The new wedding's total starts from nothing, and its first photograph leaves the record alone.
-  first = win(tab, -70.0, 210)
+  first = win(tab, :best_man)
   expect text_of(tab, "#kept") == "Best try: {first} L · Tonight: {first} L"
   tab.reload()
-  expect text_of(tab, "#record") == "Your wettest wedding: {total}" and places(tab) == pinned
+  expect text_of(tab, "#record") == "Your wettest wedding: {total}" and best_rosettes(tab) == pinned
 }
 
 test "a photograph raises the record if tonight's total beats it, and otherwise leaves it" {
@@ -95,14 +94,14 @@ test "a photograph raises the record if tonight's total beats it, and otherwise 
     tab.store(:local, "record", "\{\"liters\":{before}}")
     tab.reload()
     expect text_of(tab, "#record") == "Your wettest wedding: {before} L"
-    expect places(tab) == "none | none | none | none | none"
+    expect best_rosettes(tab) == "none | none | none | none | none"
     tab.set_frame_rate(4)
     tab.click("Slip the leash")
-    tonight = win(tab, -70.0, 210)
+    tonight = win(tab, :best_man)
     expect 100 < tonight < 900
     tab.reload()
     expect text_of(tab, "#record") == "Your wettest wedding: {max(before, tonight)} L"
-    expect places(tab) == "bronze | none | none | none | none"
+    expect best_rosettes(tab) == "bronze | none | none | none | none"
     tab.close()
   }
 }
@@ -117,26 +116,26 @@ test "a record that another tab sets during the speech survives, even if this on
     `{"best":[["best_man","gold"],["father","silver"]]}`,
     is_heard: false,
   )
-  expect win(tab, -70.0, 210) < 900
+  expect win(tab, :best_man) < 900
   tab.reload()
   expect text_of(tab, "#record") == "Your wettest wedding: 900 L"
-  expect places(tab) == "gold | silver | none | none | none"
+  expect best_rosettes(tab) == "gold | silver | none | none | none"
 }
 
 test "trying for more plays the same speech again, and only the best try counts" {
   set_time_limit(6m)
   tab = start()
-  timid = win(tab, -70.0, 210)
+  timid = win(tab, :best_man)
   tab.click("Try for more")
-  expect text_of(tab, "#progress, dd") == "Speech 1 of 5 · 70 s left | 40 L | 0 of 200 L"
-  daring = win(tab, -70.0, 240)
+  expect figures(tab) == "Speech 1 of 5 · 70 s left | 40 L | 0 of 200 L"
+  daring = win(tab, :best_man, liters: 240)
   expect daring > timid
   expect text_of(tab, "#kept") == "Best try: {daring} L · Tonight: {daring} L"
 }
 
 // Stops the best man with the couple dry, and pauses before the photograph. Returns his soaking.
-fn pause_in_winning_pose(tab: BrowserTab, liters: Int) -> Int {
-  hold_and_tip(tab, -70.0, liters)
+fn pause_in_winning_pose(tab: BrowserTab, liters: Int? = none) -> Int {
+  soak(tab, :best_man, liters: liters)
   tab.click("Pause")
   expect text_of(tab, "#caption q").starts_with("Photograph in")
   number_in(tab, "#soaking")
@@ -145,10 +144,10 @@ fn pause_in_winning_pose(tab: BrowserTab, liters: Int) -> Int {
 test "a win that's restarted during its pose counts for nothing" {
   set_time_limit(6m)
   tab = start()
-  expect pause_in_winning_pose(tab, 210) >= 200
+  expect pause_in_winning_pose(tab) >= 200
   expect text_of(tab, "dialog .row button") == "Carry on | Restart this speech"
   tab.click("Restart this speech")
-  expect tip_toward(tab, 12.0, 10s)
+  wet_the_couple(tab)
   wait_for_photograph(tab)
   expect text_of(tab, "dialog button") == "Try again | Save the photograph"
   expect tab.count(css("#kept")) == 0 and tab.stored_keys(:local).is_empty()
@@ -163,10 +162,10 @@ fn read_photograph(tab: BrowserTab) -> (Text, List<TestColor>) {
 test "keeping the best try drops a better one that's still posing, and brings the first back" {
   set_time_limit(6m)
   tab = start()
-  first = win(tab, -70.0, 210)
+  first = win(tab, :best_man)
   photograph = read_photograph(tab)
   tab.click("Try for more")
-  expect pause_in_winning_pose(tab, 330) >= max(320, first + 1)
+  expect pause_in_winning_pose(tab, liters: 330) >= max(320, first + 1)
   tab.click("Keep my best try")
   expect_pictures_to_survive_stray_presses(tab)
 
@@ -182,32 +181,32 @@ test "keeping the best try drops a better one that's still posing, and brings th
   tab.click("Pause")
   expect text_of(tab, "dialog .row button") == "Carry on | Restart this speech"
   tab.reload()
-  expect places(tab) == "bronze | none | none | none | none"
+  expect best_rosettes(tab) == "bronze | none | none | none | none"
 }
 
 test "a gold is saved, even though the album keeps a bronze that landed more" {
   set_time_limit(8m)
   tab = start()
-  expect not tip_toward(tab, -70.0, 16s)
-  dribbled = win(tab, -70.0, 205)
+  expect not tip_toward(tab, Speaker.best_man.degrees, 16s)
+  dribbled = win(tab, :best_man, liters: 205)
   expect rosette_on(tab, ".polaroid") == "bronze"
   tab.click("Try for more")
-  expect win(tab, -70.0, 330) < dribbled and rosette_on(tab, ".polaroid") == "gold"
+  expect win(tab, :best_man, liters: 330) < dribbled and rosette_on(tab, ".polaroid") == "gold"
   expect text_of(tab, "#kept") == "Best try: {dribbled} L · Tonight: {dribbled} L"
   for label in ["Try for more", "Pause", "Keep my best try"] { tab.click(label) }
   wait(2s)
   expect rosette_on(tab, ".polaroid") == "bronze"
   tab.reload()
-  expect places(tab) == "gold | none | none | none | none"
+  expect best_rosettes(tab) == "gold | none | none | none | none"
 }
 
 test "the way back outlasts a lost try and a restart, and leads to the same speech's best try" {
   set_time_limit(6m)
   tab = start()
-  _ = win(tab, -70.0, 210)
+  _ = win(tab, :best_man)
   tab.click("Next speech")
   tab.click("Pray silence")
-  _ = win(tab, 52.0, 220)
+  _ = win(tab, :father)
   photograph = read_photograph(tab)
   tab.click("Try for more")
   expect tip_toward(tab, 0.0, 8s)
@@ -233,12 +232,12 @@ fn reopen_photograph(tab: BrowserTab, replay: Str) {
 test "the album stays where it's scrolled, and only a choice of its button throws it away" {
   set_time_limit(20m)
   tab = start()
-  for (degrees, liters) in [(-70.0, 210), (52.0, 220), (-38.0, 230), (29.0, 240)] {
-    _ = win(tab, degrees, liters)
+  for speaker in Speaker.all[..4] {
+    _ = win(tab, speaker)
     for label in ["Next speech", "Pray silence"] { tab.click(label) }
   }
 
-  _ = win(tab, -22.0, 250)
+  _ = win(tab, :encore)
   tab.resize(375, 553)
   tab.tap("Open the album")
   wait(250ms)
@@ -265,13 +264,13 @@ test "the album stays where it's scrolled, and only a choice of its button throw
 
   pinned = List.filled_by(5, i => rosette_on(tab, picture(i))).join(" | ")
   for key in ["tab", "space"] { tab.press(key) }
-  expect text_of(tab, "#record") == "Your wettest wedding: {total}" and places(tab) == pinned
+  expect text_of(tab, "#record") == "Your wettest wedding: {total}" and best_rosettes(tab) == pinned
 }
 
 test "a photograph's main button takes the focus without moving a card that's been scrolled" {
   set_time_limit(6m)
   tab = start()
-  hold_and_tip(tab, -70.0, 210)
+  soak(tab, :best_man)
   tab.resize(320, 480)
   wait_for_photograph(tab)
   top = heading_top(tab)

@@ -1,30 +1,25 @@
 // Steps that the page's tests share. The window is 1280 by 800.
 import test_tabs { BrowserTab, becomes_true, css, open_tab, wait }
-import ./paint/camera
+import ./paint/camera { Camera }
 import ./rules/vector { Vector, bearing }
+
+// The middle of the gold circle in the first speech, in meters.
+pub const circle = Vector { x: 1.5, y: 4.35 }
+
+// How far round from the couple each speaker stands, and a pool that's enough to stop them.
+pub table Speaker | degrees: F64 | liters: Int {
+  best_man        | -70.0        | 210
+  father          | 52.0         | 220
+  maid            | -38.0        | 230
+  boss            | 29.0         | 240
+  encore          | -22.0        | 250
+}
 
 pub fn start() -> BrowserTab {
   tab = open_tab("/")
   tab.set_frame_rate(4)
   tab.click("Slip the leash")
   tab
-}
-
-// Finds a place on the deck, in meters. A meter is 81.6 pixels across, and 35.1 deep, and the
-// gauge says how far the tilt has lowered that place.
-pub fn pixel_of(tab: BrowserTab, x: F64, y: F64) -> Vector {
-  dip = (gauge(tab, "weight", "cx") * x + gauge(tab, "weight", "cy") * y / 2.0) / 60.0
-  Vector { x: 640.0 + 81.6 * x, y: 502.0 + 35.1 * y + 81.6 * dip }
-}
-
-pub fn point_to(tab: BrowserTab, x: F64, y: F64) {
-  pixel = pixel_of(tab, x, y)
-  tab.point_at(css("#stage"), pixel.x, pixel.y)
-}
-
-pub fn click_here(tab: BrowserTab) {
-  tab.pointer_down()
-  tab.pointer_up()
 }
 
 pub fn text_of(tab: BrowserTab, selector: Str) -> Text { tab.texts(css(selector)).join(" | ") }
@@ -35,10 +30,55 @@ pub fn number_in(tab: BrowserTab, selector: Str) -> Int {
   text.cut(' ').0.to_int() else panic("there's no number")
 }
 
+pub fn figures(tab: BrowserTab) -> Text { text_of(tab, "#progress, dd") }
+pub fn big_button(tab: BrowserTab) -> Text { text_of(tab, ".bark") }
+pub fn is_photographed(tab: BrowserTab) -> Bool { tab.count(css(".polaroid")) == 1 }
+pub fn picture_name(tab: BrowserTab) -> Text { tab.name_of(css(".polaroid")) }
+pub fn liters_scored(tab: BrowserTab) -> Int { number_in(tab, "#tally div:first-child dd") }
+pub fn best_rosettes(tab: BrowserTab) -> Text { text_of(tab, "#rosettes li span") }
+
 // Reads a measurement off the gauge, in meters.
 pub fn gauge(tab: BrowserTab, part: Str, attribute: Str) -> F64 {
   text = tab.attribute(css("figure .{part}"), attribute) else panic("there's no such attribute")
   text.to_float() else panic("it isn't a number")
+}
+
+fn place_on_gauge(tab: BrowserTab, part: Str) -> Vector {
+  Vector { x: gauge(tab, part, "cx"), y: gauge(tab, part, "cy") }
+}
+
+pub fn dog_place(tab: BrowserTab) -> Vector { place_on_gauge(tab, "dog") }
+pub fn low_side(tab: BrowserTab) -> Vector { place_on_gauge(tab, "weight") }
+
+// Gives a camera the tilt that the gauge shows. A bark's tilt is too steep for the gauge.
+pub fn tilted(tab: BrowserTab, framing: Camera) -> Camera {
+  Camera { ..framing, slope: low_side(tab) / 60.0 }
+}
+
+// Only a bark gets the deck this steep, whichever way it was aimed.
+pub fn tips_soon(tab: BrowserTab) -> Bool {
+  wait(3s)
+  low_side(tab).length() > 3.0
+}
+
+// Finds a place on the deck, in meters. A meter is 81.6 pixels across, and 35.1 deep, and the
+// gauge says how far the tilt has lowered that place.
+pub fn pixel_of(tab: BrowserTab, x: F64, y: F64) -> Vector {
+  low = low_side(tab)
+  dip = (low.x * x + low.y * y / 2.0) / 60.0
+  Vector { x: 640.0 + 81.6 * x, y: 502.0 + 35.1 * y + 81.6 * dip }
+}
+
+pub fn point_to(tab: BrowserTab, x: F64, y: F64) {
+  pixel = pixel_of(tab, x, y)
+  tab.point_at(css("#stage"), pixel.x, pixel.y)
+}
+
+pub fn point_to_circle(tab: BrowserTab) { point_to(tab, circle.x, circle.y) }
+
+pub fn click_here(tab: BrowserTab) {
+  tab.pointer_down()
+  tab.pointer_up()
 }
 
 // Lets the awning fill, barks from straight across the floor from this many degrees, and returns
@@ -51,18 +91,21 @@ pub fn tip_toward(tab: BrowserTab, degrees: F64, after: Duration) -> Bool {
   becomes_true(10s, () => tab.is_visible("Sit!"))
 }
 
-// Holds the pool until it has this many liters, and then tips it toward `degrees`, which has to
-// bring on the pose.
-pub fn hold_and_tip(tab: BrowserTab, degrees: F64, liters: Int) {
-  small = hold(tab, degrees, liters)
-  bark_from(tab, small, -bearing(degrees))
+// This is the quickest way to the first speech's pose.
+pub fn wet_the_couple(tab: BrowserTab) { expect tip_toward(tab, 12.0, 10s) }
+
+// Holds the pool until it has this many liters, and then tips it on the speaker, which has to bring
+// on the pose.
+pub fn soak(tab: BrowserTab, speaker: Speaker, liters: Int? = none) {
+  small = hold(tab, speaker.degrees, liters else speaker.liters)
+  bark_from(tab, small, -bearing(speaker.degrees))
   expect becomes_true(10s, () => tab.is_visible("Sit!"))
   tab.resize(1280, 800)
 }
 
 // The gauge doesn't show the guests, so this player keeps them near the middle by barking them to
 // and fro. It leaves the window small, and returns the camera for that.
-pub fn hold(tab: BrowserTab, degrees: F64, liters: Int) -> camera.Camera {
+pub fn hold(tab: BrowserTab, degrees: F64, liters: Int) -> Camera {
   target = bearing(degrees)
   point_to(tab, target.x * -2.0, target.y * -2.0)
   wait(750ms)
@@ -81,20 +124,14 @@ pub fn hold(tab: BrowserTab, degrees: F64, liters: Int) -> camera.Camera {
   small
 }
 
-fn low_side(tab: BrowserTab) -> Vector {
-  Vector { x: gauge(tab, "weight", "cx"), y: gauge(tab, "weight", "cy") }
-}
-
-pub fn bark_from(tab: BrowserTab, framing: camera.Camera, side: Vector) {
-  pixel = camera.Camera { ..framing, slope: low_side(tab) / 60.0 }.at(side.unit() * 0.5)
+pub fn bark_from(tab: BrowserTab, framing: Camera, side: Vector) {
+  pixel = tilted(tab, framing).at(side.unit() * 0.5)
   tab.point_at(css("#stage"), pixel.x, pixel.y)
   wait(250ms)
   click_here(tab)
 }
 
-pub fn wait_for_photograph(tab: BrowserTab) {
-  expect becomes_true(8s, () => tab.count(css(".polaroid")) == 1)
-}
+pub fn wait_for_photograph(tab: BrowserTab) { expect becomes_true(8s, () => is_photographed(tab)) }
 
 // The pose has to reach its last second, and the photograph has to come at the end of that.
 pub fn expect_countdown_to_run_out(tab: BrowserTab) {
@@ -102,7 +139,7 @@ pub fn expect_countdown_to_run_out(tab: BrowserTab) {
   wait(500ms)
   expect tab.count(css(".polaroid")) == 0
   wait(750ms)
-  expect tab.count(css(".polaroid")) == 1
+  expect is_photographed(tab)
 }
 
 // Names the color of the ribbon in either top corner of a picture, which is also what's saved.

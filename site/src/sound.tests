@@ -1,5 +1,5 @@
 import test_tabs { wait }
-import ./helpers { gauge, start }
+import ./helpers { low_side, start }
 
 with test_tabs
 
@@ -11,7 +11,7 @@ test "sound stays off after a bark and a reload" {
   // The button still has the focus, but Space belongs to the dog.
   tab.press("space")
   wait(3s)
-  expect gauge(tab, "weight", "cx") < -3.0
+  expect low_side(tab).x < -3.0
   tab.reload()
   tab.click("Slip the leash")
   expect tab.attribute("Sound", "aria-pressed") == "false"

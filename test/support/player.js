@@ -38,7 +38,7 @@ function pointAt(clientX, clientY) {
   find("#stage").dispatchEvent(new PointerEvent("pointermove", { clientX, clientY }));
 }
 
-// From here on, this is `hold_and_tip` of site/src/helpers.tests, for a window of 600 by 300.
+// From here on, this is `soak` of site/src/helpers.tests, for a window of 600 by 300.
 function lead(x, y) {
   const [across, along] = gauge("weight");
   pointAt(300 + 22.4 * x, 137.76 + 22.4 * (0.43 * y + (across * x + along * y / 2) / 60));

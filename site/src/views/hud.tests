@@ -1,6 +1,7 @@
 import test_tabs { BrowserTab, becomes_true, css, wait }
 import ../helpers {
-  bark_from, click_here, gauge, hold, hold_and_tip, number_in, point_to, start, text_of,
+  Speaker, bark_from, big_button, click_here, figures, gauge, hold, number_in, point_to, soak,
+  start, text_of,
 }
 import ../paint/camera { Camera }
 import ../rules/vector { Vector, bearing }
@@ -10,7 +11,7 @@ with test_tabs
 
 test "the figures follow the rain and the clock" {
   tab = start()
-  expect text_of(tab, "#progress, dd") == "Speech 1 of 5 · 70 s left | 40 L | 0 of 200 L"
+  expect figures(tab) == "Speech 1 of 5 · 70 s left | 40 L | 0 of 200 L"
   expect text_of(tab, "#caption") == "…which brings us to the second day of the stag weekend."
 
   // It rains 5.7 liters a second, and the first frame may come a quarter of a second late.
@@ -25,9 +26,9 @@ test "nothing happens during a pause, and a restart empties the awning" {
   tab = start()
   wait(2s)
   tab.click("Pause")
-  before = text_of(tab, "#progress, dd")
+  before = figures(tab)
   wait(3s)
-  expect text_of(tab, "#progress, dd") == before and number_in(tab, "#pooled") > 45
+  expect figures(tab) == before and number_in(tab, "#pooled") > 45
   tab.click("Restart this speech")
   expect number_in(tab, "#pooled") == 40
 }
@@ -94,19 +95,19 @@ test "the awning's figure turns green, and names the rosette that it and the soa
   tab = start()
   always(
     () => {
-      figures = tab.texts(css("#pooled, #soaking"))
+      shown = tab.texts(css("#pooled, #soaking"))
         .map(it => it.cut(' ').0.to_int() else panic("there's no number"))
-      expected = match figures.sum() {
+      expected = match shown.sum() {
         0..=199 => ""
         200..=269 => "bronze"
         270..=319 => "silver"
         else => "gold"
       }
 
-      green = if expected == "" { "" } else { "{figures[0]} L | " }
+      green = if expected == "" { "" } else { "{shown[0]} L | " }
       text_of(tab, ".enough #pooled, #prospect") == green + expected
     },
-    () => hold_and_tip(tab, -70.0, 330),
+    () => soak(tab, :best_man, liters: 330),
   )
 
   expect text_of(tab, "#prospect") == "gold"
@@ -115,7 +116,7 @@ test "the awning's figure turns green, and names the rosette that it and the soa
 // The caption, the big button and the gauge have to say this for as long as water is in the air.
 fn expect_until_the_pose(tab: BrowserTab, caption: Str) {
   var frames = 0
-  while text_of(tab, ".bark") == "Bark!" {
+  while big_button(tab) == "Bark!" {
     expect text_of(tab, "figcaption, #caption") == "Pouring! | {caption}"
     frames += 1
     wait(250ms)
@@ -127,7 +128,8 @@ fn expect_until_the_pose(tab: BrowserTab, caption: Str) {
 test "a speaker who has been stopped splutters until the pose" {
   set_time_limit(4m)
   tab = start()
-  bark_from(tab, hold(tab, -70.0, 330), -bearing(-70.0))
+  degrees = Speaker.best_man.degrees
+  bark_from(tab, hold(tab, degrees, 330), -bearing(degrees))
   expect becomes_true(10s, () => number_in(tab, "#soaking") >= 200)
   expect_until_the_pose(tab, "And another thi—blblblblbl")
 }
@@ -153,10 +155,10 @@ test "with one finger on the deck, another can switch the sound and pause" {
     expect is_sound_on(tab) == is_on and tab.is_visible("Stay.") == (label == "Pause")
   }
 
-  before = text_of(tab, "#progress, dd")
+  before = figures(tab)
   tab.finger_up()
   wait(3s)
-  expect tab.is_visible("Stay.") and text_of(tab, "#progress, dd") == before
+  expect tab.is_visible("Stay.") and figures(tab) == before
 }
 
 // In these, `deck` and `button` each put that finger down the first time, and lift it the second.

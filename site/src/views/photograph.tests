@@ -1,7 +1,9 @@
 import test_tabs { becomes_true, css, wait }
 import ../helpers {
-  click_here, expect_countdown_to_run_out, expect_pictures_to_survive_stray_presses, hold,
-  hold_and_tip, number_in, point_to, rosette_on, start, text_of, tip_toward, wait_for_photograph,
+  Speaker, best_rosettes, big_button, circle, click_here, expect_countdown_to_run_out,
+  expect_pictures_to_survive_stray_presses, figures, hold, is_photographed, liters_scored,
+  number_in, picture_name, point_to, point_to_circle, rosette_on, soak, start, text_of, tip_toward,
+  wait_for_photograph, wet_the_couple,
 }
 
 with test_tabs
@@ -11,26 +13,26 @@ const snap_hint = "Good dog. Press again for the photograph."
 test "soak the best man, sit on the mark, and keep the picture" {
   set_time_limit(4m)
   tab = start()
-  hold_and_tip(tab, -70.0, 210)
+  soak(tab, :best_man)
   soaking = number_in(tab, "#soaking")
-  point_to(tab, 2.7, 4.0)
+  point_to(tab, circle.x + 1.2, circle.y - 0.35)
   click_here(tab)
   wait(2s)
   expect tab.is_visible("Run to the gold circle, and sit!")
 
   // That was just outside the circle, and a second click has to be able to put it right.
-  point_to(tab, 2.0, 4.2)
+  point_to(tab, circle.x + 0.5, circle.y - 0.15)
   click_here(tab)
   wait(1s)
   expect tab.is_visible(snap_hint)
   wait_for_photograph(tab)
   tab.press("space")
-  expect tab.name_of(css(".polaroid")) == "Nobody suspects a thing. It wears a bronze rosette."
+  expect picture_name(tab) == "Nobody suspects a thing. It wears a bronze rosette."
   expect rosette_on(tab, ".polaroid") == "bronze"
 
   // That's the 40 liters that it began with, and 5.7 a second for 35 to 38 seconds. The towel had
   // two to four of those.
-  scored = number_in(tab, "#tally div:first-child dd")
+  scored = liters_scored(tab)
   toweled = number_in(tab, "#towel div:last-child dd")
   expect 239 <= scored <= 256 and 24 <= toweled <= 48 and scored - soaking - toweled is 0 | 1
   expect text_of(tab, "#towel div")
@@ -56,16 +58,16 @@ test "soak the best man, sit on the mark, and keep the picture" {
 test "soaking the couple scores nothing, and the speech has to be tried again" {
   set_time_limit(4m)
   tab = start()
-  expect tip_toward(tab, 12.0, 10s)
+  wet_the_couple(tab)
   wait_for_photograph(tab)
   expect tab.is_visible("You got the couple.")
-  expect tab.name_of(css(".polaroid")) == "The dog declined to pose. Suspicious."
+  expect picture_name(tab) == "The dog declined to pose. Suspicious."
   expect rosette_on(tab, ".polaroid") == "none"
   expect text_of(tab, "#tally div:first-child") == "The speaker 0 L"
   expect number_in(tab, "#tally div:nth-child(2) dd") > 50
   expect_pictures_to_survive_stray_presses(tab)
   tab.press("enter")
-  expect text_of(tab, "#progress, dd") == "Speech 1 of 5 · 70 s left | 40 L | 0 of 200 L"
+  expect figures(tab) == "Speech 1 of 5 · 70 s left | 40 L | 0 of 200 L"
 }
 
 test "a speech that's never stopped runs out, and can't be skipped" {
@@ -92,7 +94,7 @@ test "dribbling lands 400 liters and loses, and the photograph shows why" {
   expect becomes_true(10s, () => tab.is_visible("Sit!"))
   wait_for_photograph(tab)
   expect tab.is_visible("They got to the toast.") and rosette_on(tab, ".polaroid") == "none"
-  scored = number_in(tab, "#tally div:first-child dd")
+  scored = liters_scored(tab)
   expect scored > 400 and 20 < number_in(tab, "#towel div:first-child dd") < 100
   expect scored - 100 < number_in(tab, "#towel div:last-child dd") <= scored
   expect tab.count(css("#kept")) == 0 and tab.stored_keys(:local).is_empty()
@@ -101,7 +103,7 @@ test "dribbling lands 400 liters and loses, and the photograph shows why" {
 test "a press of Sit that comes just too late doesn't throw the photograph away" {
   set_time_limit(4m)
   tab = start()
-  hold_and_tip(tab, -70.0, 210)
+  soak(tab, :best_man)
   tab.resize(390, 664)
   tab.point_at("Sit!", 45.0, 45.0)
   wait_for_photograph(tab)
@@ -112,7 +114,7 @@ test "a press of Sit that comes just too late doesn't throw the photograph away"
 test "a dog that's sitting at the edge gets up for any arrow, even one that points off the deck" {
   set_time_limit(4m)
   tab = start()
-  hold_and_tip(tab, -70.0, 210)
+  soak(tab, :best_man)
   point_to(tab, 2.0, 5.9)
   click_here(tab)
   wait(2s)
@@ -125,17 +127,17 @@ test "a dog that's sitting at the edge gets up for any arrow, even one that poin
 test "a second press of Space takes the usual photograph at once, and it counts once" {
   set_time_limit(4m)
   tab = start()
-  hold_and_tip(tab, -70.0, 330)
-  point_to(tab, 1.5, 4.35)
+  soak(tab, :best_man, liters: 330)
+  point_to_circle(tab)
   wait(1250ms)
-  expect text_of(tab, ".bark") == "Sit!"
+  expect big_button(tab) == "Sit!"
   tab.press("space")
   wait(750ms)
   expect text_of(tab, "#caption *, .bark") == "Photograph in 3… | {snap_hint} | Snap!"
 
   tab.press("space")
-  expect tab.name_of(css(".polaroid")) == "Nobody suspects a thing. It wears a gold rosette."
-  scored = number_in(tab, "#tally div:first-child dd")
+  expect picture_name(tab) == "Nobody suspects a thing. It wears a gold rosette."
+  scored = liters_scored(tab)
   expect_pictures_to_survive_stray_presses(tab)
 
   // By now, the countdown would have run out.
@@ -143,29 +145,29 @@ test "a second press of Space takes the usual photograph at once, and it counts 
   expect scored >= 330 and text_of(tab, "#kept") == "Best try: {scored} L · Tonight: {scored} L"
   tab.reload()
   expect text_of(tab, "#record") == "Your wettest wedding: {scored} L"
-  expect text_of(tab, "#rosettes li span") == "gold | none | none | none | none"
+  expect best_rosettes(tab) == "gold | none | none | none | none"
 }
 
 test "two meters from the gold circle, no number of presses hurries the photographer" {
   set_time_limit(4m)
   tab = start()
-  hold_and_tip(tab, -70.0, 210)
-  point_to(tab, 1.5, 1.45)
+  soak(tab, :best_man)
+  point_to(tab, circle.x, circle.y - 2.9)
   wait(1s)
   for _ in 0..4 {
     tab.press("space")
-    expect text_of(tab, ".bark") == "Sit!"
+    expect big_button(tab) == "Sit!"
   }
 
   expect_countdown_to_run_out(tab)
-  expect tab.name_of(css(".polaroid")).starts_with("The dog declined to pose. Suspicious.")
+  expect picture_name(tab).starts_with("The dog declined to pose. Suspicious.")
 }
 
 test "on a small phone, three quick taps on Snap! take one photograph of a lost try" {
   set_time_limit(4m)
   tab = start()
-  expect tip_toward(tab, 12.0, 10s)
-  point_to(tab, 1.5, 4.35)
+  wet_the_couple(tab)
+  point_to_circle(tab)
   wait(1500ms)
   tab.resize(375, 553)
   tab.tap("Sit!")
@@ -178,7 +180,7 @@ test "on a small phone, three quick taps on Snap! take one photograph of a lost 
   button = tab.bounding_box("Snap!")
   tab.tap("Snap!")
   for _ in 0..2 {
-    expect tab.count(css(".polaroid")) == 1
+    expect is_photographed(tab)
     wait(150ms)
     card = tab.bounding_box(css("dialog"))
     tab.finger_down(css("dialog"), button.x - card.x + 45.0, button.y - card.y + 45.0)
@@ -186,7 +188,7 @@ test "on a small phone, three quick taps on Snap! take one photograph of a lost 
   }
 
   wait(5s)
-  expect tab.name_of(css(".polaroid")) == "Must have been some other dog."
+  expect picture_name(tab) == "Must have been some other dog."
   expect rosette_on(tab, ".polaroid") == "none"
   expect tab.count(css("#kept")) == 0 and tab.stored_keys(:local).is_empty()
 }
@@ -194,9 +196,9 @@ test "on a small phone, three quick taps on Snap! take one photograph of a lost 
 test "a snap after the toast leaves all the rain in the awning" {
   set_time_limit(6m)
   tab = start()
-  _ = hold(tab, -70.0, 428)
+  _ = hold(tab, Speaker.best_man.degrees, 428)
   tab.resize(1280, 800)
-  point_to(tab, 1.5, 4.35)
+  point_to_circle(tab)
   expect becomes_true(3s, () => tab.is_visible("Sit!"))
   tab.press("space")
   expect becomes_true(2s, () => tab.is_visible("Snap!")) and number_in(tab, "#pooled") == 438
@@ -213,7 +215,7 @@ test "a snap during a pour waits for the water, even through a pause, and keeps 
   wait(69s)
   tab.resize(1280, 800)
   tab.press("space")
-  point_to(tab, 1.5, 4.35)
+  point_to_circle(tab)
   expect becomes_true(2s, () => tab.is_visible("Sit!"))
   tab.press("space")
   expect becomes_true(4s, () => text_of(tab, "figcaption, .bark") == "Pouring! | Snap!")
@@ -224,17 +226,17 @@ test "a snap during a pour waits for the water, even through a pause, and keeps 
   tab.click("Carry on")
   point_to(tab, -3.0, 0.0)
   wait_for_photograph(tab)
-  expect tab.name_of(css(".polaroid")) == "A good dog, unfortunately."
-  expect number_in(tab, "#tally div:first-child dd") > 0
+  expect picture_name(tab) == "A good dog, unfortunately."
+  expect liters_scored(tab) > 0
 }
 
 test "a dog that stands in the gold circle and never sits looks shifty, and keeps its rosette" {
   set_time_limit(4m)
   tab = start()
-  hold_and_tip(tab, -70.0, 210)
-  point_to(tab, 1.5, 4.35)
+  soak(tab, :best_man)
+  point_to_circle(tab)
   wait_for_photograph(tab)
-  expect tab.name_of(css(".polaroid"))
+  expect picture_name(tab)
     == "Why won’t that dog sit? What does it know? It wears a bronze rosette."
   expect rosette_on(tab, ".polaroid") == "bronze"
 }
