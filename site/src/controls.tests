@@ -1,8 +1,9 @@
 import test_tabs { BrowserTab, css, open_tab, wait }
 import ./helpers {
   big_button, circle, click_here, dog_place, expect_countdown_to_run_out,
-  expect_pictures_to_survive_stray_presses, figures, is_photographed, low_side, picture_name,
-  pixel_of, point_to, point_to_circle, soak, start, text_of, tips_soon, wet_the_couple,
+  expect_pictures_to_survive_stray_presses, figures, is_main_button_focused, is_photographed,
+  low_side, picture_name, pixel_of, point_to, point_to_circle, soak, start, text_of, tips_soon,
+  wet_the_couple,
 }
 import ./rules/vector { Vector }
 
@@ -206,6 +207,7 @@ test "a click in the gold circle snaps only once the dog has got there and sat" 
   click_here(tab)
   expect picture_name(tab) == "Nobody suspects a thing. It wears a bronze rosette."
   expect_pictures_to_survive_stray_presses(tab)
+  expect is_main_button_focused(tab)
 }
 
 test "a click beyond the edge of the deck is no snap, though it leaves the dog in the circle" {

@@ -1,20 +1,11 @@
 import test_tabs { BrowserTab, TestColor, css, open_tab, wait }
 import ./helpers {
   Speaker, best_rosettes, expect_card_to_stay_scrolled, expect_pictures_to_survive_stray_presses,
-  figures, heading_top, liters_scored, number_in, rosette_on, soak, start, text_of, tip_toward,
-  wait_for_photograph, wet_the_couple,
+  figures, heading_top, is_main_button_focused, number_in, rosette_on, soak, start, text_of,
+  tip_toward, wait_for_photograph, wet_the_couple, win_and_check_card,
 }
 
 with test_tabs
-
-// Wins, and returns the liters that it scored.
-fn win(tab: BrowserTab, speaker: Speaker, liters: Int? = none) -> Int {
-  soak(tab, speaker, liters: liters)
-  wait_for_photograph(tab)
-  expect_pictures_to_survive_stray_presses(tab)
-  expect tab.is_visible("Speech over.")
-  liters_scored(tab)
-}
 
 fn picture(index: Int) -> Text { "figure:nth-of-type({index + 1}) canvas" }
 
@@ -30,7 +21,7 @@ fn read_album(tab: BrowserTab) -> List<(Text, List<TestColor>)> {
 test "a whole wedding ends in an album, whose speeches can be replayed, and whose total is kept" {
   set_time_limit(20m)
   tab = start()
-  var scores: List<Int> = [win(tab, :best_man)]
+  var scores: List<Int> = [win_and_check_card(tab, :best_man)]
   for (speaker, title, target) in [
     (Speaker.father, "The Father of the Bride", 210),
     (Speaker.maid, "The Maid of Honor", 220),
@@ -42,11 +33,12 @@ test "a whole wedding ends in an album, whose speeches can be replayed, and whos
     expect text_of(tab, ".panel p").contains("a soaking of {target} L to stop")
     expect text_of(tab, ".panel p").contains("Silver takes a soaking of 270 L, and gold 320 L.")
     tab.click("Pray silence")
-    scores.push(win(tab, speaker))
+    scores.push(win_and_check_card(tab, speaker))
   }
 
   tab.click("Open the album")
   expect_pictures_to_survive_stray_presses(tab)
+  expect not is_main_button_focused(tab)
   var total = "{scores.sum().with_commas()} L"
   expect text_of(tab, "#total") == total and tab.count(css(".polaroid")) == 5
   expect tab.texts(css("figcaption"))[3] == "The Groom’s Boss: {scores[3]} L"
@@ -65,7 +57,7 @@ test "a whole wedding ends in an album, whose speeches can be replayed, and whos
 
   // A better win changes just his picture, and raises the total and the record.
   tab.click("Try for more: The Father of the Bride")
-  scores[1] = win(tab, :father, liters: 330)
+  scores[1] = win_and_check_card(tab, :father, liters: 330)
   tab.click("Open the album")
   wait(2s)
   total = "{scores.sum().with_commas()} L"
@@ -81,7 +73,7 @@ test "a whole wedding ends in an album, whose speeches can be replayed, and whos
   expect figures(tab) == "Speech 1 of 5 · 70 s left | 40 L | 0 of 200 L"
 
   // The new wedding's total starts from nothing, and its first photograph leaves the record alone.
-  first = win(tab, :best_man)
+  first = win_and_check_card(tab, :best_man)
   expect text_of(tab, "#kept") == "Best try: {first} L · Tonight: {first} L"
   tab.reload()
   expect text_of(tab, "#record") == "Your wettest wedding: {total}" and best_rosettes(tab) == pinned
@@ -97,7 +89,7 @@ test "a photograph raises the record if tonight's total beats it, and otherwise 
     expect best_rosettes(tab) == "none | none | none | none | none"
     tab.set_frame_rate(4)
     tab.click("Slip the leash")
-    tonight = win(tab, :best_man)
+    tonight = win_and_check_card(tab, :best_man)
     expect 100 < tonight < 900
     tab.reload()
     expect text_of(tab, "#record") == "Your wettest wedding: {max(before, tonight)} L"
@@ -116,7 +108,7 @@ test "a record that another tab sets during the speech survives, even if this on
     `{"best":[["best_man","gold"],["father","silver"]]}`,
     is_heard: false,
   )
-  expect win(tab, :best_man) < 900
+  expect win_and_check_card(tab, :best_man) < 900
   tab.reload()
   expect text_of(tab, "#record") == "Your wettest wedding: 900 L"
   expect best_rosettes(tab) == "gold | silver | none | none | none"
@@ -125,10 +117,10 @@ test "a record that another tab sets during the speech survives, even if this on
 test "trying for more plays the same speech again, and only the best try counts" {
   set_time_limit(6m)
   tab = start()
-  timid = win(tab, :best_man)
+  timid = win_and_check_card(tab, :best_man)
   tab.click("Try for more")
   expect figures(tab) == "Speech 1 of 5 · 70 s left | 40 L | 0 of 200 L"
-  daring = win(tab, :best_man, liters: 240)
+  daring = win_and_check_card(tab, :best_man, liters: 240)
   expect daring > timid
   expect text_of(tab, "#kept") == "Best try: {daring} L · Tonight: {daring} L"
 }
@@ -162,12 +154,13 @@ fn read_photograph(tab: BrowserTab) -> (Text, List<TestColor>) {
 test "keeping the best try drops a better one that's still posing, and brings the first back" {
   set_time_limit(6m)
   tab = start()
-  first = win(tab, :best_man)
+  first = win_and_check_card(tab, :best_man)
   photograph = read_photograph(tab)
   tab.click("Try for more")
   expect pause_in_winning_pose(tab, liters: 330) >= max(320, first + 1)
   tab.click("Keep my best try")
   expect_pictures_to_survive_stray_presses(tab)
+  expect is_main_button_focused(tab)
 
   // By now, the other try would have had its photograph.
   wait(5s)
@@ -188,10 +181,11 @@ test "a gold is saved, even though the album keeps a bronze that landed more" {
   set_time_limit(8m)
   tab = start()
   expect not tip_toward(tab, Speaker.best_man.degrees, 16s)
-  dribbled = win(tab, :best_man, liters: 205)
+  dribbled = win_and_check_card(tab, :best_man, liters: 205)
   expect rosette_on(tab, ".polaroid") == "bronze"
   tab.click("Try for more")
-  expect win(tab, :best_man, liters: 330) < dribbled and rosette_on(tab, ".polaroid") == "gold"
+  expect win_and_check_card(tab, :best_man, liters: 330) < dribbled
+    and rosette_on(tab, ".polaroid") == "gold"
   expect text_of(tab, "#kept") == "Best try: {dribbled} L · Tonight: {dribbled} L"
   for label in ["Try for more", "Pause", "Keep my best try"] { tab.click(label) }
   wait(2s)
@@ -203,10 +197,10 @@ test "a gold is saved, even though the album keeps a bronze that landed more" {
 test "the way back outlasts a lost try and a restart, and leads to the same speech's best try" {
   set_time_limit(6m)
   tab = start()
-  _ = win(tab, :best_man)
+  _ = win_and_check_card(tab, :best_man)
   tab.click("Next speech")
   tab.click("Pray silence")
-  _ = win(tab, :father)
+  _ = win_and_check_card(tab, :father)
   photograph = read_photograph(tab)
   tab.click("Try for more")
   expect tip_toward(tab, 0.0, 8s)
@@ -233,11 +227,11 @@ test "the album stays where it's scrolled, and only a choice of its button throw
   set_time_limit(20m)
   tab = start()
   for speaker in Speaker.all[..4] {
-    _ = win(tab, speaker)
+    _ = win_and_check_card(tab, speaker)
     for label in ["Next speech", "Pray silence"] { tab.click(label) }
   }
 
-  _ = win(tab, :encore)
+  _ = win_and_check_card(tab, :encore)
   tab.resize(375, 553)
   tab.tap("Open the album")
   wait(250ms)

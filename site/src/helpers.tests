@@ -182,9 +182,18 @@ pub fn expect_pictures_to_survive_stray_presses(tab: BrowserTab) {
   tab.key_repeat("space")
   tab.key_up("space")
   expect tab.count(css(".polaroid")) == pictures
+}
 
-  // A photograph's main button takes the focus, and the album's never does.
-  expect tab.is_focused(css("button.primary")) == (pictures == 1)
+pub fn is_main_button_focused(tab: BrowserTab) -> Bool { tab.is_focused(css("button.primary")) }
+
+// Wins, tries stray presses on the photograph's card, and waits for its main button to take the
+// focus. Returns the liters that were scored.
+pub fn win_and_check_card(tab: BrowserTab, speaker: Speaker, liters: Int? = none) -> Int {
+  soak(tab, speaker, liters: liters)
+  wait_for_photograph(tab)
+  expect_pictures_to_survive_stray_presses(tab)
+  expect is_main_button_focused(tab) and tab.is_visible("Speech over.")
+  liters_scored(tab)
 }
 
 // A card's heading goes up by as much as the card is scrolled.

@@ -1,9 +1,9 @@
 import test_tabs { becomes_true, css, wait }
 import ../helpers {
   Speaker, best_rosettes, big_button, circle, click_here, expect_countdown_to_run_out,
-  expect_pictures_to_survive_stray_presses, figures, hold, is_photographed, liters_scored,
-  number_in, picture_name, point_to, point_to_circle, rosette_on, soak, start, text_of, tip_toward,
-  wait_for_photograph, wet_the_couple,
+  expect_pictures_to_survive_stray_presses, figures, hold, is_main_button_focused, is_photographed,
+  liters_scored, number_in, picture_name, point_to, point_to_circle, rosette_on, soak, start,
+  text_of, tip_toward, wait_for_photograph, wet_the_couple,
 }
 
 with test_tabs
@@ -66,6 +66,7 @@ test "soaking the couple scores nothing, and the speech has to be tried again" {
   expect text_of(tab, "#tally div:first-child") == "The speaker 0 L"
   expect number_in(tab, "#tally div:nth-child(2) dd") > 50
   expect_pictures_to_survive_stray_presses(tab)
+  expect is_main_button_focused(tab)
   tab.press("enter")
   expect figures(tab) == "Speech 1 of 5 · 70 s left | 40 L | 0 of 200 L"
 }
@@ -139,6 +140,7 @@ test "a second press of Space takes the usual photograph at once, and it counts 
   expect picture_name(tab) == "Nobody suspects a thing. It wears a gold rosette."
   scored = liters_scored(tab)
   expect_pictures_to_survive_stray_presses(tab)
+  expect is_main_button_focused(tab)
 
   // By now, the countdown would have run out.
   wait(3s)
