@@ -6,6 +6,8 @@ import ./rules/vector { Vector, bearing }
 // The middle of the gold circle in the first speech, in meters.
 pub const circle = Vector { x: 1.5, y: 4.35 }
 
+pub const snap_hint = "Good dog. Press again for the photograph."
+
 // How far round from the couple each speaker stands, and a pool that's enough to stop them.
 pub table Speaker | degrees: F64 | liters: Int {
   best_man        | -70.0        | 210
@@ -94,6 +96,16 @@ pub fn tip_toward(tab: BrowserTab, degrees: F64, after: Duration) -> Bool {
 // This is the quickest way to the first speech's pose.
 pub fn wet_the_couple(tab: BrowserTab) { expect tip_toward(tab, 12.0, 10s) }
 
+// Wets the couple, and stands the dog in the middle of the gold circle.
+pub fn stand_in_circle() -> BrowserTab {
+  tab = start()
+  wet_the_couple(tab)
+  point_to_circle(tab)
+  wait(1500ms)
+  expect big_button(tab) == "Sit!"
+  tab
+}
+
 // Holds the pool until it has this many liters, and then tips it on the speaker, which has to bring
 // on the pose.
 pub fn soak(tab: BrowserTab, speaker: Speaker, liters: Int? = none) {
@@ -141,6 +153,9 @@ pub fn expect_countdown_to_run_out(tab: BrowserTab) {
   wait(750ms)
   expect is_photographed(tab)
 }
+
+// The selector of one of the album's pictures.
+pub fn picture(index: Int) -> Text { "figure:nth-of-type({index + 1}) canvas" }
 
 // Names the color of the ribbon in either top corner of a picture, which is also what's saved.
 pub fn rosette_on(tab: BrowserTab, picture: Str) -> Text {
@@ -194,6 +209,11 @@ pub fn win_and_check_card(tab: BrowserTab, speaker: Speaker, liters: Int? = none
   expect_pictures_to_survive_stray_presses(tab)
   expect is_main_button_focused(tab) and tab.is_visible("Speech over.")
   liters_scored(tab)
+}
+
+// Abandons a replay, which brings back its speech's photograph as a new card.
+pub fn reopen_photograph(tab: BrowserTab, replay: Str) {
+  for label in [replay, "Pause", "Keep my best try"] { tab.click(label) }
 }
 
 // A card's heading goes up by as much as the card is scrolled.

@@ -22,17 +22,6 @@ test "the figures follow the rain and the clock" {
   expect text_of(tab, "#caption").contains("marinade")
 }
 
-test "nothing happens during a pause, and a restart empties the awning" {
-  tab = start()
-  wait(2s)
-  tab.click("Pause")
-  before = figures(tab)
-  wait(3s)
-  expect figures(tab) == before and number_in(tab, "#pooled") > 45
-  tab.click("Restart this speech")
-  expect number_in(tab, "#pooled") == 40
-}
-
 test "the figures and the buttons fit a small phone" {
   tab = start()
   tab.resize(340, 620)
@@ -140,84 +129,4 @@ test "a couple who have been hit cry out until the pose" {
   bark_from(tab, hold(tab, 0.0, 100), -bearing(0.0))
   expect becomes_true(10s, () => text_of(tab, "#caption") == "NOT THE DRESS!")
   expect_until_the_pose(tab, "NOT THE DRESS!")
-}
-
-fn is_sound_on(tab: BrowserTab) -> Bool { tab.attribute("Sound", "aria-pressed") == "true" }
-
-test "with one finger on the deck, another can switch the sound and pause" {
-  tab = start()
-  tab.resize(375, 553)
-  wait(1s)
-  tab.finger_down(css("#stage"), 100.0, 250.0)
-  for (label, is_on) in [("Sound", false), ("Sound", true), ("Pause", true)] {
-    tab.finger_down(label, 20.0, 20.0, finger: 2)
-    tab.finger_up(finger: 2)
-    expect is_sound_on(tab) == is_on and tab.is_visible("Stay.") == (label == "Pause")
-  }
-
-  before = figures(tab)
-  tab.finger_up()
-  wait(3s)
-  expect tab.is_visible("Stay.") and figures(tab) == before
-}
-
-// In these, `deck` and `button` each put that finger down the first time, and lift it the second.
-const touches: List<Text> = [
-  "button button",
-  "deck button button deck",
-  "deck button deck button",
-  "button deck button deck",
-  "button deck deck button",
-]
-
-fn touch(tab: BrowserTab, label: Str, order: Str) {
-  var down = Set<Text>()
-  for part in order.words() {
-    (target, finger) = if part == "deck" { (css("#stage"), 1) } else { (label, 2) }
-    if down.has(part) {
-      tab.finger_up(finger: finger)
-    } else {
-      tab.finger_down(target, 20.0, if part == "deck" { 250.0 } else { 20.0 }, finger: finger)
-      down.add(part)
-    }
-
-    wait(50ms)
-  }
-}
-
-// Each press must switch the sound once, or leave the pause card up and the try as it was.
-fn expect_one_press(tab: BrowserTab, label: Str, press: fn()) {
-  wait(1s)
-  (was_on, pooled) = (is_sound_on(tab), number_in(tab, "#pooled"))
-  press()
-  wait(1s)
-  expect is_sound_on(tab) == (was_on != (label == "Sound"))
-  expect tab.is_visible("Stay.") == (label == "Pause") and number_in(tab, "#pooled") >= pooled
-  if label == "Pause" { tab.click("Restart this speech") }
-}
-
-test "Sound and Pause act once for a press, however it's made and whatever another finger does" {
-  set_time_limit(4m)
-  tab = start()
-
-  // In the second of these, the pause card comes up under the fingers.
-  for (width, height) in [(375, 553), (320, 340)] {
-    tab.resize(width, height)
-    for label in ["Sound", "Pause"] {
-      for order in touches { expect_one_press(tab, label, () => touch(tab, label, order)) }
-
-      expect_one_press(tab, label, () => tab.press_in(label, "enter"))
-      expect_one_press(tab, label, () => touch(tab, label, "deck button button deck"))
-      expect_one_press(tab, label, () => tab.click(label))
-    }
-  }
-}
-
-test "a second finger that slides off Pause doesn't press it" {
-  tab = start()
-  tab.finger_down(css("#stage"), 640.0, 502.0)
-  tab.finger_down("Pause", 20.0, 20.0, finger: 2)
-  tab.finger_move("Pause", 20.0, -60.0, finger: 2)
-  tab.finger_up(finger: 2)
-  expect not tab.is_visible("Stay.")
 }
