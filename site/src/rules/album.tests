@@ -2,11 +2,11 @@ import ./bot
 import ./round { photographed }
 
 fn attempt(speech: Speech, seconds: Int) -> Round {
-  var game = Round(speech, 1)
-  bot.herd(edit game, seconds)
-  bot.tip_toward(edit game, speech.position())
-  while game.phase != :photographed { game.tick() }
-  game
+  var round = Round(speech, 1)
+  bot.herd(edit round, seconds)
+  bot.tip_toward(edit round, speech.position())
+  while round.phase != :photographed { round.tick() }
+  round
 }
 
 test "the album keeps the best attempt at each speech, in order" {

@@ -3,37 +3,37 @@ import ./water { Place }
 
 // The best man has been soaked, and the pose has just begun.
 fn just_silenced() -> Round {
-  var game = Round(:best_man, 1)
-  bot.herd(edit game, 34)
-  bot.tip_toward(edit game, game.speech.position())
-  game
+  var round = Round(:best_man, 1)
+  bot.herd(edit round, 34)
+  bot.tip_toward(edit round, round.speech.position())
+  round
 }
 
 test "at every tick, the tilt is what the people and the water add up to" (speech: Speech) {
-  var game = Round(speech, 7)
+  var round = Round(speech, 7)
   for tick in 0..1500 {
-    game.lead_dog(bearing(F64(tick)) * 2.5)
-    if tick == 1000 { expect game.bark() }
-    game.tick()
+    round.lead_dog(bearing(F64(tick)) * 2.5)
+    if tick == 1000 { expect round.bark() }
+    round.tick()
 
     var kilogram_meters = (venue.bride + venue.groom) * 70.0 + speech.position() * 80.0
-    kilogram_meters += (venue.band[0] + venue.band[1]) * 71.0 + game.dog.position * 8.0
-    kilogram_meters += game.pool.center * (F64(game.water.pooled) / 1000.0)
-    for guest in game.crowd.guests {
+    kilogram_meters += (venue.band[0] + venue.band[1]) * 71.0 + round.dog.position * 8.0
+    kilogram_meters += round.pool.center * (F64(round.water.pooled) / 1000.0)
+    for guest in round.crowd.guests {
       kilogram_meters += guest.position * (F64(guest.kind.grams) / 1000.0)
     }
 
-    expect game.slope().distance_to(kilogram_meters / 22_000.0) < 1e-4
+    expect round.slope().distance_to(kilogram_meters / 22_000.0) < 1e-4
   }
 }
 
 test "every speech can be won by herding and then barking" (speech: Speech) {
   var wins = 0
   for seed in 0..6 {
-    var game = Round(speech, seed)
-    bot.herd(edit game, 34)
-    bot.tip_toward(edit game, speech.position())
-    if game.outcome() == :silenced { wins += 1 }
+    var round = Round(speech, seed)
+    bot.herd(edit round, 34)
+    bot.tip_toward(edit round, speech.position())
+    if round.outcome() == :silenced { wins += 1 }
   }
 
   expect wins >= 4
@@ -42,11 +42,11 @@ test "every speech can be won by herding and then barking" (speech: Speech) {
 test "every speech's gold can be won by herding for longer" (speech: Speech) {
   var golds = 0
   for seed in 0..6 {
-    var game = Round(speech, seed)
-    bot.herd(edit game, 295_000 / (60 * speech.rain))
-    bot.tip_toward(edit game, speech.position())
-    finish(edit game)
-    if game.rosette() == :gold { golds += 1 }
+    var round = Round(speech, seed)
+    bot.herd(edit round, 295_000 / (60 * speech.rain))
+    bot.tip_toward(edit round, speech.position())
+    finish(edit round)
+    if round.rosette() == :gold { golds += 1 }
   }
 
   expect golds >= 4
@@ -68,52 +68,52 @@ test "herding holds the pool for longer than doing nothing" {
 test "in every speech, herding can hold all the rain for fifty seconds" (speech: Speech) {
   var held = 0
   for seed in 0..6 {
-    var game = Round(speech, seed)
-    bot.herd(edit game, 50)
-    if game.water.pooled == 40_000 + 50 * 60 * speech.rain { held += 1 }
+    var round = Round(speech, seed)
+    bot.herd(edit round, 50)
+    if round.water.pooled == 40_000 + 50 * 60 * speech.rain { held += 1 }
   }
 
   expect held >= 4
 }
 
 test "tipping it on the couple ends the speech, and scores nothing" {
-  var game = Round(:best_man, 1)
-  bot.herd(edit game, 20)
-  bot.tip_toward(edit game, bearing(12.0) * 4.0)
-  expect game.outcome() == :couple_wet and game.phase is :posing(_)
-  expect game.verdict().score() == 0
+  var round = Round(:best_man, 1)
+  bot.herd(edit round, 20)
+  bot.tip_toward(edit round, bearing(12.0) * 4.0)
+  expect round.outcome() == :couple_wet and round.phase is :posing(_)
+  expect round.verdict().score() == 0
 }
 
 test "a miss scores nothing, and the speech goes on" {
-  var game = Round(:best_man, 1)
-  bot.herd(edit game, 20)
-  bot.tip_toward(edit game, bearing(-150.0) * 4.0)
-  expect game.water.landed.total() > 150_000 and game.verdict().score() == 0
-  expect game.phase == :speaking
+  var round = Round(:best_man, 1)
+  bot.herd(edit round, 20)
+  bot.tip_toward(edit round, bearing(-150.0) * 4.0)
+  expect round.water.landed.total() > 150_000 and round.verdict().score() == 0
+  expect round.phase == :speaking
 }
 
 test "the dog has to get its breath back between barks" {
-  var game = Round(:best_man, 1)
-  expect game.bark()
-  expect not game.bark()
-  bot.wait(edit game, 1)
-  expect game.bark()
+  var round = Round(:best_man, 1)
+  expect round.bark()
+  expect not round.bark()
+  bot.wait(edit round, 1)
+  expect round.bark()
 }
 
 test "a second bark from the same spot makes nobody glance, but starts its seven seconds again" {
-  var game = Round(:best_man, 1)
-  expect game.bark()
-  bot.wait(edit game, 4)
-  huddle = copy game.crowd.guests
+  var round = Round(:best_man, 1)
+  expect round.bark()
+  bot.wait(edit round, 4)
+  huddle = copy round.crowd.guests
   expect huddle.all(it => it.is_idle())
-  expect game.bark()
-  expect game.ticks_since_bark() == 0
-  while game.ticks < 11 * 60 {
-    expect game.crowd.guests == huddle
-    game.tick()
+  expect round.bark()
+  expect round.ticks_since_bark() == 0
+  while round.ticks < 11 * 60 {
+    expect round.crowd.guests == huddle
+    round.tick()
   }
 
-  expect game.crowd.guests.all(it => it.kind != :child or it.glance is not none)
+  expect round.crowd.guests.all(it => it.kind != :child or it.glance is not none)
 }
 
 test "the photograph flatters only a dog that's sitting on its mark" {
@@ -122,22 +122,22 @@ test "the photograph flatters only a dog that's sitting on its mark" {
     (true, false, Pose.shifty),
     (false, true, Pose.absent),
   ] {
-    var game = just_silenced()
-    expect not game.bark()
-    if goes { game.lead_dog(game.mark()) }
-    if sits { game.sit_or_snap() }
-    bot.wait(edit game, 5)
-    expect game.phase == :photographed and game.verdict().pose == pose
+    var round = just_silenced()
+    expect not round.bark()
+    if goes { round.lead_dog(round.mark()) }
+    if sits { round.sit_or_snap() }
+    bot.wait(edit round, 5)
+    expect round.phase == :photographed and round.verdict().pose == pose
   }
 }
 
 test "the rash makes the grown-ups edge away from the speaker" {
-  var game = Round(:best_man, 1)
-  for _ in 0..24 * 60 - 1 { game.tick() }
-  before = copy game.crowd.guests
-  game.tick()
-  expect game.line().cue == :recoil
-  for i, guest in game.crowd.guests {
+  var round = Round(:best_man, 1)
+  for _ in 0..24 * 60 - 1 { round.tick() }
+  before = copy round.crowd.guests
+  round.tick()
+  expect round.line().cue == :recoil
+  for i, guest in round.crowd.guests {
     if guest.kind == :aunt {
       expect guest.destination().x > before[i].destination().x + 0.3
     }
@@ -145,19 +145,19 @@ test "the rash makes the grown-ups edge away from the speaker" {
 }
 
 test "when the father's car is clamped, the waiter glances left and then walks left" {
-  var game = Round(:father, 114)
-  waiter = game.crowd.guests.find_where(it => it.kind == :waiter) else panic("there's no waiter")
-  bot.wait(edit game, 52)
-  expect game.cue() == :left and game.crowd.guests[waiter].glance?.ticks == 1
+  var round = Round(:father, 114)
+  waiter = round.crowd.guests.find_where(it => it.kind == :waiter) else panic("there's no waiter")
+  bot.wait(edit round, 52)
+  expect round.cue() == :left and round.crowd.guests[waiter].glance?.ticks == 1
   for _ in 0..30 {
-    expect game.crowd.guests[waiter].destination().x < game.crowd.guests[waiter].position.x
-    game.tick()
+    expect round.crowd.guests[waiter].destination().x < round.crowd.guests[waiter].position.x
+    round.tick()
   }
 
   for _ in 0..30 {
-    before = game.crowd.guests[waiter].position.x
-    game.tick()
-    expect game.crowd.guests[waiter].position.x < before
+    before = round.crowd.guests[waiter].position.x
+    round.tick()
+    expect round.crowd.guests[waiter].position.x < before
   }
 }
 
@@ -166,23 +166,23 @@ test "however the dog runs, nobody steps against a caption between its glance an
 ) {
   var steps_watched = 0
   for seed in 0..6 {
-    var game = Round(speech, seed), rng = random.new(seed)
-    var promised = game.crowd.guests.map(_ => Vector {})
-    while game.is_talking() {
+    var round = Round(speech, seed), rng = random.new(seed)
+    var promised = round.crowd.guests.map(_ => Vector {})
+    while round.is_talking() {
       if rng.below(300) < seed {
-        game.lead_dog(bearing(360.0 * rng.float()) * (5.0 * rng.float()))
+        round.lead_dog(bearing(360.0 * rng.float()) * (5.0 * rng.float()))
       }
 
-      before = copy game.crowd.guests
-      game.tick()
-      for i, now in game.crowd.guests {
+      before = copy round.crowd.guests
+      round.tick()
+      for i, now in round.crowd.guests {
         expect (now.position - before[i].position).dot(promised[i]) > -1e-9
         if promised[i] != Vector {} { steps_watched += 1 }
         if before[i].glance is none or now.glance is not none { continue }
 
         // A line's glance ends three and a half seconds into its seven.
-        is_from_line = game.ticks % 420 == 210 and now.kind is not :child | :teenager
-        cue = if is_from_line { game.cue() } else { none }
+        is_from_line = round.ticks % 420 == 210 and now.kind is not :child | :teenager
+        cue = if is_from_line { round.cue() } else { none }
         promised[i] = cue.map(it => it.heading(speech.position())) else Vector {}
       }
     }
@@ -193,13 +193,13 @@ test "however the dog runs, nobody steps against a caption between its glance an
 
 test "a line is announced for three seconds if it moves the guests, and never if it doesn't" {
   for (bark_tick, moves) in [(900, true), (1019, true), (1020, false), (1200, false)] {
-    var game = Round { ..Round(:best_man, 1), ticks: bark_tick, dog: Dog(Vector { y: 4.0 }) }
-    expect game.bark()
-    while game.ticks < 28 * 60 - 1 {
-      game.tick()
-      if game.ticks >= 21 * 60 { expect (game.cue() == :recoil) == moves }
-      if game.ticks == 24 * 60 {
-        expect game.crowd.guests.all(it => it.kind == :child or (it.glance?.ticks == 1) == moves)
+    var round = Round { ..Round(:best_man, 1), ticks: bark_tick, dog: Dog(Vector { y: 4.0 }) }
+    expect round.bark()
+    while round.ticks < 28 * 60 - 1 {
+      round.tick()
+      if round.ticks >= 21 * 60 { expect (round.cue() == :recoil) == moves }
+      if round.ticks == 24 * 60 {
+        expect round.crowd.guests.all(it => it.kind == :child or (it.glance?.ticks == 1) == moves)
       }
     }
   }
@@ -209,34 +209,34 @@ test "however the dog behaves, the speech ends in a photograph with every drop a
   speech: Speech,
 ) {
   for seed in 0..8 {
-    var game = Round(speech, seed), rng = random.new(seed), talked = 0, wet = 0
+    var round = Round(speech, seed), rng = random.new(seed), talked = 0, wet = 0
     for tick in 0..100 * 60 {
       if tick % 45 == 0 {
-        game.lead_dog(bearing(360.0 * rng.float()) * (6.0 * rng.float()))
+        round.lead_dog(bearing(360.0 * rng.float()) * (6.0 * rng.float()))
       }
 
-      if rng.below(2000) < seed { _ = game.bark() }
-      before = game.water.landed
+      if rng.below(2000) < seed { _ = round.bark() }
+      before = round.water.landed
       if wet < speech.liters * 1000 and before.couple == 0 and tick + 1 < 70 * 60 {
         talked += 1
         wet = max(wet - 200, 0)
       }
 
-      game.tick()
-      wet += game.water.landed.speaker - before.speaker
-      expect game.soaking.now == wet
+      round.tick()
+      wet += round.water.landed.speaker - before.speaker
+      expect round.soaking.now == wet
     }
 
-    expect game.phase == :photographed and game.water.falling.is_empty()
-    expect game.water.pooled + game.water.landed.total() == 40_000 + talked * speech.rain
-    expect game.crowd.guests.all(guest => guest.position.length() < venue.floor_radius + 1e-9)
+    expect round.phase == :photographed and round.water.falling.is_empty()
+    expect round.water.pooled + round.water.landed.total() == 40_000 + talked * speech.rain
+    expect round.crowd.guests.all(guest => guest.position.length() < venue.floor_radius + 1e-9)
   }
 }
 
 test "the aim is lined up only from straight across the floor" {
   for (degrees, is_lined_up) in [(110.0, true), (114.0, true), (118.0, false), (-70.0, false)] {
-    game = Round { ..Round(:best_man, 1), dog: Dog(bearing(degrees) * 2.0) }
-    expect (game.aim() == :at_speaker) == is_lined_up
+    round = Round { ..Round(:best_man, 1), dog: Dog(bearing(degrees) * 2.0) }
+    expect (round.aim() == :at_speaker) == is_lined_up
   }
 }
 
@@ -254,11 +254,11 @@ test "in the first speech, the line is red on both sides of the couple, and a ba
   expect [-22.0, 22.0, -70.0].map(degrees => aiming(:best_man, degrees).aim())
     == [:elsewhere, :elsewhere, :at_speaker]
   for degrees in [0.0, -20.0, 20.0] {
-    var game = aiming(:best_man, degrees)
-    expect game.aim() == :at_couple
-    expect game.bark()
-    bot.wait(edit game, 3)
-    expect game.crowd.guests.all(it => it.position.dot(bearing(degrees)) > 2.5)
+    var round = aiming(:best_man, degrees)
+    expect round.aim() == :at_couple
+    expect round.bark()
+    bot.wait(edit round, 3)
+    expect round.crowd.guests.all(it => it.position.dot(bearing(degrees)) > 2.5)
   }
 }
 
@@ -290,138 +290,138 @@ test "water over the bride, the groom or the speaker is counted as theirs" (spee
 }
 
 // Where a drop from straight above `spot` would land, if everyone kept still on a level deck.
-fn under(game: Round, spot: Vector) -> Place? {
+fn under(round: Round, spot: Vector) -> Place? {
   var water = Water()
   water.rain(1)
   water.spill(1, spot, Vector {})
-  for _ in 0..60 { _ = water.fall(Vector {}, game.bodies()) }
+  for _ in 0..60 { _ = water.fall(Vector {}, round.bodies()) }
   Place.all.first_where(place => water.landed.on(place) == 1)
 }
 
 test "a splash on a shoulder wets the couple, and one just past it doesn't" (speech: Speech) {
-  game = Round(speech, 1)
+  round = Round(speech, 1)
   for (feet, outward) in [(venue.bride, -90.0), (venue.groom, 90.0)] {
     for degrees in [0.0, outward, 180.0] {
-      expect under(game, feet + bearing(degrees) * 0.35) == :couple
-      expect under(game, feet + bearing(degrees) * 0.37) == :deck
+      expect under(round, feet + bearing(degrees) * 0.35) == :couple
+      expect under(round, feet + bearing(degrees) * 0.37) == :deck
     }
   }
 }
 
 test "only water inside the speaker's green ring scores" (speech: Speech, degrees: u16) {
-  (game, outward) = (Round(speech, 1), bearing(F64(degrees)))
-  expect under(game, speech.position() + outward * 0.59) == :speaker
-  expect under(game, speech.position() + outward * 0.61) == :deck
+  (round, outward) = (Round(speech, 1), bearing(F64(degrees)))
+  expect under(round, speech.position() + outward * 0.59) == :speaker
+  expect under(round, speech.position() + outward * 0.61) == :deck
 }
 
 test "water hits the guests and the dog where they stand, and not where they're heading" {
-  var game = Round(:encore, 1)
-  expect game.bark()
-  for _ in 0..31 { game.tick() }
-  game.lead_dog(Vector { x: 4.5 })
-  game.tick()
-  expect under(game, game.dog.position) == :dog and under(game, game.dog.goal) == :deck
-  expect game.crowd.guests.all(guest => under(game, guest.position) == :guests)
-  expect venue.band.all(musician => under(game, musician) == :guests)
+  var round = Round(:encore, 1)
+  expect round.bark()
+  for _ in 0..31 { round.tick() }
+  round.lead_dog(Vector { x: 4.5 })
+  round.tick()
+  expect under(round, round.dog.position) == :dog and under(round, round.dog.goal) == :deck
+  expect round.crowd.guests.all(guest => under(round, guest.position) == :guests)
+  expect venue.band.all(musician => under(round, musician) == :guests)
 
   // The first row of the huddle is well clear of where anyone starts.
-  for guest in game.crowd.guests[..5] { expect under(game, guest.destination()) == :deck }
+  for guest in round.crowd.guests[..5] { expect under(round, guest.destination()) == :deck }
 }
 
 // Barks everyone toward `target` as the 70 seconds run out, with 34 seconds' rain overhead.
 fn barked_at_the_toast(target: Vector) -> Round {
-  var game = Round(:best_man, 1)
-  bot.herd(edit game, 34)
-  game.lead_dog(target * -0.6)
-  while game.dog.is_running() { game.tick() }
-  game = Round { ..game, ticks: 70 * 60 - 1 }
-  _ = game.bark()
-  game.tick()
-  game
+  var round = Round(:best_man, 1)
+  bot.herd(edit round, 34)
+  round.lead_dog(target * -0.6)
+  while round.dog.is_running() { round.tick() }
+  round = Round { ..round, ticks: 70 * 60 - 1 }
+  _ = round.bark()
+  round.tick()
+  round
 }
 
 test "water that's spilled during the pose can still win a speech, or wet the couple" {
   for (degrees, ending) in [(-70.0, Outcome.silenced), (12.0, Outcome.couple_wet)] {
-    var game = barked_at_the_toast(bearing(degrees) * 4.45)
-    expect game.phase is :posing(_) and game.water.pooled == game.water.rained
-    bot.wait(edit game, 5)
-    expect game.phase is :posing(_) and not game.water.falling.is_empty()
-    bot.wait(edit game, 10)
-    expect game.phase == :photographed and game.verdict().outcome() == ending
+    var round = barked_at_the_toast(bearing(degrees) * 4.45)
+    expect round.phase is :posing(_) and round.water.pooled == round.water.rained
+    bot.wait(edit round, 5)
+    expect round.phase is :posing(_) and not round.water.falling.is_empty()
+    bot.wait(edit round, 10)
+    expect round.phase == :photographed and round.verdict().outcome() == ending
   }
 }
 
 test "water leaves from the hem, on the side where the pool is" (degrees: u16, seed: u8) {
   outward = bearing(F64(degrees))
-  var game = Round { ..Round(:best_man, seed), pool: Pool { center: outward * 3.0 } }
-  game.spill(2000)
-  expect game.water.falling.sum(drop => drop.milliliters) == 2000
-  for drop in game.water.falling {
+  var round = Round { ..Round(:best_man, seed), pool: Pool { center: outward * 3.0 } }
+  round.spill(2000)
+  expect round.water.falling.sum(drop => drop.milliliters) == 2000
+  for drop in round.water.falling {
     expect drop.position.distance_to(outward * 3.7) <= 0.35
     expect 0.24 < drop.velocity.dot(outward) < 0.56
   }
 }
 
 test "a spill that doesn't divide evenly into drops takes no extra water with it" {
-  var game = Round { ..Round(:best_man, 1), pool: Pool { center: Vector { x: 3.0 } } }
-  game.spill(1001)
-  expect game.water.falling.sum(drop => drop.milliliters) == 1001
+  var round = Round { ..Round(:best_man, 1), pool: Pool { center: Vector { x: 3.0 } } }
+  round.spill(1001)
+  expect round.water.falling.sum(drop => drop.milliliters) == 1001
 }
 
 // Adds water that's just above the head of whoever stands at `spot`, and lands it in one tick.
-fn hit(edit game: Round, spot: Vector, milliliters: Size) {
-  var water = game.water
+fn hit(edit round: Round, spot: Vector, milliliters: Size) {
+  var water = round.water
   water.rain(milliliters)
   water.spill(milliliters, spot, Vector {})
   for _ in 0..46 { _ = water.fall(Vector {}, []) }
-  game = Round { ..game, water }
-  game.tick()
+  round = Round { ..round, water }
+  round.tick()
 }
 
 pub fn soaked(speech: Speech, milliliters: Size) -> Round {
-  var game = Round(speech, 1)
-  hit(edit game, speech.position(), milliliters)
-  game
+  var round = Round(speech, 1)
+  hit(edit round, speech.position(), milliliters)
+  round
 }
 
-fn finish(edit game: Round) {
-  while game.phase != :photographed { game.tick() }
+fn finish(edit round: Round) {
+  while round.phase != :photographed { round.tick() }
 }
 
 // A whole try, in which the speaker towels off one splash and then gets another.
 pub fn photographed(speech: Speech, milliliters: Size, toweled: Size = 0) -> Round {
-  var game = soaked(speech, toweled)
-  while game.soaking.now > 0 { bot.herd(edit game, 1) }
-  hit(edit game, speech.position(), milliliters)
-  finish(edit game)
-  game
+  var round = soaked(speech, toweled)
+  while round.soaking.now > 0 { bot.herd(edit round, 1) }
+  hit(edit round, speech.position(), milliliters)
+  finish(edit round)
+  round
 }
 
 test "a speaker towels off 12 liters a second, which still count as theirs" {
-  var game = soaked(:best_man, 60_000)
-  expect game.soaking.now == 60_000
+  var round = soaked(:best_man, 60_000)
+  expect round.soaking.now == 60_000
   for (seconds, left) in [(2, 36_000), (3, 0), (3, 0)] {
-    bot.wait(edit game, seconds)
-    expect game.soaking == Soaking { now: left, highest: 60_000, toweled: 60_000 - left }
-    expect game.verdict().score() == 60_000
+    bot.wait(edit round, seconds)
+    expect round.soaking == Soaking { now: left, highest: 60_000, toweled: 60_000 - left }
+    expect round.verdict().score() == 60_000
   }
 }
 
 test "the towel takes its share before the next water hits, so 299 mL more isn't enough" {
-  var game = soaked(:best_man, 199_900)
-  hit(edit game, game.speech.position(), 299)
-  expect game.soaking.now == 199_999 and liters(game.soaking.now) == 199
-  expect game.is_talking()
+  var round = soaked(:best_man, 199_900)
+  hit(edit round, round.speech.position(), 299)
+  expect round.soaking.now == 199_999 and liters(round.soaking.now) == 199
+  expect round.is_talking()
 }
 
 test "at the target, the talking, the rain and the towel all stop for good" {
-  var game = soaked(:best_man, 199_900)
-  hit(edit game, game.speech.position(), 300)
-  rained = game.water.rained
-  while game.phase != :photographed {
-    expect game.outcome() == :silenced and not game.is_talking()
-    game.tick()
-    expect game.soaking.now == 200_000 and game.water.rained == rained
+  var round = soaked(:best_man, 199_900)
+  hit(edit round, round.speech.position(), 300)
+  rained = round.water.rained
+  while round.phase != :photographed {
+    expect round.outcome() == :silenced and not round.is_talking()
+    round.tick()
+    expect round.soaking.now == 200_000 and round.water.rained == rained
   }
 }
 
@@ -434,14 +434,14 @@ test "each speech takes ten liters more than the last" {
 
 test "a bark every five seconds lands over 400 liters, but never stops anyone" (speech: Speech) {
   for seed in 0..6 {
-    var game = Round(speech, seed)
-    while game.phase != :photographed {
-      _ = game.bark()
-      bot.wait(edit game, 5)
+    var round = Round(speech, seed)
+    while round.phase != :photographed {
+      _ = round.bark()
+      bot.wait(edit round, 5)
     }
 
-    expect game.water.landed.speaker > 400_000 and game.soaking.highest < 100_000
-    expect game.outcome() == :unstopped and game.rosette() is none
+    expect round.water.landed.speaker > 400_000 and round.soaking.highest < 100_000
+    expect round.outcome() == :unstopped and round.rosette() is none
   }
 }
 
@@ -451,14 +451,14 @@ test "after the toast there's no towel, and what lands in the pose adds to the s
     (49_999, 0, Outcome.unstopped),
     (200_000, 1, Outcome.couple_wet),
   ] {
-    var game = Round { ..soaked(:best_man, 150_000), ticks: 70 * 60 - 1 }
-    bot.wait(edit game, 2)
-    expect game.phase is :posing(_) and game.soaking.now == 150_000
-    hit(edit game, game.speech.position(), on_speaker)
-    hit(edit game, venue.bride, on_bride)
-    finish(edit game)
-    expect game.soaking.now == 150_000 + on_speaker and game.outcome() == ending
-    expect game.rosette() == if ending == :silenced { some(Rosette.bronze) } else { none }
+    var round = Round { ..soaked(:best_man, 150_000), ticks: 70 * 60 - 1 }
+    bot.wait(edit round, 2)
+    expect round.phase is :posing(_) and round.soaking.now == 150_000
+    hit(edit round, round.speech.position(), on_speaker)
+    hit(edit round, venue.bride, on_bride)
+    finish(edit round)
+    expect round.soaking.now == 150_000 + on_speaker and round.outcome() == ending
+    expect round.rosette() == if ending == :silenced { some(Rosette.bronze) } else { none }
   }
 }
 
@@ -469,20 +469,20 @@ test "a win's rosette goes by its soaking, and waits for the photograph" (speech
     (319_999, Rosette.silver),
     (320_000, Rosette.gold),
   ] {
-    var game = soaked(speech, milliliters)
-    while game.phase != :photographed {
-      expect game.rosette() is none
-      game.tick()
+    var round = soaked(speech, milliliters)
+    while round.phase != :photographed {
+      expect round.rosette() is none
+      round.tick()
     }
 
-    expect game.rosette() == earned
+    expect round.rosette() == earned
   }
 }
 
 fn prospect_of(soaking: Size, pooled: Size) -> Rosette? {
-  var game = soaked(:best_man, soaking)
-  game.water.rain(pooled - game.water.pooled)
-  game.prospect()
+  var round = soaked(:best_man, soaking)
+  round.water.rain(pooled - round.water.pooled)
+  round.prospect()
 }
 
 test prospect_of {
@@ -496,17 +496,17 @@ test prospect_of {
 
 // The pose has just begun, with 340 liters on the best man and 15 of them toweled off.
 fn just_poured() -> Round {
-  var game = soaked(:best_man, 15_000)
-  bot.herd(edit game, 2)
-  hit(edit game, game.speech.position(), 325_000)
-  game
+  var round = soaked(:best_man, 15_000)
+  bot.herd(edit round, 2)
+  hit(edit round, round.speech.position(), 325_000)
+  round
 }
 
 // Runs to `place`, and only then presses.
-fn sit_at(edit game: Round, place: Vector) {
-  game.lead_dog(place, lead: :firm)
-  while game.dog.is_running() { game.tick() }
-  game.sit_or_snap()
+fn sit_at(edit round: Round, place: Vector) {
+  round.lead_dog(place, lead: :firm)
+  while round.dog.is_running() { round.tick() }
+  round.sit_or_snap()
 }
 
 test "a second press brings the photograph forward, with the same figures as waiting for it" {
@@ -533,43 +533,43 @@ test "a dog that's sitting outside the gold circle has its five seconds, however
     (0.91, 300, :absent),
     (2.0, 300, :absent),
   ] {
-    var game = just_poured()
-    since = game.ticks
-    sit_at(edit game, game.mark() - Vector { y: meters })
-    while game.ticks < since + 120 { game.tick() }
-    for _ in 0..3 { game.sit_or_snap() }
-    finish(edit game)
-    expect game.ticks == since + ticks and game.pose() == pose
+    var round = just_poured()
+    since = round.ticks
+    sit_at(edit round, round.mark() - Vector { y: meters })
+    while round.ticks < since + 120 { round.tick() }
+    for _ in 0..3 { round.sit_or_snap() }
+    finish(edit round)
+    expect round.ticks == since + ticks and round.pose() == pose
   }
 }
 
 test "no press on the way snaps, even inside the circle" {
-  var game = just_poured()
-  since = game.ticks
-  game.lead_dog(game.mark())
-  while game.dog.is_running() {
-    game.sit_or_snap()
-    game.tick()
+  var round = just_poured()
+  since = round.ticks
+  round.lead_dog(round.mark())
+  while round.dog.is_running() {
+    round.sit_or_snap()
+    round.tick()
   }
 
-  finish(edit game)
-  expect game.ticks == since + 300 and game.pose() == :innocent
+  finish(edit round)
+  expect round.ticks == since + 300 and round.pose() == :innocent
 }
 
 test "pressing on the mark during the speech neither sits nor snaps" {
-  var game = Round(:best_man, 1)
-  sit_at(edit game, game.mark())
-  game.sit_or_snap()
-  expect game.phase == :speaking and game.pose() == :shifty
+  var round = Round(:best_man, 1)
+  sit_at(edit round, round.mark())
+  round.sit_or_snap()
+  expect round.phase == :speaking and round.pose() == :shifty
 }
 
 test "a snap leaves a whole speech's rain in the awning" {
-  var game = Round(:best_man, 1)
-  bot.herd(edit game, 70)
-  sit_at(edit game, game.mark())
-  game.sit_or_snap()
-  expect game.phase == :photographed and game.outcome() == :unstopped
-  expect liters(game.water.pooled) == 438 and game.water.landed.total() == 0
+  var round = Round(:best_man, 1)
+  bot.herd(edit round, 70)
+  sit_at(edit round, round.mark())
+  round.sit_or_snap()
+  expect round.phase == :photographed and round.outcome() == :unstopped
+  expect liters(round.water.pooled) == 438 and round.water.landed.total() == 0
 }
 
 test "a snap can't cut a pour short, and the dog holds its pose until the last drop lands" {
@@ -594,15 +594,15 @@ test "a snap can't cut a pour short, and the dog holds its pose until the last d
 }
 
 test "a snap with a drop in the air is taken as that lands, and not at the end of the countdown" {
-  var game = just_poured()
-  since = game.ticks
-  sit_at(edit game, game.mark())
-  game.water.spill(1000, venue.bride, Vector {})
-  game.sit_or_snap()
-  expect game.phase is :posing(_) and game.outcome() == :silenced
-  while not game.water.falling.is_empty() { game.tick() }
-  expect game.phase == :photographed and game.ticks < since + 180
-  expect game.outcome() == :couple_wet and game.rosette() is none
+  var round = just_poured()
+  since = round.ticks
+  sit_at(edit round, round.mark())
+  round.water.spill(1000, venue.bride, Vector {})
+  round.sit_or_snap()
+  expect round.phase is :posing(_) and round.outcome() == :silenced
+  while not round.water.falling.is_empty() { round.tick() }
+  expect round.phase == :photographed and round.ticks < since + 180
+  expect round.outcome() == :couple_wet and round.rosette() is none
 }
 
 test "a dog keeps its seat in the gold circle, on the way or there, but follows from any other" {
@@ -616,14 +616,14 @@ test "a dog keeps its seat in the gold circle, on the way or there, but follows 
       (0.0, 1.1, Lead.dragging, false),
       (0.0, 0.0, Lead.firm, false),
     ] {
-      var game = just_poured()
-      game.lead_dog(game.mark() - Vector { x: seat })
-      game.sit_or_snap()
-      for _ in 0..ticks { game.tick() }
-      game.lead_dog(game.mark() - Vector { x: pointer }, lead: lead)
-      expect game.dog.is_told_to_sit == stays
-      finish(edit game)
-      expect game.dog.position == game.mark() - Vector { x: if stays { seat } else { pointer } }
+      var round = just_poured()
+      round.lead_dog(round.mark() - Vector { x: seat })
+      round.sit_or_snap()
+      for _ in 0..ticks { round.tick() }
+      round.lead_dog(round.mark() - Vector { x: pointer }, lead: lead)
+      expect round.dog.is_told_to_sit == stays
+      finish(edit round)
+      expect round.dog.position == round.mark() - Vector { x: if stays { seat } else { pointer } }
     }
   }
 }
@@ -631,28 +631,28 @@ test "a dog keeps its seat in the gold circle, on the way or there, but follows 
 // The pose has just begun, and the dog has been told to sit at `place`. The father's gold circle is
 // on the left, so a seat on the right is held by stubbornness alone.
 fn told_to_sit_at(place: Vector) -> Round {
-  var game = soaked(:father, 210_000)
-  game.lead_dog(place)
-  game.sit_or_snap()
-  game
+  var round = soaked(:father, 210_000)
+  round.lead_dog(place)
+  round.sit_or_snap()
+  round
 }
 
 test "a dog that's told to sit gets there first, and stays until it's really led away" {
-  var game = told_to_sit_at(Vector { x: 2.0 })
-  expect not game.dog.is_sitting()
-  bot.wait(edit game, 2)
-  game.lead_dog(Vector { x: 2.3 })
-  expect game.dog.is_sitting()
-  game.lead_dog(Vector {})
-  bot.wait(edit game, 2)
-  expect not game.dog.is_sitting()
+  var round = told_to_sit_at(Vector { x: 2.0 })
+  expect not round.dog.is_sitting()
+  bot.wait(edit round, 2)
+  round.lead_dog(Vector { x: 2.3 })
+  expect round.dog.is_sitting()
+  round.lead_dog(Vector {})
+  bot.wait(edit round, 2)
+  expect not round.dog.is_sitting()
 }
 
 test "a dog that was sat down by a click beyond the edge stays for a twitch of the mouse" {
-  var game = told_to_sit_at(Vector { x: 2.0, y: 5.9 })
-  bot.wait(edit game, 2)
-  game.lead_dog(Vector { x: 2.02, y: 5.9 })
-  expect game.dog.is_sitting() and not game.has_seat()
+  var round = told_to_sit_at(Vector { x: 2.0, y: 5.9 })
+  bot.wait(edit round, 2)
+  round.lead_dog(Vector { x: 2.02, y: 5.9 })
+  expect round.dog.is_sitting() and not round.has_seat()
 }
 
 test "wherever the dog was told to sit, a small tug moves it only if it's firm" (
@@ -662,8 +662,8 @@ test "wherever the dog was told to sit, a small tug moves it only if it's firm" 
   lead: Lead,
 ) {
   pointer = Vector { x: F64(x), y: F64(y) } / 12.0
-  var game = told_to_sit_at(pointer)
-  bot.wait(edit game, 2)
-  game.lead_dog(pointer + Vector { x: F64(tug.0), y: F64(tug.1) } / 200.0, lead: lead)
-  expect game.dog.is_sitting() == (lead != :firm)
+  var round = told_to_sit_at(pointer)
+  bot.wait(edit round, 2)
+  round.lead_dog(pointer + Vector { x: F64(tug.0), y: F64(tug.1) } / 200.0, lead: lead)
+  expect round.dog.is_sitting() == (lead != :firm)
 }
