@@ -1,5 +1,5 @@
 import ../rules/bot
-import ../rules/round { soaked }
+import ../rules/fixtures { soaked }
 import ../rules/speeches { Speech }
 
 test "a speaker mops, and looks drier, until there's nothing left" {

@@ -1,11 +1,8 @@
-import ./bot
-import ./round { photographed }
+import ./fixtures { finish, photographed, tipped_on_speaker }
 
 fn attempt(speech: Speech, seconds: Int) -> Round {
-  var round = Round(speech, 1)
-  bot.herd(edit round, seconds)
-  bot.tip_toward(edit round, speech.position())
-  while round.phase != :photographed { round.tick() }
+  var round = tipped_on_speaker(speech, seconds)
+  finish(edit round)
   round
 }
 

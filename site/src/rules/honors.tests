@@ -1,5 +1,5 @@
 import ./album { Album }
-import ./round { photographed, soaked }
+import ./fixtures { photographed, soaked }
 
 test "each speech keeps its best rosette, and gets none from a loss or an unfinished win" {
   var honors = Honors()

@@ -1,13 +1,10 @@
 import ./bot
+import ./fixtures { barked_at_the_toast, finish, hit, just_poured, soaked, tipped_on_speaker }
 import ./water { Place }
 
-// The best man has been soaked, and the pose has just begun.
-fn just_silenced() -> Round {
-  var round = Round(:best_man, 1)
-  bot.herd(edit round, 34)
-  bot.tip_toward(edit round, round.speech.position())
-  round
-}
+// Only this file can reach inside a round, so other tests do that through these.
+pub fn skipped_to(round: Round, ticks: Size) -> Round { Round { ..round, ticks } }
+pub fn with_water(round: Round, take water: Water) -> Round { Round { ..round, water } }
 
 test "at every tick, the tilt is what the people and the water add up to" (speech: Speech) {
   var round = Round(speech, 7)
@@ -30,10 +27,7 @@ test "at every tick, the tilt is what the people and the water add up to" (speec
 test "every speech can be won by herding and then barking" (speech: Speech) {
   var wins = 0
   for seed in 0..6 {
-    var round = Round(speech, seed)
-    bot.herd(edit round, 34)
-    bot.tip_toward(edit round, speech.position())
-    if round.outcome() == :silenced { wins += 1 }
+    if tipped_on_speaker(speech, 34, seed: seed).outcome() == :silenced { wins += 1 }
   }
 
   expect wins >= 4
@@ -42,9 +36,7 @@ test "every speech can be won by herding and then barking" (speech: Speech) {
 test "every speech's gold can be won by herding for longer" (speech: Speech) {
   var golds = 0
   for seed in 0..6 {
-    var round = Round(speech, seed)
-    bot.herd(edit round, 295_000 / (60 * speech.rain))
-    bot.tip_toward(edit round, speech.position())
+    var round = tipped_on_speaker(speech, 295_000 / (60 * speech.rain), seed: seed)
     finish(edit round)
     if round.rosette() == :gold { golds += 1 }
   }
@@ -122,7 +114,7 @@ test "the photograph flatters only a dog that's sitting on its mark" {
     (true, false, Pose.shifty),
     (false, true, Pose.absent),
   ] {
-    var round = just_silenced()
+    var round = tipped_on_speaker(:best_man, 34)
     expect not round.bark()
     if goes { round.lead_dog(round.mark()) }
     if sits { round.sit_or_snap() }
@@ -328,18 +320,6 @@ test "water hits the guests and the dog where they stand, and not where they're 
   for guest in round.crowd.guests[..5] { expect under(round, guest.destination()) == :deck }
 }
 
-// Barks everyone toward `target` as the 70 seconds run out, with 34 seconds' rain overhead.
-fn barked_at_the_toast(target: Vector) -> Round {
-  var round = Round(:best_man, 1)
-  bot.herd(edit round, 34)
-  round.lead_dog(target * -0.6)
-  while round.dog.is_running() { round.tick() }
-  round = Round { ..round, ticks: 70 * 60 - 1 }
-  _ = round.bark()
-  round.tick()
-  round
-}
-
 test "water that's spilled during the pose can still win a speech, or wet the couple" {
   for (degrees, ending) in [(-70.0, Outcome.silenced), (12.0, Outcome.couple_wet)] {
     var round = barked_at_the_toast(bearing(degrees) * 4.45)
@@ -366,35 +346,6 @@ test "a spill that doesn't divide evenly into drops takes no extra water with it
   var round = Round { ..Round(:best_man, 1), pool: Pool { center: Vector { x: 3.0 } } }
   round.spill(1001)
   expect round.water.falling.sum(drop => drop.milliliters) == 1001
-}
-
-// Adds water that's just above the head of whoever stands at `spot`, and lands it in one tick.
-fn hit(edit round: Round, spot: Vector, milliliters: Size) {
-  var water = round.water
-  water.rain(milliliters)
-  water.spill(milliliters, spot, Vector {})
-  for _ in 0..46 { _ = water.fall(Vector {}, []) }
-  round = Round { ..round, water }
-  round.tick()
-}
-
-pub fn soaked(speech: Speech, milliliters: Size) -> Round {
-  var round = Round(speech, 1)
-  hit(edit round, speech.position(), milliliters)
-  round
-}
-
-fn finish(edit round: Round) {
-  while round.phase != :photographed { round.tick() }
-}
-
-// A whole try, in which the speaker towels off one splash and then gets another.
-pub fn photographed(speech: Speech, milliliters: Size, toweled: Size = 0) -> Round {
-  var round = soaked(speech, toweled)
-  while round.soaking.now > 0 { bot.herd(edit round, 1) }
-  hit(edit round, speech.position(), milliliters)
-  finish(edit round)
-  round
 }
 
 test "a speaker towels off 12 liters a second, which still count as theirs" {
@@ -492,14 +443,6 @@ test prospect_of {
   30_000, 239_000 => :bronze
   30_000, 240_000 => :silver
   30_000, 290_000 => :gold
-}
-
-// The pose has just begun, with 340 liters on the best man and 15 of them toweled off.
-fn just_poured() -> Round {
-  var round = soaked(:best_man, 15_000)
-  bot.herd(edit round, 2)
-  hit(edit round, round.speech.position(), 325_000)
-  round
 }
 
 // Runs to `place`, and only then presses.
