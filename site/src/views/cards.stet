@@ -6,7 +6,8 @@ import ../keys
 import ../paint/ribbon
 import ../rules/speeches { Speech }
 import ./card { Card }
-import ./photograph { PatientButton, Polaroid }
+import ./patient_button { PatientButton }
+import ./polaroid { Polaroid }
 import ./words
 
 pub view Welcome() {

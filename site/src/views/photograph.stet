@@ -1,13 +1,11 @@
 // The photograph that ends a speech, and the account of where the water went.
 import browser
 import ../game
-import ../keys
-import ../paint/brush { Brush, new_picture }
-import ../paint/polaroid
-import ../rules/round { Round }
-import ../rules/vector { Vector }
 import ../rules/water { Place }
 import ./card { Card }
+import ./patient_button { PatientButton }
+import ./polaroid { Polaroid }
+import ./save_picture { save_picture }
 import ./words
 
 pub view Photograph() {
@@ -52,69 +50,4 @@ pub view Photograph() {
       <PatientButton on.click={await save_picture(game.round)}>"Save the photograph"</PatientButton>
     </div>
   </Card>
-}
-
-// Waits for a picture to develop, so that a press meant for the last screen can't throw it away.
-// `on.ready` is called once the button can take the focus.
-pub view PatientButton(children: view(), on.ready, ...button) {
-  var is_ready = false
-
-  task develop {
-    await sleep(1500ms)
-    @is_ready = true
-    await next_draw()
-    await on.ready()
-  }
-
-  <button disabled={not @is_ready} on.keydown={keys.ignore_repeat(event)} ...>children()</button>
-}
-
-pub view Polaroid(round: Round) {
-  live caption = words.caption(round.outcome(), round.pose())
-
-  <canvas
-    class="polaroid"
-    width={polaroid.width}
-    height={polaroid.height}
-    role="img"
-    aria-label={
-      if round.rosette() is some(earned) {
-        "{@caption} It wears a {earned.name} rosette."
-      } else {
-        @caption
-      }
-    }
-    on.mount={await keep_painted(element, round, @caption)}
-  ></canvas>
-}
-
-// A graphics reset wipes a canvas.
-fn keep_painted(canvas: HTMLCanvasElement, round: Round, caption: Str) {
-  pen = canvas.get_context("2d") else return
-  loop {
-    polaroid.paint(Brush { pen }, round, caption)
-    _ = await canvas.next_contextrestored()
-  }
-}
-
-// The graphics can be reset at any moment, so this paints a copy that nothing will paint again. If
-// that's still there once its file has been made, then the file isn't blank.
-fn save_picture(take round: Round) {
-  caption = words.caption(round.outcome(), round.pose())
-  size = Vector { x: polaroid.width, y: polaroid.height }
-  loop {
-    canvas = new_picture(size, 1.0, brush => polaroid.paint(brush, round, caption))
-    if await canvas.blob("image/png") is some(picture) and not is_blank(canvas) {
-      Files.download(File([picture], "sheepdog-at-the-wedding.png", type: "image/png"))
-      return
-    }
-
-    await sleep(250ms)
-  }
-}
-
-// A photograph is opaque right up to its corners.
-fn is_blank(canvas: HTMLCanvasElement) -> Bool {
-  pen = canvas.get_context("2d") else return true
-  pen.get_image_data(0, 0, 1, 1).data.list()[3] == 0
 }
