@@ -2,10 +2,13 @@ import ./game
 import ./keys
 import ./rules/album { Album }
 import ./sound
-import ./views/cards
+import ./views/album_card { AlbumCard }
+import ./views/briefing_card { BriefingCard }
 import ./views/hud { Hud }
-import ./views/photograph { Photograph }
+import ./views/pause_card { PauseCard }
+import ./views/photograph_card { PhotographCard }
 import ./views/stage { Stage }
+import ./views/welcome_card { WelcomeCard }
 
 // Nothing but a photograph and the sound button can change what's saved.
 claim never uses Storage.set except [game.take_photograph, sound.toggle]
@@ -18,11 +21,11 @@ view Page() {
     <Stage/>
     if game.screen is :playing | :paused { <Hud/> }
     match game.screen {
-      :briefing if game.round.speech == :best_man => <cards.Welcome/>
-      :briefing => <cards.Briefing speech={game.round.speech}/>
-      :paused => <cards.Paused/>
-      :photograph => <Photograph/>
-      :finale => <cards.Finale/>
+      :briefing if game.round.speech == :best_man => <WelcomeCard/>
+      :briefing => <BriefingCard speech={game.round.speech}/>
+      :paused => <PauseCard/>
+      :photograph => <PhotographCard/>
+      :album => <AlbumCard/>
       :playing => {}
     }
   </main>

@@ -12,7 +12,7 @@ import ./sound
 // After a stall, the game slows down and doesn't leap ahead.
 const longest_frame_seconds = 0.25
 
-pub type Screen = briefing | playing | paused | photograph | finale
+pub type Screen = briefing | playing | paused | photograph | album
 
 data Record { liters: Size = 0 }
 Record is Json
@@ -55,7 +55,7 @@ pub fn move_on() {
     @round = new_round(speech)
     @screen = :briefing
   } else {
-    @screen = :finale
+    @screen = :album
   }
 }
 

@@ -8,7 +8,7 @@ import ./polaroid { Polaroid }
 import ./save_picture { save_picture }
 import ./words
 
-pub view Photograph() {
+pub view PhotographCard() {
   var has_been_scrolled = false
   live verdict = game.round.verdict()
 
