@@ -22,7 +22,7 @@ pub var round = new_round(:best_man)
 pub var album = Album()
 
 live record = storage.slot("record", Record {})
-pub live best_score = @record.value.liters
+pub live record_liters = @record.value.liters
 
 // These have their own slot, since a tab that's been open from before there were rosettes would
 // drop them from the record's.
@@ -73,8 +73,8 @@ fn take_photograph() {
   @album.offer(@round)
   sound.shutter()
   @screen = :photograph
-  score = @album.score()
-  if score > @best_score { @record.change(it => it.liters = max(it.liters, score)) }
+  total = @album.total_liters()
+  if total > @record_liters { @record.change(it => it.liters = max(it.liters, total)) }
   attempt = @round
   if attempt.rosette() is not none { @rosettes.change(it => it.offer(attempt)) }
 }

@@ -25,14 +25,14 @@ pub fn Album.best_try(self, speech: Speech) -> read Round? {
   @pages.get(Int(speech))
 }
 
-pub fn Album.score_for(self, speech: Speech) -> Int? {
-  liters((try @best_try(speech)).water.landed.speaker)
+pub fn Album.liters_for(self, speech: Speech) -> Int? {
+  liters((try @best_try(speech)).verdict().scored_milliliters())
 }
 
-pub fn Album.score(self) -> Int {
+pub fn Album.total_liters(self) -> Int {
   claim result == @pages.sum(page => page.water.landed.speaker / 1000)
 
-  @pages.sum(page => liters(page.verdict().score()))
+  @pages.sum(page => liters(page.verdict().scored_milliliters()))
 }
 
 // Keeps the best attempt at each speech.
@@ -64,7 +64,7 @@ pub fn Album.offer(edit self, attempt: Round) {
   if index == @pages.size {
     @pages.push(attempt)
   } else if index < @pages.size
-      and attempt.water.landed.speaker > @pages[index].water.landed.speaker {
+      and attempt.verdict().scored_milliliters() > @pages[index].verdict().scored_milliliters() {
     @pages[index] = attempt
   }
 }

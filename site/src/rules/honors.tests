@@ -28,7 +28,7 @@ test "a gold is kept, though the album prefers a bronze that landed more" {
     expect attempt.rosette() == best and attempt.soaking.toweled == toweled
     album.offer(attempt)
     honors.offer(attempt)
-    expect album.score() == 400 and album.pages[0].rosette() == :bronze
+    expect album.total_liters() == 400 and album.pages[0].rosette() == :bronze
     expect honors.best.get(:best_man) == best
   }
 }

@@ -290,7 +290,7 @@ pub fn Round.pose(self) -> Pose {
 pub fn Round.can_snap(self) -> Bool { @phase is :posing(_) and @pose() == :innocent }
 
 pub fn Round.verdict(self) -> Verdict {
-  claim result.score() == @water.landed.speaker
+  claim result.scored_milliliters() == @water.landed.speaker
   claim result.landed == @water.landed and result.outcome() == @outcome()
   claim result.soaking == @soaking
 

@@ -15,14 +15,14 @@ test "tipping it on the couple ends the speech, and scores nothing" {
   bot.herd(edit round, 20)
   bot.tip_toward(edit round, bearing(12.0) * 4.0)
   expect round.outcome() == :couple_wet and round.phase is :posing(_)
-  expect round.verdict().score() == 0
+  expect round.verdict().scored_milliliters() == 0
 }
 
 test "a miss scores nothing, and the speech goes on" {
   var round = Round(:best_man, 1)
   bot.herd(edit round, 20)
   bot.tip_toward(edit round, bearing(-150.0) * 4.0)
-  expect round.water.landed.total() > 150_000 and round.verdict().score() == 0
+  expect round.water.landed.total() > 150_000 and round.verdict().scored_milliliters() == 0
   expect round.phase == :speaking
 }
 

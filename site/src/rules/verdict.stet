@@ -22,7 +22,7 @@ pub fn liters(milliliters: Int) -> Int { milliliters / 1000 }
 pub data Verdict { speech: Speech, landed: Tally, soaking: Soaking, pose: Pose }
 
 pub fn Verdict.outcome(self) -> Outcome { outcome(@speech, @landed, @soaking) }
-pub fn Verdict.score(self) -> Size { @landed.speaker }
+pub fn Verdict.scored_milliliters(self) -> Size { @landed.speaker }
 
 test outcome {
   :best_man, Tally { speaker: 400_000 }, Soaking { now: 199_999 }            => :unstopped

@@ -34,9 +34,9 @@ pub view PhotographCard() {
           </div>
         }
       </dl>
-      if game.album.score_for(@verdict.speech) is some(kept) {
+      if game.album.liters_for(@verdict.speech) is some(kept) {
         <small id="kept">
-          "Best try: {kept} L · Tonight: {game.album.score().with_commas()} L"
+          "Best try: {kept} L · Tonight: {game.album.total_liters().with_commas()} L"
         </small>
         <PatientButton class="primary" on.ready={focus_main_button()} on.click={game.move_on()}>
           if game.album.next_speech() is none { "Open the album" } else { "Next speech" }

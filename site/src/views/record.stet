@@ -1,7 +1,7 @@
 import ../game
 
 pub view Record() {
-  if game.best_score > 0 {
-    <small id="record">"Your wettest wedding: {game.best_score.with_commas()} L"</small>
+  if game.record_liters > 0 {
+    <small id="record">"Your wettest wedding: {game.record_liters.with_commas()} L"</small>
   }
 }

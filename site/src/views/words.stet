@@ -35,7 +35,7 @@ pub fn amount(milliliters: Size) -> Text {
 expect [0, 66, 1999].map(it => amount(it)) == ["0 L", "66 mL", "1 L"]
 
 pub fn explanation(result: Verdict) -> Text {
-  scored = amount(result.score())
+  scored = amount(result.scored_milliliters())
   match result.outcome() {
     :silenced => "You delivered {scored}, too much for the towel. The couple are bone dry."
     :unstopped => "You delivered {scored}, and the soaking never reached its target."

@@ -23,7 +23,7 @@ test "a second press brings the photograph forward, with the same figures as wai
   var quick = copy patient
   quick.sit_or_snap()
   expect quick.phase == :photographed and quick.ticks == since + 120
-  expect quick.verdict().score() == 340_000 and quick.soaking.toweled == 15_000
+  expect quick.verdict().scored_milliliters() == 340_000 and quick.soaking.toweled == 15_000
   expect quick.pose() == :innocent and quick.rosette() == :gold
 
   finish(edit patient)

@@ -14,7 +14,7 @@ test "a speaker towels off 12 liters a second, which still count as theirs" {
   for (seconds, left) in [(2, 36_000), (3, 0), (3, 0)] {
     bot.wait(edit round, seconds)
     expect round.soaking == Soaking { now: left, highest: 60_000, toweled: 60_000 - left }
-    expect round.verdict().score() == 60_000
+    expect round.verdict().scored_milliliters() == 60_000
   }
 }
 
