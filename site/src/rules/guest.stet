@@ -123,21 +123,11 @@ pub fn Guest.consider(edit self, goal: Vector, is_hurried: Bool = false) {
 }
 
 pub fn Guest.tick(edit self) {
-  // A guest only moves on an errand, and only gets one from a glance that has had its full time.
-  claim if old @errand is none { identical(@position, old @position) }
-  claim if old @errand is some(errand) {
-    identical(@position, (old @position).step_toward(errand.goal, stride(@kind, errand)))
-  }
-
-  claim @errand is none
-    or identical(@errand, old @errand)
-    or (old @glance is some(seen)
-      and seen.ticks >= glance_ticks
-      and identical(@errand, some(seen.errand)))
   claim if @glance is some(now) {
     old @glance is some(was) and now.ticks == was.ticks + 1 and identical(now.errand, was.errand)
   }
 
+  // A guest only moves on an errand, and only gets one from a glance that has had its full time.
   claim has_taken_own_step(old self, self) and has_followed_through(old self, self)
 
   @walk()

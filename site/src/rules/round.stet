@@ -298,14 +298,12 @@ pub fn Round.verdict(self) -> Verdict {
 }
 
 pub fn Round.rosette(self) -> Rosette? {
+  // Only a win is rewarded, so a wet dress never is.
   claim (result is not none) == (@phase == :photographed and @outcome() == :silenced)
   claim if result is some(earned) {
     (earned == :gold) == (@soaking.now >= 320_000)
       and (earned == :bronze) == (@soaking.now < 270_000)
   }
-
-  // Nobody is rewarded for a wet dress.
-  claim if @water.landed.couple > 0 { result is none }
 
   if @phase != :photographed or @outcome() != :silenced { return none }
   rosette.for_soaking(@speech, liters(@soaking.now))

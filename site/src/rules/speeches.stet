@@ -22,7 +22,6 @@ claim every earlier: Speech {
 
 pub fn Speech.position(self) -> Vector { bearing(F64(@degrees)) * venue.drip_line }
 pub fn Speech.number(self) -> Int { Int(self) + 1 }
-pub fn Speech.next(self) -> Speech? { Speech.all.get(Int(self) + 1) }
 
 pub fn Speech.newcomers(self) -> List<Kind> {
   match self {
@@ -38,4 +37,3 @@ pub fn Speech.newcomers(self) -> List<Kind> {
 pub fn Speech.cast(self) -> List<Kind> { Speech.all[..@number()].flat_map(it => it.newcomers()) }
 
 expect Speech.father.cast() == [:aunt, :aunt, :aunt, :aunt, :child, :child, :uncle, :waiter]
-expect Speech.encore.next() is none

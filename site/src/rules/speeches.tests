@@ -4,8 +4,8 @@ fn gap(speech: Speech) -> F64 {
 }
 
 test "each speaker really stands nearer the couple, but never so near that they overlap" {
-  for speech in Speech.all {
+  for i, speech in Speech.all {
     expect gap(speech) > 0.6 + 0.36
-    if speech.next() is some(next) { expect gap(next) < gap(speech) }
+    if Speech.all.get(i + 1) is some(next) { expect gap(next) < gap(speech) }
   }
 }
