@@ -1,10 +1,29 @@
-import test_tabs { BrowserTab, TestColor, css, wait }
+import test_tabs { BrowserTab, TestColor, becomes_true, css, open_tab, wait }
 import ./helpers {
-  Speaker, best_rosettes, expect_pictures_to_survive_stray_presses, figures, is_main_button_focused,
-  picture, rosette_on, start, text_of, tip_toward, wait_for_photograph, win_and_check_card,
+  Speaker, best_rosettes, big_button, click_here, expect_pictures_to_survive_stray_presses, figures,
+  is_main_button_focused, number_in, picture, picture_name, point_to_circle, rosette_on, start,
+  text_of, tip_toward, wait_for_photograph, win_and_check_card,
 }
 
 with test_tabs
+
+test "the README's first win goes as it says" {
+  set_time_limit(4m)
+  tab = open_tab("/")
+  tab.set_frame_rate(4)
+  tab.press("enter")
+  wait(30s)
+  expect becomes_true(2s, () => number_in(tab, "#pooled") >= 215)
+  expect text_of(tab, ".enough #pooled") != ""
+  tab.press("space")
+  expect becomes_true(10s, () => big_button(tab) == "Sit!")
+  point_to_circle(tab)
+  click_here(tab)
+  expect becomes_true(2s, () => big_button(tab) == "Snap!")
+  click_here(tab)
+  expect text_of(tab, "dialog h2") == "Speech over."
+  expect picture_name(tab) == "Nobody suspects a thing. It wears a bronze rosette."
+}
 
 // Each picture's caption, and a row of pixels across it.
 fn read_album(tab: BrowserTab) -> List<(Text, List<TestColor>)> {
